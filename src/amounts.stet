@@ -1,6 +1,6 @@
 // Costs and quantities, as people type and read them.
 
-type TwoPlaces = Decimal(2)
+pub type TwoPlaces = Decimal(2)
 
 // Euros, or a quantity such as hours. Its `units` are cents, or hundredths.
 pub type Amount = TwoPlaces where it >= 0

@@ -1,0 +1,117 @@
+// The figures that the finance team enters, and the changes that it can make to them.
+import unicode
+import ./amounts { Amount }
+
+// A workshop sells goods, and bears what reaches it. A service passes all of its cost on to those
+// who use it, in proportion to their meals, hours or other unit.
+pub type Kind = workshop | service(unit: Text)
+
+// `usage` is how much this department used of each service, by that service's name.
+pub data Department { name: Text, kind: Kind, cost: Amount = 0, usage: Map<Text, Amount> = Map() }
+
+pub fn Department.is_workshop(self) -> Bool { @kind is :workshop }
+
+pub fn Department.use_of(self, service: Department) -> Amount { @usage.get(service.name) else 0 }
+
+// The departments, in the order that the user chose.
+pub type Sheet { pub readonly departments: List<Department> }
+  claim has_distinct_names(@departments)
+
+pub spec fn has_distinct_names(departments: [Department]) -> Bool {
+  every i in 0..departments.size {
+    every j in 0..i { departments[i].name != departments[j].name }
+  }
+}
+
+pub type Change =
+  | add(name: Text, kind: Kind)
+  | remove(name: Text)
+  | rename(name: Text, new_name: Text)
+  | set_unit(name: Text, unit: Text)
+  | set_cost(name: Text, cost: Amount)
+  | set_use(user: Text, service: Text, quantity: Amount)
+  | swap(name: Text, other: Text)
+
+pub type Problem = bad_name | bad_unit | name_taken(Text) | unknown(Text) | not_a_service(Text)
+
+pub fn Problem.message(self) -> Text {
+  match self {
+    :bad_name => "A name can't be blank, or hold control characters."
+    :bad_unit => "A unit can't be blank, or hold control characters."
+    :name_taken(name) => "The name {name} is taken."
+    :unknown(name) => "{name} isn't in the table."
+    :not_a_service(name) => "{name} is a workshop, so it serves nobody."
+  }
+}
+
+pub fn Sheet.empty() -> Sheet { Sheet { departments: [] } }
+
+// Files and changes both come through here, so they follow the same rules.
+pub fn Sheet.of(take departments: List<Department>) -> Sheet {
+  keys = departments.map(department => unicode.name_key(department.name))
+  for at, department in departments {
+    invariant has_distinct_names(departments[..at])
+
+    if not is_label(department.name) { fail Problem.bad_name }
+    if department.kind is :service(unit) and not is_label(unit) { fail Problem.bad_unit }
+    if keys[..at].has(keys[at]) { fail Problem.name_taken(department.name) }
+  }
+
+  for department in departments {
+    for name, _ in department.usage { _ = service_position(departments, name) }
+  }
+
+  Sheet { departments }
+}
+
+pub fn Sheet.changed(self, change: Change) -> Sheet {
+  var departments = @departments
+  match change {
+    :add(name, kind) => departments.push(Department { name, kind })
+    :remove(name) => {
+      _ = departments.remove(position(departments, name))
+      for edit user in departments { user.usage.retain((used, _) => used != name) }
+    }
+    :rename(name, new_name) => {
+      departments[position(departments, name)].name = new_name
+      for edit user in departments {
+        if user.usage.swap_remove(name) is some(quantity) { user.usage[new_name] = quantity }
+      }
+    }
+    :set_unit(name, unit) => departments[service_position(departments, name)].kind = :service(unit)
+    :set_cost(name, cost) => departments[position(departments, name)].cost = cost
+    :set_use(user, service, quantity) => {
+      edit usage = departments[position(departments, user)].usage
+      if quantity > 0 { usage[service] = quantity } else { _ = usage.swap_remove(service) }
+    }
+    :swap(name, other) =>
+      departments.swap(position(departments, name), position(departments, other))
+  }
+
+  Sheet.of(departments)
+}
+
+// In cents.
+pub fn total_cost(departments: [Department]) -> i128 {
+  departments.sum(department => i128(department.cost.units))
+}
+
+// In hundredths of the service's unit.
+pub fn total_use(departments: [Department], service: Department) -> i128 {
+  departments.sum(user => i128(user.use_of(service).units))
+}
+
+fn position(departments: [Department], name: Str) -> Size {
+  departments.find_where(department => department.name == name) else fail Problem.unknown(name)
+}
+
+fn service_position(departments: [Department], name: Str) -> Size {
+  at = position(departments, name)
+  if departments[at].is_workshop() { fail Problem.not_a_service(name) }
+  at
+}
+
+fn is_label(text: Str) -> Bool {
+  unicode.display_width(unicode.trim(text)) > 0
+    and not text.chars.any(char => char.is_unsafe_to_print())
+}
