@@ -26,3 +26,28 @@ pub fn cooperative() -> Sheet {
     workshop("Bicycles", 0, [("Canteen", 50), ("Computers", 20)]),
   ])
 }
+
+pub type Slot = Int where 0 <= it < 8
+pub type Small = Int where 0 <= it <= 12
+
+// A recipe for a sheet, for a test to generate. It has few departments and small quantities, so
+// that circles, dead ends and ties are common.
+pub data Sketch { departments: [(Bool, u32); 8], size: Slot, links: [(Slot, Slot, Small); 24] }
+
+pub fn Sketch.sheet(self) -> Sheet {
+  var departments = List<Department>()
+  for at in 0..=@size {
+    (is_workshop, cents) = @departments[at]
+    cost = amounts.TwoPlaces.units(cents)
+    departments.push(if is_workshop { workshop("D{at}", cost) } else { service("D{at}", cost) })
+  }
+
+  for (user, used, quantity) in @links {
+    provider = departments[used % departments.size]
+    if not provider.is_workshop() {
+      departments[user % departments.size].usage[provider.name] = amounts.TwoPlaces.units(quantity)
+    }
+  }
+
+  Sheet.of(departments)
+}
