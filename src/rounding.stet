@@ -1,0 +1,119 @@
+// Turns exact parts of an amount into whole cents that still add up to it.
+import big { Nat }
+
+pub type Cents = Int where it >= 0
+
+// An exact part of an amount, which is `cents` plus `remainder` over the sum of the weights.
+pub data Part { cents: Cents, remainder: Nat }
+
+// Splits an amount in proportion to the weights. The largest remainders get the odd cents, and the
+// earlier part wins a tie.
+pub fn split(amount: Cents, weights: [Nat]) -> List<Cents> {
+  claim is_fair_split(amount, weights, result)
+
+  parts = exact_parts(amount, weights)
+  ranks = parts.map(part => parts.count(other => other.remainder.compare(part.remainder) < 0))
+  split_by_rank(amount, weights, ranks)
+}
+
+// The shares add up to the amount, and each is less than a cent from its exact part.
+pub spec fn is_fair_split(amount: Int, weights: [Nat], shares: [Cents]) -> Bool {
+  whole = weights.sum(weight => weight.value())
+  shares.size == weights.size and shares.sum() == amount and every at in 0..shares.size {
+    -whole < shares[at] * whole - amount * weights[at].value() < whole
+  }
+}
+
+// Gives the odd cents to the parts of highest rank. The split is fair whatever the ranks are.
+pub fn split_by_rank(amount: Cents, weights: [Nat], ranks: [Int]) -> List<Cents> {
+  require ranks.size == weights.size
+
+  claim is_fair_split(amount, weights, result)
+
+  parts = exact_parts(amount, weights)
+  var shares = parts.map(part => part.cents)
+  var is_short = parts.map(part => not part.remainder.is_zero())
+  var left = amount - shares.sum()
+  while left > 0 {
+    invariant shares.size == parts.size and is_short.size == parts.size
+    invariant shares.sum() + left == amount
+    invariant 0 <= left <= is_short.count(each => each)
+    invariant every at in 0..parts.size {
+      if parts[at].remainder.is_zero() {
+        shares[at] == parts[at].cents and not is_short[at]
+      } else {
+        shares[at] == parts[at].cents + (if is_short[at] { 0 } else { 1 })
+      }
+    }
+
+    next = first_in_line(is_short, ranks) else panic("there are enough parts for the odd cents")
+    shares[next] += 1
+    is_short[next] = false
+    left -= 1
+  }
+
+  shares
+}
+
+fn first_in_line(is_short: [Bool], ranks: [Int]) -> Size? {
+  claim if result is some(at) {
+    at < is_short.size and is_short[at]
+  } else {
+    not is_short.has(true)
+  }
+
+  var first: Size? = none
+  for at in 0..is_short.size {
+    if is_short[at] and not (first is some(best) and ranks[best] >= ranks[at]) { first = at }
+  }
+
+  first
+}
+
+// Some weight has to be above zero.
+pub fn exact_parts(amount: Cents, weights: [Nat]) -> List<Part> {
+  spec exact_whole = weights.sum(weight => weight.value())
+  claim result.size == weights.size
+  claim every at, part in result {
+    part.remainder.value() < exact_whole
+      and part.cents * exact_whole + part.remainder.value() == amount * weights[at].value()
+  }
+
+  claim 0
+    <= amount - result.sum(part => part.cents)
+    <= result.count(part => not part.remainder.is_zero())
+
+  whole = total(weights)
+  if whole.is_zero() { panic("an amount can't be split among nobody") }
+
+  var parts = List<Part>()
+  spec var remainders = 0
+  for at, weight in weights {
+    invariant parts.sum(part => part.cents) * exact_whole + remainders
+      == amount * weights[..at].sum(each => each.value())
+    invariant 0 <= remainders <= exact_whole * parts.count(part => not part.remainder.is_zero())
+
+    next = exact_part(amount, weight, whole)
+    spec remainders += next.remainder.value()
+    parts.push(next)
+  }
+
+  parts
+}
+
+fn exact_part(amount: Cents, weight: Nat, whole: Nat) -> Part {
+  claim result.cents * whole.value() + result.remainder.value() == amount * weight.value()
+  claim result.remainder.value() < whole.value()
+
+  division = weight.mul(Nat.from_u64(u64(amount))).div_rem(whole) else panic("the whole isn't zero")
+  cents = division.quotient.to_u64() else panic("a part is no more than the amount")
+  Part { cents: Int(cents), remainder: division.remainder }
+}
+
+pub fn total(numbers: [Nat]) -> Nat {
+  claim result.value() == numbers.sum(number => number.value())
+
+  var sum = Nat.zero()
+  for number in numbers { sum = sum.add(number) }
+  sum
+}
