@@ -101,12 +101,13 @@ pub fn exact_parts(amount: Cents, weights: [Nat]) -> List<Part> {
   parts
 }
 
-fn exact_part(amount: Cents, weight: Nat, whole: Nat) -> Part {
+// Returns `amount` times `weight` over `whole`.
+pub fn exact_part(amount: Cents, weight: Nat, whole: Nat) -> Part {
   claim result.cents * whole.value() + result.remainder.value() == amount * weight.value()
   claim result.remainder.value() < whole.value()
 
   division = weight.mul(Nat.from_u64(u64(amount))).div_rem(whole) else panic("the whole isn't zero")
-  cents = division.quotient.to_u64() else panic("a part is no more than the amount")
+  cents = division.quotient.to_u64() else panic("a part fits in Cents")
   Part { cents: Int(cents), remainder: division.remainder }
 }
 
