@@ -1,5 +1,7 @@
 // Sheets for the tests of every module.
 import ./amounts { Amount }
+import ./dead_ends
+import ./shares { Shares }
 import ./sheet { Department, Sheet }
 
 pub fn service(
@@ -50,4 +52,20 @@ pub fn Sketch.sheet(self) -> Sheet {
   }
 
   Sheet.of(departments)
+}
+
+// Adds a workshop, which uses a little of one member of each dead end.
+pub fn Sketch.without_dead_ends(self) -> Sheet {
+  var figures = @sheet().changed(:add("Outlet", :workshop))
+  found = dead_ends.find(figures.departments) else return figures
+  for group in found.groups {
+    figures = figures.changed(:set_use("Outlet", group[0], 0.01))
+  }
+
+  figures
+}
+
+pub fn issued(figures: Sheet) -> Shares {
+  :issued(found) = shares.allocate(figures) else panic("the sheet has no dead end")
+  found
 }

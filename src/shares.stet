@@ -1,0 +1,101 @@
+// Passes every cost on to the workshops, or says why it can't.
+import ./balancing
+import ./dead_ends { DeadEnds }
+import ./flows { Flows }
+import ./rounding { Cents }
+import ./sheet { Department, Sheet }
+
+pub type Shares {
+  // In order of name.
+  pub readonly departments: List<Department>,
+  // Their positions in `departments`.
+  pub readonly workshops: List<Size>,
+  pub readonly flows: Flows,
+  // For each department, the part of its cost that each workshop bears.
+  pub readonly parts: List<List<Cents>>,
+  // What each workshop finally bears, in cents.
+  pub readonly totals: List<i128>,
+}
+  // No cent is lost or made up, of any one cost or of them all.
+  claim @parts.size == @departments.size and @totals.size == @workshops.size
+  claim every at, row in @parts {
+    row.size == @totals.size and row.sum() == @departments[at].cost.units
+  }
+  claim @totals.sum() == @departments.sum(department => department.cost.units)
+  claim are_column_totals(@parts, @totals)
+
+pub type Outcome = issued(Shares) | blocked(DeadEnds)
+
+pub fn allocate(figures: Sheet) -> Outcome {
+  claim (result is :blocked(_)) == dead_ends.has_dead_end(in_name_order(figures))
+  claim if result is :issued(shares) {
+    shares.totals.sum() == figures.departments.sum(department => department.cost.units)
+  }
+
+  departments = in_name_order(figures)
+  proof permutation_sum(departments, figures.departments, department => department.cost.units)
+  allocate_in_order(departments)
+}
+
+// Listing the same departments in another order changes nothing in the outcome.
+pub proof fn order_changes_nothing(one: Sheet, other: Sheet) {
+  require is_permutation(one.departments, other.departments)
+
+  claim if allocate(one) returns first {
+    if allocate(other) returns second { identical(first, second) }
+  }
+
+  permutation_sorted(in_name_order(one), in_name_order(other), (a, b) => a.name < b.name)
+}
+
+// Ties over an odd cent are settled by position, so the positions mustn't be the user's.
+fn in_name_order(figures: Sheet) -> List<Department> {
+  claim is_permutation(result, figures.departments)
+  claim result.strictly_sorted((a, b) => a.name < b.name)
+
+  var departments = figures.departments
+  departments.sort_with((a, b) => a.name < b.name)
+  departments
+}
+
+fn allocate_in_order(take departments: List<Department>) -> Outcome {
+  claim (result is :blocked(_)) == dead_ends.has_dead_end(old departments)
+  claim if result is :issued(shares) { identical(shares.departments, old departments) }
+
+  if dead_ends.find(departments) is some(found) { return :blocked(found) }
+
+  var workshops = List<Size>()
+  for at, department in departments {
+    if department.is_workshop() { workshops.push(at) }
+  }
+
+  exact = Flows.of(departments)
+  costs = departments.map(department => Cents(department.cost.units))
+  parts = balancing.split_all(costs, exact.fractions, exact.whole)
+  totals = column_totals(parts, workshops.size)
+  :issued(Shares { departments, workshops, flows: exact, parts, totals })
+}
+
+spec fn are_column_totals(rows: [List<Cents>], totals: [i128]) -> Bool {
+  every column, total in totals { total == rows.sum(row => row.get(column) else 0) }
+}
+
+fn column_totals(rows: [List<Cents>], width: Size) -> List<i128> {
+  require rows.all(row => row.size == width)
+
+  claim result.size == width and are_column_totals(rows, result)
+  claim result.sum() == rows.sum(row => row.sum())
+
+  var totals = List.filled(width, i128(0))
+  for row in rows { add_row(edit totals, row) }
+  totals
+}
+
+fn add_row(edit totals: List<i128>, row: [Cents]) {
+  require row.size == totals.size
+
+  claim totals.size == row.size and totals.sum() == (old totals).sum() + row.sum()
+  claim every column, cents in row { totals[column] == (old totals)[column] + cents }
+
+  for column, cents in row { totals[column] += cents }
+}

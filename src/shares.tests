@@ -1,0 +1,81 @@
+import random
+import ./amounts
+import ./samples { Sketch, cooperative, issued, service, workshop }
+
+test "the circle's shares are those worked out by hand" {
+  shares = issued(cooperative())
+  expect shares.workshops.map(at => copy shares.departments[at].name) == ["Bicycles", "Foundry"]
+  expect shares.totals == [90_000, 150_000]
+}
+
+test "one dead end stops every share, until it's fixed" {
+  stuck = cooperative().changed(:add("Archive", :service("boxes")))
+  expect allocate(stuck) is :blocked(found) and found.groups == [["Archive"]]
+  expect allocate(stuck.changed(:set_use("Canteen", "Archive", 1))) is :issued(_)
+}
+
+test "an empty sheet, and one with only workshops" {
+  expect issued(Sheet.empty()).totals.is_empty()
+  expect issued(Sheet.of([workshop("B", 2), workshop("A", 1)])).totals == [100, 200]
+}
+
+test "the same workshop gets an odd cent in either order" {
+  listed = [service("S", 0.01), workshop("A", 0, [("S", 1)]), workshop("B", 0, [("S", 1)])]
+  expect issued(Sheet.of(listed.reversed())).totals == issued(Sheet.of(listed)).totals
+}
+
+test "a share can be larger than the largest cost" {
+  largest: amounts.Amount = 92233720368547758.07
+  figures = Sheet.of([service("S", largest), workshop("W", largest, [("S", largest)])])
+  expect issued(figures).totals == [i128(largest.units) * 2]
+}
+
+// The plain model: each service hands what it holds to its users, over and over. Each round here
+// doubles the number of handovers. Returns the fraction of each cost that's in each department.
+fn passed_on(departments: [Department]) -> List<List<F64>> {
+  size = departments.size
+  var held = departments.map(giver => in_proportion(departments.map(user => {
+    if giver.kind is :workshop {
+      return if user.name == giver.name { 1.0 } else { 0.0 }
+    }
+
+    F64(user.usage.get(giver.name)?.units else 0)
+  })))
+
+  for _ in 0..48 {
+    held = held.map(row => in_proportion(List.filled_by(size, to => {
+      List.filled_by(size, via => row[via] * held[via][to]).sum()
+    })))
+  }
+
+  held
+}
+
+fn in_proportion(weights: [F64]) -> List<F64> { weights.map(weight => weight / weights.sum()) }
+
+// The thousandth of a cent allows for the model's own floats.
+fn is_near(cents: F64, exact: F64) -> Bool {
+  if exact == 0.0 { cents == 0.0 } else { (cents - exact).abs() < 1.001 }
+}
+
+test "each share and each part is within a cent of the plain model's" (sketch: Sketch) {
+  shares = issued(sketch.without_dead_ends())
+  held = passed_on(shares.departments)
+  for column, end in shares.workshops {
+    var total = 0.0
+    for origin, department in shares.departments {
+      exact = F64(department.cost.units) * held[origin][end]
+      expect is_near(F64(shares.parts[origin][column]), exact)
+      total += exact
+    }
+
+    expect is_near(F64(shares.totals[column]), total)
+  }
+}
+
+test "a shuffled sheet gets the same parts" (sketch: Sketch, seed: u32) {
+  figures = sketch.without_dead_ends()
+  var shuffled = figures.departments, rng = random.new(seed)
+  rng.shuffle(edit shuffled)
+  expect issued(Sheet.of(shuffled)).parts == issued(figures).parts
+}
