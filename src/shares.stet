@@ -24,6 +24,9 @@ pub type Shares {
   claim @totals.sum() == @departments.sum(department => department.cost.units)
   claim are_column_totals(@parts, @totals)
 
+// A workshop's column is its position in `workshops`, in `totals` and in each row of `parts`.
+pub fn Shares.workshop(self, column: Size) -> read Department { @departments[@workshops[column]] }
+
 pub type Outcome = issued(Shares) | blocked(DeadEnds)
 
 pub fn allocate(figures: Sheet) -> Outcome {
