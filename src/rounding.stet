@@ -3,18 +3,8 @@ import big { Nat }
 
 pub type Cents = Int where it >= 0
 
-// An exact part of an amount, which is `cents` plus `remainder` over the sum of the weights.
+// An exact part of an amount, which is `cents` plus `remainder` over the whole that it's a part of.
 pub data Part { cents: Cents, remainder: Nat }
-
-// Splits an amount in proportion to the weights. The largest remainders get the odd cents, and the
-// earlier part wins a tie.
-pub fn split(amount: Cents, weights: [Nat]) -> List<Cents> {
-  claim is_fair_split(amount, weights, result)
-
-  parts = exact_parts(amount, weights)
-  ranks = parts.map(part => parts.count(other => other.remainder.compare(part.remainder) < 0))
-  split_by_rank(amount, weights, ranks)
-}
 
 // The shares add up to the amount, and each is less than a cent from its exact part.
 pub spec fn is_fair_split(amount: Int, weights: [Nat], shares: [Cents]) -> Bool {
@@ -24,13 +14,35 @@ pub spec fn is_fair_split(amount: Int, weights: [Nat], shares: [Cents]) -> Bool 
   }
 }
 
-// Gives the odd cents to the parts of highest rank. The split is fair whatever the ranks are.
+// Splits an amount in proportion to the weights, and gives the odd cents to the parts of highest
+// rank. The split is fair whatever the ranks are.
 pub fn split_by_rank(amount: Cents, weights: [Nat], ranks: [Int]) -> List<Cents> {
   require ranks.size == weights.size
 
   claim is_fair_split(amount, weights, result)
 
-  parts = exact_parts(amount, weights)
+  round_by_rank(amount, exact_parts(amount, weights), ranks)
+}
+
+// Rounds parts whose exact sum is less than a cent from the amount, so that they add up to it. The
+// largest remainders get the odd cents, and the earlier part wins a tie.
+pub fn round_to(amount: Cents, parts: [Part]) -> List<Cents> {
+  claim result.size == parts.size and result.sum() == amount
+
+  ranks = parts.map(part => parts.count(other => other.remainder.compare(part.remainder) < 0))
+  round_by_rank(amount, parts, ranks)
+}
+
+fn round_by_rank(amount: Cents, parts: [Part], ranks: [Int]) -> List<Cents> {
+  require 0
+    <= amount - parts.sum(part => part.cents)
+    <= parts.count(part => not part.remainder.is_zero())
+
+  claim result.size == parts.size and result.sum() == amount
+  claim every at, part in parts {
+    result[at] == part.cents or (result[at] == part.cents + 1 and not part.remainder.is_zero())
+  }
+
   var shares = parts.map(part => part.cents)
   var is_short = parts.map(part => not part.remainder.is_zero())
   var left = amount - shares.sum()

@@ -1,5 +1,5 @@
 fn split_small(amount: Cents, weights: [u64]) -> List<Cents> {
-  split(amount, weights.map(weight => Nat.from_u64(weight)))
+  round_to(amount, exact_parts(amount, weights.map(weight => Nat.from_u64(weight))))
 }
 
 test "the largest remainders get the odd cents" {

@@ -1,7 +1,7 @@
 // Traces a cost from the department that spent it to a workshop. A circle makes the routes endless,
 // so a route may be left open, and then stands for every way onward from its last stop.
 import big { Nat }
-import ./rounding { Cents }
+import ./rounding { Cents, Part }
 import ./shares { Shares }
 
 // `stops` are positions in the Shares' departments, and begin where the money was spent.
@@ -54,15 +54,25 @@ fn Route.has_circled(self) -> Bool { @stops[..@stops.size - 1].has(@last_stop())
 fn onward(issued: Shares, column: Size, route: Route) -> List<Route> {
   claim result.sum(longer => longer.cents) == route.cents
 
-  var users = List<Size>(), weights = List<Nat>()
-  for user in 0..issued.departments.size {
-    weight = pull(issued, column, route.last_stop(), user)
-    if weight.is_zero() { continue }
-    users.push(user)
-    weights.push(weight)
+  // The fraction of the cost that gets to the last stop, divided by all the use of that stop.
+  var numerator = Nat.from_u64(1), denominator = issued.flows.whole
+  for step, stop in route.stops {
+    given = use_by_others(issued, stop)
+    denominator = denominator.mul(rounding.total(given))
+    if route.stops.get(step + 1) is some(next) { numerator = numerator.mul(given[next]) }
   }
 
-  amounts = rounding.split(route.cents, weights)
+  // Each part is worked out from the cost itself, so that rounding doesn't build up along a route.
+  cost = issued.departments[route.stops[0]].cost.units
+  var users = List<Size>(), parts = List<Part>()
+  for user, used in use_by_others(issued, route.last_stop()) {
+    weight = numerator.mul(used).mul(issued.flows.fractions[user][column])
+    if weight.is_zero() { continue }
+    users.push(user)
+    parts.push(rounding.exact_part(cost, weight, denominator))
+  }
+
+  amounts = rounding.round_to(route.cents, parts)
   var found = List<Route>()
   for at, cents in amounts {
     invariant found.sum(longer => longer.cents) == amounts[..at].sum()
@@ -76,10 +86,12 @@ fn onward(issued: Shares, column: Size, route: Route) -> List<Route> {
   found
 }
 
-// In proportion to how much of the service's cost reaches the workshop by way of this user. What a
-// service uses of itself goes nowhere, so that isn't a stop.
-fn pull(issued: Shares, column: Size, service: Size, user: Size) -> Nat {
-  if user == service { return Nat.zero() }
-  used = issued.departments[user].use_of(issued.departments[service])
-  issued.flows.fractions[user][column].mul(Nat.from_u64(u64(used.units)))
+// How much of a service each department uses. What it uses of itself goes nowhere, so that isn't a
+// stop on any route.
+fn use_by_others(issued: Shares, service: Size) -> List<Nat> {
+  var used = issued.departments.map(
+    user => Nat.from_u64(u64(user.use_of(issued.departments[service]).units))
+  )
+  used[service] = Nat.zero()
+  used
 }

@@ -25,6 +25,12 @@ test "a route is left open where it comes full circle, and can be followed from 
   ]
 }
 
+test "a route that carries a round sum shows it, though its source was rounded down" {
+  issued = samples.issued(cooperative())
+  routes = from_origin(issued, foundry_column, canteen)
+  expect described(issued, routes).has("Canteen → Repairs → Foundry: 12500")
+}
+
 test "a cost that never reaches a workshop has no route to it" {
   issued =
     samples.issued(Sheet.of([workshop("A", 0, [("S", 1)]), workshop("B", 0), service("S", 5)]))
@@ -48,8 +54,8 @@ test "a route follows real use, and carries what those uses hand on" (sketch: Sk
 
         if route.is_open(issued) { continue }
 
-        // It's rounded once at each stop.
-        expect (F64(route.cents) - exact).abs() < F64(route.stops.size)
+        // The thousandth of a cent allows for this test's own floats.
+        expect (F64(route.cents) - exact).abs() < 1.001
         expect route.last_stop() == end
       }
     }
