@@ -18,7 +18,9 @@ pub fn parse(typed: Str) -> Amount? {
 }
 
 // Writes cents as "1 234.50". A total can be larger than any one Amount.
-pub fn money(cents: i128) -> Text { fixed_point("{cents}", 2) }
+pub fn money(cents: i128) -> Text {
+  if cents < 0 { "-" + fixed_point("{-cents}", 2) } else { fixed_point("{cents}", 2) }
+}
 
 // Writes hundredths with only the places that they need, as in "1 200" or "7.5".
 pub fn quantity(hundredths: i128) -> Text {

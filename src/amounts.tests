@@ -15,6 +15,7 @@ test "an amount that's too large to hold is refused" {
 
 test "money has two places, and a quantity has those it needs" {
   expect [0, 5, 100_000].map(cents => money(cents)) == ["0.00", "0.05", "1 000.00"]
+  expect money(-1) == "-0.01"
   expect [0, 725, 750, 120_000].map(each => quantity(each)) == ["0", "7.25", "7.5", "1 200"]
 }
 

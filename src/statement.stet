@@ -1,0 +1,157 @@
+// What a workshop's members are told. The screen and the printed page show the same lines.
+import big { Integer }
+import unicode
+import unicode/wrapping
+import ./amounts
+import ./rounding { Cents }
+import ./routes { Route }
+import ./shares { Shares }
+import ./sheet
+
+const page_width = 78
+
+// One department's spending, and the routes by which part of it reaches the workshop.
+data Source { origin: Size, cents: Cents, routes: List<Route> }
+
+pub type Statement { pub readonly column: Size, pub readonly total: i128, sources: List<Source> }
+  // The routes add up to their source, and the sources add up to the share.
+  claim every source in @sources { source.routes.sum(route => route.cents) == source.cents }
+  claim @sources.sum(source => source.cents) == @total
+
+pub data RouteId { source: Size, route: Size }
+
+// A route has an id if it's open.
+pub type Role = heading | item | route(RouteId?) | total
+pub data Line { role: Role, text: Text, cents: i128? = none }
+
+pub fn Statement.of(issued: Shares, column: Size) -> Statement {
+  require column < issued.totals.size
+
+  claim result.total == issued.totals[column]
+
+  var sources = List<Source>()
+  for origin, row in issued.parts {
+    invariant sources.sum(source => source.cents)
+      == issued.parts[..origin].sum(each => each.get(column) else 0)
+
+    if row[column] == 0 { continue }
+    found = routes.from_origin(issued, column, origin)
+    sources.push(Source { origin, cents: row[column], routes: found })
+  }
+
+  sources.sort_by(source => -source.cents)
+  Statement { column, total: issued.totals[column], sources }
+}
+
+// Takes an open route one stop further.
+pub fn Statement.follow(edit self, issued: Shares, id: RouteId) {
+  claim @total == old @total
+
+  routes.follow(issued, @column, edit @sources[id.source].routes, id.route)
+}
+
+pub fn Statement.headline(self, issued: Shares) -> Text {
+  spent = amounts.money(sheet.total_cost(issued.departments))
+  "{issued.workshop(@column).name} bears {amounts.money(@total)} € of the {spent} € that was spent."
+}
+
+pub fn Statement.lines(self, issued: Shares) -> List<Line> {
+  total = Line { role: :total, text: "Final share", cents: @total }
+  var lines: List<Line> = [Line { role: :heading, text: "What it used" }]
+  lines.append(@charges(issued))
+  lines.push(total)
+  lines.push(Line { role: :item, text: "" })
+  lines.push(Line { role: :heading, text: "Who first spent the money, and how it got here" })
+  for at in 0..@sources.size { lines.append(@source_lines(issued, at)) }
+  lines.push(total)
+  lines
+}
+
+// Every workshop's statement, each on a page of its own.
+pub fn print_all(issued: Shares) -> Text {
+  List
+    .filled_by(issued.totals.size, column => Statement.of(issued, column).page(issued))
+    .join("\x0c")
+}
+
+// Lays the line out in rows of this width. A route's amount is set in from the right, since it's a
+// part of the amount above it.
+pub fn Line.rows(self, width: Int) -> List<Text> {
+  (indent, inset) = match @role {
+    :heading => (0, 0)
+    :item | :total => (2, 0)
+    :route(_) => (4, 12)
+  }
+
+  amount = amounts.money(@cents else return [@text])
+  room = max(width - indent - inset - amount.size - 2, 1)
+  var rows = wrapping.at_spaces(@text, F64(room), word => F64(unicode.display_width(word)))
+  last = if rows.last() is some(row) and unicode.display_width(row) <= room {
+    rows.pop()
+  } else {
+    none
+  }
+
+  rows.push("{unicode.pad_end(last else "", room)}  {amount}")
+  rows.map(row => " ".repeat(indent) + row)
+}
+
+// What a service charges for one unit, in euros, to the nearest four places.
+pub fn rate(issued: Shares, service: Size) -> Text {
+  amounts.fixed_point(price(issued, service, 10_000).decimal(), 4)
+}
+
+// What a service charges for so many hundredths of its unit, to the nearest cent.
+fn price(issued: Shares, service: Size, hundredths: Int) -> Integer {
+  scaled = issued.flows.rates[service].to_integer().mul_int(hundredths)
+  scaled.div_rounded(issued.flows.whole.to_integer(), :half_up) else panic("the whole isn't zero")
+}
+
+fn Statement.page(self, issued: Shares) -> Text {
+  rows = @lines(issued).flat_map(line => line.rows(page_width))
+  "{@headline(issued)}\n\n{rows.join("\n")}\n\n"
+}
+
+// The share as a bill: the workshop's own costs, and its use of each service at that one's rate.
+fn Statement.charges(self, issued: Shares) -> List<Line> {
+  workshop = issued.workshop(@column)
+  var billed = i128(workshop.cost.units)
+  var lines: List<Line> = [Line { role: :item, text: "Its own costs", cents: billed }]
+  for at, service in issued.departments {
+    used = workshop.use_of(service).units
+    if service.kind is :service(unit) and used > 0 {
+      text = "{service.name}: {amounts.quantity(used)} {unit} at {rate(issued, at)}"
+      cents = price(issued, at, used).to_i128() else panic("a charge is within the total cost")
+      lines.push(Line { role: :item, text, cents })
+      billed += cents
+    }
+  }
+
+  if billed != @total {
+    lines.push(Line { role: :item, text: "Rounding", cents: @total - billed })
+  }
+
+  lines
+}
+
+fn Statement.source_lines(self, issued: Shares, at: Size) -> List<Line> {
+  source = @sources[at]
+  spender = issued.departments[source.origin]
+  cents = i128(source.cents)
+  if spender.is_workshop() {
+    return [Line { role: :item, text: "{spender.name} itself", cents }]
+  }
+
+  text = "{spender.name}, which spent {amounts.money(spender.cost.units)}"
+  var lines: List<Line> = [Line { role: :item, text, cents }]
+  for place, route in source.routes {
+    id = if route.is_open(issued) { some(RouteId { source: at, route: place }) } else { none }
+    lines.push(Line {
+      role: :route(id),
+      text: route.describe(issued, @column),
+      cents: i128(route.cents),
+    })
+  }
+
+  lines
+}
