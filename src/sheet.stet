@@ -1,4 +1,5 @@
 // The figures that the finance team enters, and the changes that it can make to them.
+import json { Json }
 import unicode
 import ./amounts { Amount }
 
@@ -8,6 +9,7 @@ pub type Kind = workshop | service(unit: Text)
 
 // `usage` is how much this department used of each service, by that service's name.
 pub data Department { name: Text, kind: Kind, cost: Amount = 0, usage: Map<Text, Amount> = Map() }
+pub Department is Json
 
 pub fn Department.is_workshop(self) -> Bool { @kind is :workshop }
 

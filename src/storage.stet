@@ -1,0 +1,52 @@
+// Keeps the sheet in a JSON file, which several people may have open.
+import io
+import json { Json }
+import ./sheet { Change, Department, Sheet }
+
+// The screen is frozen while a save waits for another one.
+const longest_wait = 3s
+
+data Saved { departments: List<Department> }
+Saved is Json { is_saved = true }
+
+pub data Refusal { message: Text }
+
+// Returns none if there's no such file.
+pub fn load(path: Path) -> Sheet? {
+  contents = io.read(path) catch e {
+    if e.reason is :missing { return none }
+    fail Refusal { message: "Can't read {e.unquoted()}" }
+  }
+
+  decode(contents)
+}
+
+// Makes the change to what the file holds now, so that a colleague's changes are kept, and returns
+// the result once it's saved. If there's no file, it starts from `shown`.
+pub fn apply(path: Path, shown: Sheet, change: Change) -> Sheet {
+  var changed = Sheet.empty()
+  io.update(path, wait: longest_wait, contents => {
+    current = if contents is some(bytes) { decode(bytes) } else { shown }
+    changed = current.changed(change) catch problem { fail Refusal { message: problem.message() } }
+    encode(changed)
+  }) catch io.Error(e) {
+    fail Refusal { message: "Can't save {e.unquoted()}" }
+  }
+
+  changed
+}
+
+fn encode(figures: Sheet) -> List<u8> {
+  concat([json.pretty(json.encode(Saved { departments: figures.departments })), "\n"])
+}
+
+fn decode(contents: [u8]) -> Sheet {
+  Sheet.of(json.decode_saved<Saved>(contents).departments) catch e {
+    reason: Text = match e {
+      json.Error(problem) => "{problem}"
+      sheet.Problem(problem) => problem.message()
+    }
+
+    fail Refusal { message: "The file isn't a valid table: {reason}" }
+  }
+}
