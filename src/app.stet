@@ -1,11 +1,60 @@
 // The state of the interface, and what the user can do to it.
 import ./grid { Grid }
-import ./sheet { Sheet }
+import ./prompt { Prompt }
+import ./sheet { Change, Sheet }
 import ./storage
 
-pub data App { file: Path, table: Grid }
+pub type Dialog = asking(Prompt) | removing(name: Text)
+
+pub data App { file: Path, table: Grid, dialog: Dialog? = none, notice: Text = "" }
 
 pub fn App.open(take file: Path) -> App {
   figures = storage.load(file) else Sheet.empty()
   App { file, table: Grid.of(figures) }
+}
+
+pub fn App.ask(edit self, take question: Prompt) { @dialog = :asking(question) }
+
+pub fn App.edit_cell(edit self) { @ask(Prompt.for_cell(@table) else return) }
+
+// As in a spreadsheet, a digit begins a new number in the cell.
+pub fn App.type_digit(edit self, digit: Char) {
+  if @table.columns[@table.column].holds_words() { return }
+  var question = Prompt.for_cell(@table) else return
+  question.typed.push_char(digit)
+  @ask(question)
+}
+
+// The question stays open until its change has been saved.
+pub fn App.submit(edit self, take question: Prompt) {
+  @dialog = none
+  match question.answer(@table.figures) {
+    :unchanged => {}
+    :next(following) => @ask(following)
+    :refused(message) => @ask_again(question, message)
+    :change(change) => @save(change) catch refusal { @ask_again(question, refusal.message) }
+  }
+}
+
+pub fn App.ask_to_remove(edit self) { @dialog = :removing(@table.selected()?.name else return) }
+
+pub fn App.remove(edit self, name: Str) {
+  @dialog = none
+  @save(:remove(name)) catch refusal { @notice = refusal.message }
+}
+
+pub fn App.move_department(edit self, down: Int) {
+  moved = @table.selected() else return
+  neighbor = @table.figures.departments.get(@table.row + down) else return
+  @save(:swap(moved.name, neighbor.name)) catch refusal { @notice = refusal.message }
+}
+
+fn App.ask_again(edit self, take question: Prompt, problem: Str) {
+  question.problem = problem
+  @ask(question)
+}
+
+fn App.save(edit self, change: Change) {
+  @table.update(storage.apply(@file, @table.figures, change))
+  if change is :add(name, _) | :rename(_, name) { @table.select(name) }
 }

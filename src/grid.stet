@@ -6,6 +6,8 @@ import ./sheet { Department, Sheet }
 // `use_of` holds the service's row.
 pub type Column = department | unit | cost | use_of(Size)
 
+pub fn Column.holds_words(self) -> Bool { self is :department | :unit }
+
 pub type Grid {
   pub readonly figures: Sheet,
   pub readonly dead_ends: DeadEnds?,
@@ -21,6 +23,26 @@ pub fn Grid.of(take figures: Sheet) -> Grid {
   }
 
   Grid { dead_ends: dead_ends.find(figures.departments), figures, columns }
+}
+
+// Rows and columns may have moved, so the cursor finds its department and its service by name.
+pub fn Grid.update(edit self, take figures: Sheet) {
+  var updated = Grid.of(figures)
+  updated.move(@row, @column)
+  if @selected() is some(department) { updated.select(department.name) }
+  heading = @heading(@columns[@column])
+  if updated.columns.find_where(column => updated.heading(column) == heading) is some(at) {
+    updated.column = at
+  }
+
+  self = updated
+}
+
+// The cursor stays where it is if there's no such department.
+pub fn Grid.select(edit self, name: Str) {
+  if @figures.departments.find_where(department => department.name == name) is some(at) {
+    @row = at
+  }
 }
 
 // The cursor stops at the edges.

@@ -57,7 +57,7 @@ fn width(table: Grid, at: Size) -> Int {
   }
 
   widest = max(widest, unicode.display_width(table.total(column)))
-  if holds_words(column) { min(widest, widest_label) } else { widest }
+  if column.holds_words() { min(widest, widest_label) } else { widest }
 }
 
 fn draw_column(edit frame: Frame, table: Grid, at: Size, left: Int, first: Size, end: Size) {
@@ -90,11 +90,9 @@ fn cell_style(table: Grid, row: Size, column: Size) -> Style {
 }
 
 fn aligned(text: Str, column: Column, room: Int) -> Text {
-  if holds_words(column) {
+  if column.holds_words() {
     unicode.fit(text, room)
   } else {
     unicode.pad_start(unicode.truncate(text, room), room)
   }
 }
-
-fn holds_words(column: Column) -> Bool { column is :department | :unit }

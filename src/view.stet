@@ -4,11 +4,18 @@ import extra/tui { Style }
 import ./app { App }
 import ./grid { Grid }
 import ./grid_view
+import ./prompt { Prompt }
 
 const page_rows = 10
 const warning = Style { color: :red }
 
 pub fn show(edit state: App) {
+  // A notice stays until the next key.
+  ui.intercept_keys(_ => {
+    state.notice.clear()
+    false
+  })
+
   ui.column(height: :fill, padding: (1, 0), () => {
     ui.row(gap: 2, () => {
       ui.label("Departments Serving Each Other", style: Style { bold: true })
@@ -18,15 +25,32 @@ pub fn show(edit state: App) {
     ui.label("")
     table_screen(edit state)
     if ui.is_pressed(:char('q'), help: "quit") { ui.quit() }
+    if not state.notice.is_empty() { ui.text(state.notice, style: Style { color: :yellow }) }
     ui.key_help()
   })
+
+  match state.dialog else return {
+    :asking(question) => question_dialog(edit state, question)
+    :removing(name) => removal_dialog(edit state, name)
+  }
 }
 
 fn table_screen(edit state: App) {
-  ui.canvas((edit frame) => grid_view.draw(edit frame, state.table))
-  ui.label(state.table.caption())
-  dead_end_banner(state.table)
-  cursor_keys(edit state.table)
+  if state.table.figures.departments.is_empty() {
+    ui.text(
+      "The table is empty. Press d to add a department that serves others, such as the canteen, or w to add a workshop that sells goods."
+    )
+    ui.spacer()
+  } else {
+    ui.canvas((edit frame) => grid_view.draw(edit frame, state.table))
+    dead_end_banner(state.table)
+    ui.label(state.table.caption())
+    cursor_keys(edit state.table)
+    editing_keys(edit state)
+  }
+
+  if ui.is_pressed(:char('d'), help: "add department") { state.ask(Prompt.for_service()) }
+  if ui.is_pressed(:char('w'), help: "add workshop") { state.ask(Prompt.for_workshop()) }
 }
 
 fn dead_end_banner(table: Grid) {
@@ -45,4 +69,39 @@ fn cursor_keys(edit table: Grid) {
   if ui.is_pressed(:page_down) { table.move(page_rows, 0) }
   if ui.is_pressed(:home) { table.move(0, -table.columns.size) }
   if ui.is_pressed(:end) { table.move(0, table.columns.size) }
+}
+
+fn editing_keys(edit state: App) {
+  if ui.is_pressed(:enter, help: "edit") { state.edit_cell() }
+  for digit in "0123456789".chars {
+    if ui.is_pressed(:char(digit)) { state.type_digit(digit) }
+  }
+
+  if ui.is_pressed(:char('<'), help: "move up") { state.move_department(-1) }
+  if ui.is_pressed(:char('>'), help: "move down") { state.move_department(1) }
+  if ui.is_pressed(:char('x'), help: "remove") { state.ask_to_remove() }
+}
+
+fn question_dialog(edit state: App, take question: Prompt) {
+  ui.dialog("ask {question.title}", "", width: :fixed(60), () => {
+    ui.text(question.title, style: Style { bold: true })
+    is_submitted = ui.text_input("answer", edit question.typed, placeholder: question.hint)
+    state.ask(question)
+    ui.text(question.problem, style: warning)
+    if is_submitted { state.submit(question) }
+    cancel_key(edit state)
+  })
+}
+
+fn removal_dialog(edit state: App, name: Str) {
+  ui.dialog("remove", "", () => {
+    ui.text("Remove {name}, with its cost and all of its figures?")
+    if ui.is_pressed(:char('y'), help: "remove") { state.remove(name) }
+    cancel_key(edit state)
+  })
+}
+
+fn cancel_key(edit state: App) {
+  if ui.is_pressed(:escape, help: "cancel") { state.dialog = none }
+  ui.key_help()
 }

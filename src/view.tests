@@ -2,9 +2,12 @@
 import system { FakeDisk, FakeLog }
 import ./samples { cooperative, service, workshop }
 import ./sheet { Sheet }
+import ./storage
 
 const down = "\x1b[B"
 const right = "\x1b[C"
+const escape = "\x1b"
+const clear = "\x15"
 const end = "\x1b[F"
 
 with Fs, Disk, FileInfo, FileControl = FakeDisk.new(), Log = FakeLog.new()
@@ -47,4 +50,58 @@ test "a large table scrolls both ways, and keeps its names in view" {
   screen = desk.press(down.repeat(50) + end)
   expect screen.contains("← more") and screen.contains("to 40 of 40") and screen.contains("S39 ·")
   expect ui.highlighted_text(desk.frame()).trim() == "7"
+}
+
+test "a table is typed in from nothing, and each figure is saved" {
+  var desk = Desk(Sheet.empty())
+  expect desk.press("").contains("The table is empty")
+  _ = desk.press("dCanteen\rmeals\r{right}{right}1200,5\rwFoundry\r{right}30\r")
+  expect storage.load("costs.json") == Sheet.of([
+    service("Canteen", 1200.50, unit: "meals"),
+    workshop("Foundry", 0, [("Canteen", 30)]),
+  ])
+}
+
+test "a name and a unit are amended" {
+  var desk = Desk(cooperative())
+  expect desk.press("\r{clear}Jantokia\r{right}\r served\r")
+    .contains("Jantokia meals served 500.00")
+}
+
+test "a bad answer is refused with its reason, and Escape or no answer changes nothing" {
+  var desk = Desk(cooperative())
+  expect desk.press("dfoundry\r").contains("The name foundry is taken.")
+  expect desk.press("{escape}{right}{right}1.000\r").contains("Type a number")
+  _ = desk.press("{escape}\r\r")
+  expect desk.state.dialog is none and desk.state.table.figures == cooperative()
+}
+
+test "removing asks first" {
+  var desk = Desk(cooperative())
+  expect desk.press("x").contains("Remove Canteen")
+  expect desk.press(escape).contains("Canteen")
+  expect not desk.press("xy").contains("Canteen")
+}
+
+test "the cursor stays on its cell when a department moves" {
+  var desk = Desk(cooperative())
+  expect desk.press("{down}{right}{right}{right}<<")
+    .contains("The meals that Repairs got from Canteen")
+  expect desk.state.table.row == 0
+}
+
+test "a figure that can't be saved isn't shown as entered, and can be tried again" {
+  var desk = Desk(cooperative())
+  Fs.free_bytes = 0
+  expect desk.press("{right}{right}77\r").contains("Can't save")
+  expect desk.state.table.figures == cooperative()
+  Fs.free_bytes = 1 << 20
+  expect desk.press("\r").contains("Canteen meals 77.00")
+}
+
+test "colleagues see each other's figures when they next save" {
+  var ane = Desk(cooperative()), jon = Desk(cooperative())
+  _ = ane.press("{right}{right}11\r")
+  screen = jon.press("{down}{right}{right}22\r")
+  expect screen.contains("Canteen meals 11.00") and screen.contains("Repairs hours 22.00")
 }
