@@ -1,12 +1,21 @@
 // The state of the interface, and what the user can do to it.
 import ./grid { Grid }
 import ./prompt { Prompt }
+import ./results { Results }
+import ./shares { Shares }
 import ./sheet { Change, Sheet }
-import ./storage
+import ./storage { Refusal }
 
 pub type Dialog = asking(Prompt) | removing(name: Text)
 
-pub data App { file: Path, table: Grid, dialog: Dialog? = none, notice: Text = "" }
+// The table is hidden while there are `results`, so they can't outlast a change to it.
+pub data App {
+  file: Path,
+  table: Grid,
+  results: Results? = none,
+  dialog: Dialog? = none,
+  notice: Text = "",
+}
 
 pub fn App.open(take file: Path) -> App {
   figures = storage.load(file) else Sheet.empty()
@@ -47,6 +56,26 @@ pub fn App.move_department(edit self, down: Int) {
   moved = @table.selected() else return
   neighbor = @table.figures.departments.get(@table.row + down) else return
   @save(:swap(moved.name, neighbor.name)) catch refusal { @notice = refusal.message }
+}
+
+pub fn App.show_shares(edit self) {
+  _ = @issue() catch refusal { return @notice.add(refusal.message) }
+}
+
+// Reads the file again first, since a colleague may have changed it.
+fn App.issue(edit self) -> Shares {
+  @results = none
+  if storage.load(@file) is some(latest) { @table.update(latest) }
+  if @table.figures.departments.is_empty() {
+    fail Refusal { message: "There's nothing to share yet." }
+  }
+
+  :issued(issued) = shares.allocate(@table.figures) else fail Refusal {
+    message: "No shares are issued until each dead end is used by somebody outside it.",
+  }
+
+  @results = Results.of(issued)
+  issued
 }
 
 fn App.ask_again(edit self, take question: Prompt, problem: Str) {

@@ -59,7 +59,7 @@ pub fn Grid.heading(self, column: Column) -> (Text, Text) {
     :department => ("Name", "")
     :unit => ("Serves in", "")
     :cost => ("Own cost", "€")
-    :use_of(service) => (@figures.departments[service].name, "{@cell(service, :unit)} used")
+    :use_of(service) => (@figures.departments[service].name, @cell(service, :unit))
   }
 }
 

@@ -23,7 +23,12 @@ pub fn show(edit state: App) {
     })
 
     ui.label("")
-    table_screen(edit state)
+    if edit state.results is some(results) {
+      if results.show() { state.results = none }
+    } else {
+      table_screen(edit state)
+    }
+
     if ui.is_pressed(:char('q'), help: "quit") { ui.quit() }
     if not state.notice.is_empty() { ui.text(state.notice, style: Style { color: :yellow }) }
     ui.key_help()
@@ -51,6 +56,7 @@ fn table_screen(edit state: App) {
 
   if ui.is_pressed(:char('d'), help: "add department") { state.ask(Prompt.for_service()) }
   if ui.is_pressed(:char('w'), help: "add workshop") { state.ask(Prompt.for_workshop()) }
+  if ui.is_pressed(:char('s'), help: "shares") { state.show_shares() }
 }
 
 fn dead_end_banner(table: Grid) {

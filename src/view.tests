@@ -105,3 +105,42 @@ test "colleagues see each other's figures when they next save" {
   screen = jon.press("{down}{right}{right}22\r")
   expect screen.contains("Canteen meals 11.00") and screen.contains("Repairs hours 22.00")
 }
+
+test "s shows the shares and the rates" {
+  var desk = Desk(cooperative())
+  screen = desk.press("s")
+  expect screen.contains("Bicycles 0.00 900.00 900.00")
+  expect screen.contains("Foundry 100.00 1 400.00 1 500.00")
+  expect screen.contains("Total 100.00 2 300.00 2 400.00")
+  expect screen.contains("Canteen meals 4.0000 € each")
+}
+
+test "a statement is opened, one of its routes is followed, and Escape leads back" {
+  var desk = Desk(cooperative())
+  expect desk.press("s{down}\r").contains("Foundry bears 1 500.00 €")
+  expect desk.press("{down.repeat(10)}\r")
+    .contains("Repairs → Computers → Canteen → Repairs → Foundry 87.50")
+  expect desk.press(escape).contains("Passed on")
+  expect desk.press(escape).contains("Serves in")
+}
+
+test "no shares are shown until a dead end is fixed" {
+  var desk = Desk(cooperative())
+  screen = desk.press("dArchive\rboxes\rs")
+  expect screen.contains("no other department uses Archive")
+    and screen.contains("No shares are issued")
+  expect not screen.contains("Final share")
+  fixed = desk.press("\x1b[A{end}3\rs")
+  expect fixed.contains("Final share") and not fixed.contains("No shares")
+}
+
+test "any keys can be pressed, on a screen of any size" (choices: [u8; 40], width: u8, height: u8) {
+  var desk = Desk(cooperative(), (width % 100, height % 30))
+  for choice in choices {
+    _ = desk.frame()
+    events = desk.session.active_events().filter(event => event is not :key(:char('q'), _))
+    desk.session.send_event(events[choice % events.size])
+    expect desk.state.table.figures == (storage.load("costs.json") else cooperative())
+    expect desk.state.results is none or desk.state.table.dead_ends is none
+  }
+}

@@ -1,0 +1,113 @@
+// The screens that show the workshops' shares, and one workshop's statement.
+import unicode
+import extra/term_ui as ui
+import extra/tui { Style }
+import ./amounts
+import ./shares { Shares }
+import ./sheet
+import ./statement { Role, Statement }
+
+const bar_width = 12
+
+// The state is copied at each key, so the large parts are frozen.
+pub type Results { issued: Frozen<Shares>, column: Size = 0, opened: Opened? = none }
+
+data Opened { statement: Frozen<Statement>, lines: Frozen<List<statement.Line>>, selected: Size }
+
+pub fn Results.of(take issued: Shares) -> Results { Results { issued: Frozen.of(issued) } }
+
+// Returns true when the user asks to go back to the table.
+pub fn Results.show(edit self) -> Bool {
+  if edit @opened is some(opened) {
+    opened.show(@issued.value)
+    if ui.is_pressed(:escape, help: "shares") { @opened = none }
+    return false
+  }
+
+  @share_list()
+  rate_list(@issued.value)
+  if ui.is_pressed(:enter, help: "statement") {
+    @opened = Opened.of(@issued.value, Statement.of(@issued.value, @column), 0)
+  }
+
+  ui.is_pressed(:escape, help: "table")
+}
+
+fn Results.share_list(edit self) {
+  issued = @issued.value
+  spent = sheet.total_cost(issued.departments)
+  var cells: List<List<Text>> = [["Workshop", "Own cost €", "Passed on €", "Final share €"]]
+  var all_own: i128 = 0
+  for column, total in issued.totals {
+    workshop = issued.workshop(column)
+    cells.push(share_cells(workshop.name, workshop.cost.units, total))
+    all_own += workshop.cost.units
+  }
+
+  cells.push(share_cells("Total", all_own, issued.totals.sum()))
+  text = unicode.format_table(cells, [:left, :right, :right, :right])
+  rows = text.lines()
+  count = issued.totals.size
+  ui.label(rows[0], style: Style { bold: true })
+  ui.autofocus("shares")
+  @column = ui.list("shares", count, @column, height: :fixed(min(count, 10)), column => {
+    ui.label("{rows[column + 1]}  {bar(issued.totals[column], spent)}")
+  })
+
+  ui.label(rows[count + 1], style: Style { bold: true })
+  ui.label("The original costs were {amounts.money(spent)} €.", style: Style { dim: true })
+  ui.label("")
+}
+
+fn share_cells(name: Str, own: i128, total: i128) -> List<Text> {
+  [unicode.truncate(name, 24), amounts.money(own), amounts.money(total - own), amounts.money(total)]
+}
+
+fn bar(share: i128, spent: i128) -> Text {
+  if share == 0 { "" } else { "■".repeat(Int((share * bar_width + spent - 1) / spent)) }
+}
+
+fn rate_list(issued: Shares) {
+  var cells = List<List<Text>>()
+  for at, service in issued.departments {
+    if service.kind is :service(unit) {
+      cells.push([unicode.truncate(service.name, 24), unit, "{statement.rate(issued, at)} € each"])
+    }
+  }
+
+  if cells.is_empty() { return ui.spacer() }
+  text = unicode.format_table(cells, [:left, :left, :right])
+  rows = text.lines()
+  ui.label("Rates, with the circular charges included", style: Style { bold: true })
+  ui.scroll_list("rates", rows.size, at => ui.label(rows[at]))
+}
+
+fn Opened.of(issued: Shares, take shown: Statement, selected: Size) -> Opened {
+  Opened { lines: Frozen.of(shown.lines(issued)), statement: Frozen.of(shown), selected }
+}
+
+fn Opened.show(edit self, issued: Shares) {
+  ui.text(@statement.headline(issued), style: Style { bold: true })
+  ui.label("")
+  lines = @lines.value
+  ui.with_size((width, _) => {
+    @selected = ui.list("statement", lines.size, @selected, at => {
+      // The last two columns are left for the scrollbar.
+      for row in lines[at].rows(width - 2) { ui.label(row, style: line_style(lines[at].role)) }
+    })
+  })
+
+  if lines[@selected].role is :route(some(id))
+      and ui.is_pressed(:enter, help: "follow this route") {
+    var followed = @statement.value
+    followed.follow(issued, id)
+    self = Opened.of(issued, followed, @selected)
+  }
+}
+
+table line_style(role: Role) -> Style {
+  :heading  => Style { color: :cyan, bold: true }
+  :item     => Style {}
+  :route(_) => Style { dim: true }
+  :total    => Style { bold: true }
+}
