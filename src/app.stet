@@ -4,22 +4,24 @@ import ./prompt { Prompt }
 import ./results { Results }
 import ./shares { Shares }
 import ./sheet { Change, Sheet }
+import ./statement
 import ./storage { Refusal }
 
-pub type Dialog = asking(Prompt) | removing(name: Text)
+pub type Dialog = asking(Prompt) | removing(name: Text) | printing
 
 // The table is hidden while there are `results`, so they can't outlast a change to it.
 pub data App {
   file: Path,
+  statements_file: Path,
   table: Grid,
   results: Results? = none,
   dialog: Dialog? = none,
   notice: Text = "",
 }
 
-pub fn App.open(take file: Path) -> App {
+pub fn App.open(take file: Path, take statements_file: Path) -> App {
   figures = storage.load(file) else Sheet.empty()
-  App { file, table: Grid.of(figures) }
+  App { file, statements_file, table: Grid.of(figures) }
 }
 
 pub fn App.ask(edit self, take question: Prompt) { @dialog = :asking(question) }
@@ -60,6 +62,17 @@ pub fn App.move_department(edit self, down: Int) {
 
 pub fn App.show_shares(edit self) {
   _ = @issue() catch refusal { return @notice.add(refusal.message) }
+}
+
+pub fn App.print_statements(edit self) {
+  @dialog = none
+  @write_statements() catch refusal { return @notice.add(refusal.message) }
+  @notice = "The statements are in {@statements_file.display()}."
+}
+
+fn App.write_statements(edit self) {
+  pages = statement.print_all(@issue())
+  storage.save_statements(@statements_file, @file, pages)
 }
 
 // Reads the file again first, since a colleague may have changed it.

@@ -11,7 +11,10 @@ import ./app { App }
 import ./view
 
 // Shares the departments' costs among the workshops. The table is kept in FILE.
-data Options { file: cli.File }
+data Options {
+  file: cli.File,
+  statements: cli.File?,  // where to write the statements, if not to statements.txt
+}
 
 Options is cli.Cli { file as "FILE" }
 
@@ -36,7 +39,8 @@ fn run_on_screen(edit app: App) -> ui.Ending {
 
 fn main() -> u8 {
   options = cli.read<Options>("departments") catch e { return cli.report(e) }
-  var app = App.open(options.file.path()) catch refusal {
+  statements: Path = if options.statements is some(file) { file.path() } else { "statements.txt" }
+  var app = App.open(options.file.path(), statements) catch refusal {
     return io.report(1, "departments: {system.unquoted_line(refusal.message)}")
   }
 

@@ -36,6 +36,18 @@ pub fn apply(path: Path, shown: Sheet, change: Change) -> Sheet {
   changed
 }
 
+pub fn save_statements(path: Path, sheet_path: Path, pages: Str) {
+  {
+    if io.is_same_file(path, sheet_path) {
+      fail Refusal { message: "The statements can't be saved over the table." }
+    }
+
+    io.save(path, pages)
+  } catch io.Error(e) {
+    fail Refusal { message: "Can't save {e.unquoted()}" }
+  }
+}
+
 fn encode(figures: Sheet) -> List<u8> {
   concat([json.pretty(json.encode(Saved { departments: figures.departments })), "\n"])
 }

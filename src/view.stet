@@ -25,6 +25,7 @@ pub fn show(edit state: App) {
     ui.label("")
     if edit state.results is some(results) {
       if results.show() { state.results = none }
+      if ui.is_pressed(:char('p'), help: "print statements") { state.dialog = :printing }
     } else {
       table_screen(edit state)
     }
@@ -37,6 +38,7 @@ pub fn show(edit state: App) {
   match state.dialog else return {
     :asking(question) => question_dialog(edit state, question)
     :removing(name) => removal_dialog(edit state, name)
+    :printing => printing_dialog(edit state)
   }
 }
 
@@ -103,6 +105,16 @@ fn removal_dialog(edit state: App, name: Str) {
   ui.dialog("remove", "", () => {
     ui.text("Remove {name}, with its cost and all of its figures?")
     if ui.is_pressed(:char('y'), help: "remove") { state.remove(name) }
+    cancel_key(edit state)
+  })
+}
+
+fn printing_dialog(edit state: App) {
+  ui.dialog("print", "", () => {
+    ui.text(
+      "Write every workshop's statement to {state.statements_file.display()}, in place of anything that's there?"
+    )
+    if ui.is_pressed(:char('y'), help: "write") { state.print_statements() }
     cancel_key(edit state)
   })
 }

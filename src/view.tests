@@ -1,4 +1,5 @@
 // A Session runs the view with no terminal.
+import io
 import system { FakeDisk, FakeLog }
 import ./samples { cooperative, service, workshop }
 import ./sheet { Sheet }
@@ -15,7 +16,10 @@ with Fs, Disk, FileInfo, FileControl = FakeDisk.new(), Log = FakeLog.new()
 type Desk { state: App, session: ui.Session }
 
 fn Desk.new(take figures: Sheet, size: (Int, Int) = (80, 24)) -> Desk {
-  Desk { state: App { file: "costs.json", table: Grid.of(figures) }, session: ui.Session.new(size) }
+  Desk {
+    state: App { file: "costs.json", statements_file: "out.txt", table: Grid.of(figures) },
+    session: ui.Session.new(size),
+  }
 }
 
 fn Desk.frame(edit self) -> tui.Frame {
@@ -143,4 +147,26 @@ test "any keys can be pressed, on a screen of any size" (choices: [u8; 40], widt
     expect desk.state.table.figures == (storage.load("costs.json") else cooperative())
     expect desk.state.results is none or desk.state.table.dead_ends is none
   }
+}
+
+test "p asks, and then writes a page for each workshop" {
+  var desk = Desk(cooperative())
+  expect desk.press("sp").contains("out.txt") and not io.exists("out.txt")
+  expect desk.press("y").contains("The statements are in out.txt.")
+  pages = io.read_text("out.txt")
+  expect pages.starts_with("Bicycles bears 900.00") and pages.contains("\x0cFoundry bears 1 500.00")
+}
+
+test "nothing is printed if a colleague has made a dead end since the shares were shown" {
+  var ane = Desk(cooperative()), jon = Desk(cooperative())
+  _ = ane.press("s")
+  _ = jon.press("dArchive\rboxes\r")
+  expect ane.press("py").contains("no other department uses Archive") and not io.exists("out.txt")
+}
+
+test "the statements are never written over the table" {
+  var desk = Desk(cooperative())
+  desk.state.statements_file = "./costs.json"
+  expect desk.press(">spy").contains("can't be saved over the table")
+  expect storage.load("costs.json") == desk.state.table.figures
 }
