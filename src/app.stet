@@ -7,7 +7,7 @@ import ./sheet { Change, Sheet }
 import ./statement
 import ./storage { Refusal }
 
-pub type Dialog = asking(Prompt) | removing(name: Text) | printing
+pub type Dialog = asking(Prompt) | removing(name: Text) | printing | listing_dead_ends
 
 // The table is hidden while there are `results`, so they can't outlast a change to it.
 pub data App {
@@ -83,8 +83,9 @@ fn App.issue(edit self) -> Shares {
     fail Refusal { message: "There's nothing to share yet." }
   }
 
-  :issued(issued) = shares.allocate(@table.figures) else fail Refusal {
-    message: "No shares are issued until each dead end is used by somebody outside it.",
+  :issued(issued) = shares.allocate(@table.figures) else {
+    @dialog = :listing_dead_ends
+    fail Refusal { message: "No shares are issued while there's a dead end." }
   }
 
   @results = Results.of(issued)

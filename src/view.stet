@@ -39,6 +39,7 @@ pub fn show(edit state: App) {
     :asking(question) => question_dialog(edit state, question)
     :removing(name) => removal_dialog(edit state, name)
     :printing => printing_dialog(edit state)
+    :listing_dead_ends => dead_end_dialog(edit state)
   }
 }
 
@@ -50,7 +51,7 @@ fn table_screen(edit state: App) {
     ui.spacer()
   } else {
     ui.canvas((edit frame) => grid_view.draw(edit frame, state.table))
-    dead_end_banner(state.table)
+    ui.column(height: :at_most(4), () => dead_end_list(state.table))
     ui.label(state.table.caption())
     cursor_keys(edit state.table)
     editing_keys(edit state)
@@ -61,11 +62,9 @@ fn table_screen(edit state: App) {
   if ui.is_pressed(:char('s'), help: "shares") { state.show_shares() }
 }
 
-fn dead_end_banner(table: Grid) {
+fn dead_end_list(table: Grid) {
   found = table.dead_ends else return
-  ui.column(height: :at_most(4), style: warning, () => {
-    for sentence in found.sentences() { ui.text(sentence) }
-  })
+  for sentence in found.sentences() { ui.text(sentence, style: warning) }
 }
 
 fn cursor_keys(edit table: Grid) {
@@ -115,6 +114,15 @@ fn printing_dialog(edit state: App) {
       "Write every workshop's statement to {state.statements_file.display()}, in place of anything that's there?"
     )
     if ui.is_pressed(:char('y'), help: "write") { state.print_statements() }
+    cancel_key(edit state)
+  })
+}
+
+// There may be more dead ends than fit below the table, and a dialog scrolls.
+fn dead_end_dialog(edit state: App) {
+  ui.dialog("dead ends", "These costs never reach a workshop", width: :fixed(70), () => {
+    ui.text("For each dead end, enter who else uses it, or remove it.\n")
+    dead_end_list(state.table)
     cancel_key(edit state)
   })
 }

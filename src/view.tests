@@ -5,8 +5,10 @@ import ./samples { cooperative, service, workshop }
 import ./sheet { Sheet }
 import ./storage
 
+const up = "\x1b[A"
 const down = "\x1b[B"
 const right = "\x1b[C"
+const page_down = "\x1b[6~"
 const escape = "\x1b"
 const clear = "\x15"
 const end = "\x1b[F"
@@ -134,7 +136,7 @@ test "no shares are shown until a dead end is fixed" {
   expect screen.contains("no other department uses Archive")
     and screen.contains("No shares are issued")
   expect not screen.contains("Final share")
-  fixed = desk.press("\x1b[A{end}3\rs")
+  fixed = desk.press("{escape}{up}{end}3\rs")
   expect fixed.contains("Final share") and not fixed.contains("No shares")
 }
 
@@ -169,4 +171,10 @@ test "the statements are never written over the table" {
   desk.state.statements_file = "./costs.json"
   expect desk.press(">spy").contains("can't be saved over the table")
   expect storage.load("costs.json") == desk.state.table.figures
+}
+
+test "every dead end is named, however many there are" {
+  var desk = Desk(Sheet.of(List.filled_by(30, at => service("S{at}", 1))))
+  screens = desk.press("s") + desk.press(page_down)
+  for at in 0..30 { expect screens.contains("no other department uses S{at}.") }
 }
