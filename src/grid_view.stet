@@ -22,7 +22,7 @@ pub fn draw(edit frame: Frame, table: Grid) {
   }
 
   more_left = if shown[1] > 1 { " ← more " } else { "" }
-  more_right = if shown.has(table.columns.size - 1) { "" } else { " more → " }
+  more_right = if shown[shown.size - 1] + 1 == table.columns.size { "" } else { " more → " }
   draw_rule(edit frame, rows_above - 1, more_left + more_right)
   page = if count > page_size { " rows {first + 1} to {end} of {count} " } else { "" }
   draw_rule(edit frame, rows_above + end - first, page)

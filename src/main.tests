@@ -42,3 +42,13 @@ test "it won't start on a file that isn't a table" {
   io.save("costs.json", "shopping list")
   expect main() == 1 and Log.lines.any(line => line.contains("isn't a valid table"))
 }
+
+test "what was entered before a signal is there at the next start" {
+  run_as_written()  // If a key or the signal were lost, the program would rightly keep running.
+  Stdin.after(1s, "wFoundry\r\x1b[C\x1b[C4321\r")
+  Signals.after(2s, :term)
+  _ = main()
+
+  Stdin.after(1s, "spyq")
+  expect main() == 0 and io.read_text("statements.txt").starts_with("Foundry bears 4 321.00 €")
+}

@@ -1,5 +1,6 @@
 // Types into the built program, PROGRAM, on a terminal of its own, and checks what it draws.
 import exec
+import io
 import net
 import settings
 import tasks
@@ -8,12 +9,25 @@ import extra/tui
 // Plays the program's output on `screen`, which is a terminal emulator, until that shows `text`.
 fn wait_for(terminal: net.Conn, edit screen: tui.Pane, text: Str) {
   while not screen.frame(0).text().contains(text) {
-    output = tasks.limit_waits(10s, () => terminal.next()) catch _ { none }
+    output = tasks.limit_waits(30s, () => terminal.next()) catch _ { none }
     _ = screen.push(output else panic("it didn't show {text}, but {screen.frame(0).text()}"))
   }
 }
 
+// Sixty services that all use each other, and ten workshops. Each one costs 1 000.01.
+fn large_table() -> Text {
+  departments = List.filled_by(70, at => {
+    kind = if at < 60 { `{"service":"hours"}` } else { `"workshop"` }
+    usage =
+      List.filled_by(60, used => "\"D{used}\":{(at * 7919 + used * at * 31) % 997 + 1}").join(",")
+    "\{\"name\":\"D{at}\",\"kind\":{kind},\"cost\":1000.01,\"usage\":\{{usage}}}"
+  })
+
+  "\{\"departments\":[{departments.join(",")}]}"
+}
+
 fn main() {
+  io.save("costs.json", large_table())
   program = settings.program("PROGRAM") else panic("PROGRAM isn't set")
   options = exec.Start {
     input: :terminal,
@@ -26,10 +40,18 @@ fn main() {
   :started(child) = exec.start("{program} costs.json", options) else panic("it didn't start")
   terminal = Exec.stream(child, :input) else panic("it has no terminal")
   var screen = tui.Pane.new(80, 24, 0)
-  wait_for(terminal, edit screen, "costs.json")
+  wait_for(terminal, edit screen, "70 000.70")
+  terminal.add("dArchive\rboxes\r\x1b[C\x1b[C99,30\r".bytes)
+  wait_for(terminal, edit screen, "Dead end: no other department uses Archive.")
+  terminal.add("\x1b[A\x1b[F5\rs".bytes)
+  wait_for(terminal, edit screen, "60 099.90      70 100.00")
+  terminal.add("py".bytes)
+  wait_for(terminal, edit screen, "The statements are in statements.txt.")
+  if io.read_text("statements.txt").count(" bears ") != 10 { panic("a statement is missing") }
+  if not io.read_text("costs.json").contains("Archive") { panic("the change wasn't saved") }
   terminal.add("q".bytes)
 
   // Read to the end, since it can't end while the terminal's buffer is full.
-  while tasks.limit_waits(10s, () => terminal.next()) is not none {}
+  while tasks.limit_waits(30s, () => terminal.next()) is not none {}
   if not exec.wait_for_end(child) is :exited(0) { panic("it didn't end cleanly") }
 }
