@@ -12,3 +12,16 @@
 4. **No workshop pays for another.** Its share, and its part of each cost, is less than a cent from the exact answer. So it pays nothing toward a cost that never reaches it.
 5. **A statement adds up.** Its routes follow real use, and add up to the workshop's share.
 6. **A figure that was accepted isn't lost,** to a crash or to a colleague who has the same file open.
+
+## Other rules
+- Amounts are in euros. Costs and quantities have at most two decimals, and go up to 92 233 720 368 547 758.07.
+- A point and a comma are both decimal marks, and only spaces may separate thousands. So `1.000` is refused.
+- A department counts its service in one unit. It may use itself, which changes no share or rate.
+- No two names may differ only by case. To turn a department into a workshop, or back, remove it and add it again.
+- The dead ends that are named are the smallest groups that serve only themselves. Departments whose costs all end in those are listed as held up.
+- Odd cents go to the workshops whose exact totals have the largest remainders. A tie is settled by the order of the names, so renaming can move a cent.
+- A charge is worked out from the exact rate, and not the four decimals that are shown. If the rounded charges miss the share, the statement has a line for the difference, called Rounding.
+- A statement follows each cost until it has six routes or more, or the open ones have come full circle. A route that rounds to nothing is left out.
+- The statements go into one text file, with a form feed between workshops. It stays as it was written until `p` replaces it.
+- A change that can't be saved is refused. A file that isn't a valid table is never saved over.
+- Colleagues' changes appear when you next save a change, ask for shares or write the statements. If two people set the same cell, the later one wins.
