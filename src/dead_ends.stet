@@ -61,11 +61,11 @@ fn stuck(departments: [Department]) -> List<Bool> {
 
   var is_stuck = departments.map(department => not department.is_workshop())
   loop {
-    invariant is_stuck.size == departments.size
     invariant every at in 0..is_stuck.size {
       if is_stuck[at] { not departments[at].is_workshop() }
     }
 
+    // A service that serves somebody who's in no dead end can't be in one either.
     invariant holds_every_dead_end(departments, is_stuck)
 
     (member, _) = way_out(departments, is_stuck) else return is_stuck

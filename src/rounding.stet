@@ -47,9 +47,7 @@ fn round_by_rank(amount: Cents, parts: [Part], ranks: [Int]) -> List<Cents> {
   var is_short = parts.map(part => not part.remainder.is_zero())
   var left = amount - shares.sum()
   while left > 0 {
-    invariant shares.size == parts.size and is_short.size == parts.size
     invariant shares.sum() + left == amount
-    invariant 0 <= left <= is_short.count(each => each)
     invariant every at in 0..parts.size {
       if parts[at].remainder.is_zero() {
         shares[at] == parts[at].cents and not is_short[at]

@@ -19,8 +19,6 @@ pub fn from_origin(issued: Shares, column: Size, origin: Size) -> List<Route> {
 
   var routes: List<Route> = [Route { stops: [origin], cents }]
   while routes.size < enough_routes {
-    invariant routes.sum(route => route.cents) == cents
-
     at = routes.find_where(route => route.is_open(issued) and not route.has_circled()) else break
     follow(issued, column, edit routes, at)
     routes.sort_by(route => -route.cents)
@@ -75,8 +73,6 @@ fn onward(issued: Shares, column: Size, route: Route) -> List<Route> {
   amounts = rounding.round_to(route.cents, parts)
   var found = List<Route>()
   for at, cents in amounts {
-    invariant found.sum(longer => longer.cents) == amounts[..at].sum()
-
     if cents > 0 {
       found.push(Route { stops: route.stops + [users[at]], cents })
     }

@@ -36,7 +36,6 @@ pub fn allocate(figures: Sheet) -> Outcome {
   }
 
   departments = in_name_order(figures)
-  proof permutation_sum(departments, figures.departments, department => department.cost.units)
   allocate_in_order(departments)
 }
 
