@@ -1,4 +1,5 @@
 // Sheets for the tests of every module.
+import random { Rng }
 import ./amounts { Amount }
 import ./dead_ends
 import ./shares { Shares }
@@ -63,6 +64,65 @@ pub fn Sketch.without_dead_ends(self) -> Sheet {
   }
 
   figures
+}
+
+pub type Scale = tiny | ordinary | huge | uneven
+
+fn Scale.draw(self, edit rng: Rng) -> Amount {
+  amounts.TwoPlaces.units(match self {
+    :tiny => 1 + rng.below(5)
+    :ordinary => 1 + rng.below(10_000_000)
+    :huge => Int.max_value() - rng.below(5)
+    :uneven => max((Int.max_value() - rng.below(1 << 62)) >> (rng.below(4) * 21), 1)
+  })
+}
+
+// Each department's chance, in percent, of using a service that it isn't made to use.
+pub table Shape | chance: Int {
+  one_circle    | 0
+  sparse        | 15
+  dense         | 90
+}
+
+pub type ServiceCount = Int where 2 <= it <= 16
+pub type WorkshopCount = Int where 1 <= it <= 5
+
+// A recipe for a larger sheet, with figures of any size. It has a circle and no dead end.
+pub data Tangle {
+  services: ServiceCount,
+  workshops: WorkshopCount,
+  shape: Shape,
+  costs: Scale,
+  quantities: Scale,
+  seed: u32,
+}
+
+pub fn Tangle.sheet(self) -> Sheet {
+  var rng = random.new(@seed)
+  var names = List.filled_by(@services + @workshops, at => "D{at}")
+  rng.shuffle(edit names)
+
+  // Each service serves the next department, so every cost can get to the first workshop. The last
+  // service also serves an earlier one, which closes the circle.
+  circle_start = rng.below(@services - 1)
+  var departments = List<Department>()
+  for at, name in names {
+    supplier = if at <= @services { at - 1 } else { rng.below(@services) }
+    var usage = List<(Text, Amount)>()
+    for used in 0..@services {
+      closes_circle = at == circle_start and used == @services - 1
+      if used == supplier or closes_circle or rng.below(100) < @shape.chance {
+        usage.push((names[used], @quantities.draw(edit rng)))
+      }
+    }
+
+    cost = @costs.draw(edit rng)
+    departments.push(
+      if at < @services { service(name, cost, usage) } else { workshop(name, cost, usage) }
+    )
+  }
+
+  Sheet.of(departments)
 }
 
 pub fn issued(figures: Sheet) -> Shares {

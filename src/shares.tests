@@ -1,6 +1,7 @@
 import random
 import ./amounts
-import ./samples { Sketch, cooperative, issued, service, workshop }
+import ./model { Fraction }
+import ./samples { Sketch, Tangle, cooperative, issued, service, workshop }
 
 test "the circle's shares are those worked out by hand" {
   shares = issued(cooperative())
@@ -78,4 +79,20 @@ test "a shuffled sheet gets the same parts" (sketch: Sketch, seed: u32) {
   var shuffled = figures.departments, rng = random.new(seed)
   rng.shuffle(edit shuffled)
   expect issued(Sheet.of(shuffled)).parts == issued(figures).parts
+}
+
+test "circles with figures of any size get shares within a cent of exact" (tangle: Tangle) {
+  set_time_limit(120s)
+  shares = issued(tangle.sheet())
+  ends = model.destinations(shares.departments)
+  for column, end in shares.workshops {
+    var total = Fraction.of(0)
+    for origin, department in shares.departments {
+      exact = ends[origin][end].times(Fraction.of(department.cost.units))
+      expect exact.rounds_to(shares.parts[origin][column])
+      total = total.plus(exact)
+    }
+
+    expect total.rounds_to(shares.totals[column])
+  }
 }

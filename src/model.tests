@@ -1,0 +1,71 @@
+// An exact model of where costs end, which shares no code with the calculation. It closes the
+// services one at a time, and whatever was handed to a closed one goes straight to that one's
+// users.
+import big { Nat }
+import ./sheet { Department }
+
+pub data Fraction { numerator: Nat, denominator: Nat }
+
+pub fn Fraction.of(numerator: i128, denominator: i128 = 1) -> Fraction {
+  Fraction { numerator: natural(numerator), denominator: natural(denominator) }
+}
+
+pub fn Fraction.times(self, other: Fraction) -> Fraction {
+  Fraction {
+    numerator: @numerator.mul(other.numerator),
+    denominator: @denominator.mul(other.denominator),
+  }
+}
+
+pub fn Fraction.plus(self, other: Fraction) -> Fraction {
+  Fraction {
+    numerator: @numerator.mul(other.denominator).add(other.numerator.mul(@denominator)),
+    denominator: @denominator.mul(other.denominator),
+  }
+}
+
+// Whether this is less than one from `cents`.
+pub fn Fraction.rounds_to(self, cents: i128) -> Bool {
+  error = natural(cents).mul(@denominator).to_integer().sub(@numerator.to_integer())
+  cents >= 0 and error.magnitude.compare(@denominator) < 0
+}
+
+// For each department, the fraction of its cost that ends in each department.
+pub fn destinations(departments: [Department]) -> List<List<Fraction>> {
+  var weights = departments.map(giver => departments.map(user => {
+    if giver.kind is :workshop {
+      return natural(if user.name == giver.name { 1 } else { 0 })
+    }
+
+    natural(user.usage.get(giver.name)?.units else 0)
+  }))
+
+  for closed, department in departments {
+    if department.kind is :workshop { continue }
+    weights[closed][closed] = Nat.zero()
+    weights = weights.map(row => bypassing(row, closed, weights[closed]))
+  }
+
+  weights.map(row => row.map(weight => Fraction { numerator: weight, denominator: sum(row) }))
+}
+
+// Shares out the row's weight for `closed` in the proportions of `onward`.
+fn bypassing(row: [Nat], closed: Size, onward: [Nat]) -> List<Nat> {
+  if row[closed].is_zero() { return row }
+  whole = sum(onward)
+  var weights = List.filled_by(row.size, to => row[to].mul(whole).add(row[closed].mul(onward[to])))
+  weights[closed] = Nat.zero()
+
+  // Without this, the numbers would double in length with each service.
+  var common = Nat.zero()
+  for weight in weights { common = common.gcd(weight) }
+  weights.map(weight => weight.div_rem(common)?.quotient else panic("there's no dead end"))
+}
+
+fn sum(numbers: [Nat]) -> Nat {
+  var total = Nat.zero()
+  for number in numbers { total = total.add(number) }
+  total
+}
+
+fn natural(number: i128) -> Nat { big.Integer.from_i128(number).magnitude }
