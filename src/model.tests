@@ -49,6 +49,20 @@ pub fn destinations(departments: [Department]) -> List<List<Fraction>> {
   weights.map(row => row.map(weight => Fraction { numerator: weight, denominator: sum(row) }))
 }
 
+// The fraction of the first stop's cost that's handed on through just these stops.
+pub fn along(departments: [Department], stops: [Size]) -> Fraction {
+  var fraction = Fraction.of(1)
+  for step in 1..stops.size {
+    giver = departments[stops[step - 1]].name
+    used = departments.map(
+      user => i128(if user.name == giver { 0 } else { user.usage.get(giver)?.units else 0 })
+    )
+    fraction = fraction.times(Fraction.of(used[stops[step]], used.sum()))
+  }
+
+  fraction
+}
+
 // Shares out the row's weight for `closed` in the proportions of `onward`.
 fn bypassing(row: [Nat], closed: Size, onward: [Nat]) -> List<Nat> {
   if row[closed].is_zero() { return row }

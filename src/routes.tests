@@ -1,4 +1,5 @@
-import ./samples { Sketch, cooperative, service, workshop }
+import ./model { Fraction }
+import ./samples { Sketch, Tangle, cooperative, service, workshop }
 import ./sheet { Sheet }
 
 // Positions in the cooperative's shares.
@@ -59,5 +60,32 @@ test "a route follows real use, and carries what those uses hand on" (sketch: Sk
         expect route.last_stop() == end
       }
     }
+  }
+}
+
+test "however far routes are followed, each is within a cent of exact" (
+  tangle: Tangle,
+  choices: [u8; 30],
+) {
+  set_time_limit(120s)
+  issued = samples.issued(tangle.sheet())
+  column = choices[0] % issued.workshops.size
+  origin = choices[1] % issued.departments.size
+  var routes = from_origin(issued, column, origin)
+  for choice in choices[2..] {
+    open = List.filled_by(routes.size, at => at).filter(at => routes[at].is_open(issued))
+    if open.is_empty() { break }
+    follow(issued, column, edit routes, open[choice % open.size])
+  }
+
+  ends = model.destinations(issued.departments)
+  cost = Fraction.of(issued.departments[origin].cost.units)
+  for route in routes {
+    rest = ends[route.last_stop()][issued.workshops[column]]
+    expect route.cents > 0
+    expect cost
+      .times(model.along(issued.departments, route.stops))
+      .times(rest)
+      .rounds_to(route.cents)
   }
 }

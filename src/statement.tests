@@ -1,5 +1,6 @@
-import ./samples { Sketch, cooperative, service, workshop }
-import ./sheet { Sheet }
+import ./model { Fraction }
+import ./samples { Sketch, Tangle, cooperative, service, workshop }
+import ./sheet { Department, Sheet }
 
 test "the foundry's statement" {
   pages = print_all(samples.issued(cooperative())).split('\x0c').map(page => copy page)
@@ -60,4 +61,111 @@ test "both halves of a statement add up, with no more than rounding between them
       }
     }
   }
+}
+
+// An amount on a printed page, with the words before it and the entries that are set in below it.
+data Entry { words: Text, cents: i128, below: List<Entry> = [] }
+
+// Reads a number's digits, and so gives the cents of "1 234.50".
+fn digits_of(text: Str) -> i128 {
+  var number: i128 = 0
+  for byte in text.bytes {
+    if byte.to_digit(10) is some(digit) { number = number * 10 + digit }
+  }
+
+  if text.starts_with("-") { -number } else { number }
+}
+
+// Reads the rows below a heading. An entry's words may take several rows.
+fn read_entries(section: Str) -> List<Entry> {
+  var entries = List<Entry>(), words = ""
+  for row in section.trim().lines()[1..] {
+    (text, amount) = row.trim().cut_text("  ")
+    words.add(" {text}")
+    entry = Entry { words: words.trim(), cents: digits_of(amount?.trim() else continue) }
+    if row.starts_with("    ") {
+      entries[entries.size - 1].below.push(entry)
+    } else {
+      entries.push(entry)
+    }
+
+    words.clear()
+  }
+
+  entries
+}
+
+// Reads one half of the first workshop's page, checks that it adds up, and drops its total.
+fn printed_half(issued: Shares, heading: Str) -> List<Entry> {
+  page = Statement.of(issued, 0).page(issued)
+  section = page.split_text("\n\n").first_where(each => each.starts_with(heading))
+  var entries = read_entries(section else panic("the page has that heading"))
+  expect entries.pop() == Entry { words: "Final share", cents: issued.totals[0] }
+  expect entries.sum(entry => entry.cents) == issued.totals[0]
+  entries
+}
+
+fn position_of(departments: [Department], name: Str) -> Size {
+  departments.find_where(each => each.name == name) else panic("{name} isn't a department")
+}
+
+test "the printed page says who really spent each cent, and how it came" (tangle: Tangle) {
+  set_time_limit(120s)
+  issued = samples.issued(tangle.sheet())
+  (departments, end) = (issued.departments, issued.workshops[0])
+  ends = model.destinations(departments)
+  for source in printed_half(issued, "Who first spent") {
+    if source.words == "{departments[end].name} itself" {
+      expect source.cents == departments[end].cost.units and source.below.is_empty()
+      continue
+    }
+
+    (name, some(spent)) = source.words.cut_text(", which spent ") else panic("it names a spender")
+    origin = position_of(departments, name)
+    cost = Fraction.of(departments[origin].cost.units)
+    expect digits_of(spent) == departments[origin].cost.units
+    expect cost.times(ends[origin][end]).rounds_to(source.cents)
+    expect source.below.sum(route => route.cents) == source.cents
+    for route in source.below {
+      (known, _) = route.words.cut_text(" → … → ")
+      stops = known.split_text(" → ").map(stop => position_of(departments, stop))
+      exact = cost.times(model.along(departments, stops)).times(ends[stops[stops.size - 1]][end])
+      expect stops[0] == origin and route.words.ends_with(" → {departments[end].name}")
+      expect route.cents > 0 and exact.rounds_to(route.cents)
+    }
+  }
+}
+
+// What a service hands straight to a workshop is what another workshop would bear, if that took
+// over just this use.
+fn exact_charge(take departments: List<Department>, user: Size, name: Str) -> Fraction {
+  used = departments[user].usage.swap_remove(name) else panic("the workshop uses {name}")
+  departments.push(workshop("Stand-in", 0, [(name, used)]))
+  var charge = Fraction.of(0)
+  for origin, ends in model.destinations(departments) {
+    charge = charge.plus(ends[ends.size - 1].times(Fraction.of(departments[origin].cost.units)))
+  }
+
+  charge
+}
+
+test "the printed page charges for what the workshop used, at the real rate" (
+  tangle: Tangle,
+  choice: u8,
+) {
+  set_time_limit(120s)
+  issued = samples.issued(tangle.sheet())
+  user = issued.workshop(0)
+  entries = printed_half(issued, "What it used").filter(entry => entry.words != "Rounding")
+  expect entries[0] == Entry { words: "Its own costs", cents: user.cost.units }
+  charges = entries[1..]
+  expect charges.map(charge => copy charge.words.cut(':').0) == user.usage.keys().sorted()
+
+  charge = charges[choice % charges.size]
+  (name, some(terms)) = charge.words.cut_text(": ") else panic("it names a service")
+  (used, some(unit_rate)) = terms.cut_text(" hours at ") else panic("it gives a rate")
+  exact = exact_charge(issued.departments, issued.workshops[0], name)
+  expect amounts.parse(used) == user.usage[name]
+  expect exact.rounds_to(charge.cents)
+  expect exact.times(Fraction.of(10_000, user.usage[name].units)).rounds_to(digits_of(unit_rate))
 }
