@@ -83,6 +83,8 @@ pub fn Sheet.changed(self, change: Change) -> Sheet {
     :set_unit(name, unit) => departments[service_position(departments, name)].kind = :service(unit)
     :set_cost(name, cost) => departments[position(departments, name)].cost = cost
     :set_use(user, service, quantity) => {
+      // A zero isn't stored, so `Sheet.of` wouldn't notice that its service has gone.
+      _ = service_position(departments, service)
       edit usage = departments[position(departments, user)].usage
       if quantity > 0 { usage[service] = quantity } else { _ = usage.swap_remove(service) }
     }

@@ -39,9 +39,10 @@ test "names and units have to be visible" {
 }
 
 test "only a service that's in the table can be used" {
-  expect cooperative().changed(:set_use("Canteen", "Foundry", 1)) fails :not_a_service("Foundry")
+  used: Amount = each(0, 1)
+  expect cooperative().changed(:set_use("Canteen", "Foundry", used)) fails :not_a_service("Foundry")
   expect cooperative().changed(:set_unit("Foundry", "tons")) fails :not_a_service("Foundry")
-  expect cooperative().changed(:set_use("Canteen", "Garden", 1)) fails :unknown("Garden")
+  expect cooperative().changed(:set_use("Canteen", "Garden", used)) fails :unknown("Garden")
   expect cooperative().changed(:set_cost("Garden", 1)) fails :unknown("Garden")
 }
 

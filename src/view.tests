@@ -112,6 +112,12 @@ test "colleagues see each other's figures when they next save" {
   expect screen.contains("Canteen meals 11.00") and screen.contains("Repairs hours 22.00")
 }
 
+test "clearing a use isn't accepted if a colleague has renamed the service" {
+  var ane = Desk(cooperative()), jon = Desk(cooperative())
+  _ = jon.press("\r{clear}Jantokia\r")
+  expect ane.press("{down}{right.repeat(3)}0\r").contains("Canteen isn't in the table.")
+}
+
 test "s shows the shares and the rates" {
   var desk = Desk(cooperative())
   screen = desk.press("s")
