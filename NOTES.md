@@ -19,7 +19,7 @@
 - A department counts its service in one unit. It may use itself, which changes no share or rate.
 - No two names may differ only by case. To turn a department into a workshop, or back, remove it and add it again.
 - The dead ends that are named are the smallest groups that serve only themselves. Departments whose costs all end in those are listed as held up.
-- Odd cents go to the workshops whose exact totals have the largest remainders. A tie is settled by the order of the names, so renaming can move a cent.
+- Odd cents go to the workshops whose exact totals have the largest remainders, as far as rule 4 allows. A tie goes to the earlier name, so renaming can move a cent.
 - A charge is worked out from the exact rate, and not the four decimals that are shown. If the rounded charges miss the share, the statement has a line for the difference, called Rounding.
 - A statement follows each cost until it has six routes or more, or the open ones have come full circle. A route that rounds to nothing is left out.
 - The statements go into one text file, with a form feed between workshops. It stays as it was written until `p` replaces it. `p` works the shares out afresh, and returns to their list.

@@ -30,9 +30,8 @@ const sink = 1
 const rounded_up = 2
 const first_row = 3
 
-// Rounding a total the nearer way matters far more than rounding a cell the nearer way.
-const total_importance = 1 << 31
-const cell_importance = 1 << 10
+// How finely the cells' remainders are told apart.
+const cell_steps = 1 << 10
 
 // Returns 1 for each cell that should be rounded up, and 0 for the others. Each row's odd cents
 // flow through its cells to the columns. A column takes the whole cents in its cells' remainders,
@@ -41,13 +40,16 @@ fn odd_cents(parts: [List<Part>], whole: Nat) -> List<List<Int>> {
   width = parts.first()?.size else return []
   first_column = first_row + parts.size
 
+  // One place in the columns' line matters more than all the cells that a cent could move through.
+  place_cost = Int(u32.max_value()) / width
+  cell_importance = min(cell_steps, (place_cost - 1) / width)
+
   // The cells' pipes come first, so that the answer can be read off by position.
   var pipes = List<Pipe>()
   for row, cells in parts {
     for column, cell in cells {
-      pipes.push(
-        one_cent(first_row + row, first_column + column, cell.remainder, whole, cell_importance)
-      )
+      cost = cell_importance - rounding.exact_part(cell_importance, cell.remainder, whole).cents
+      pipes.push(one_cent(first_row + row, first_column + column, cell, cost))
     }
   }
 
@@ -59,10 +61,11 @@ fn odd_cents(parts: [List<Part>], whole: Nat) -> List<List<Int>> {
   }
 
   var spare = odd_count
-  for column in 0..width {
-    due = carried(parts.map(cells => copy cells[column]), whole)
+  dues = List.filled_by(width, column => carried(parts.map(cells => copy cells[column]), whole))
+  for place, column in largest_remainders_first(dues) {
+    due = dues[column]
     pipes.push(Pipe { from: first_column + column, to: sink, capacity: due.cents })
-    pipes.push(one_cent(first_column + column, rounded_up, due.remainder, whole, total_importance))
+    pipes.push(one_cent(first_column + column, rounded_up, due, place * place_cost))
     spare -= due.cents
   }
 
@@ -79,11 +82,16 @@ fn carried(cells: [Part], whole: Nat) -> Part {
   rounding.exact_part(1, rounding.total(cells.map(cell => copy cell.remainder)), whole)
 }
 
-// A pipe for rounding up, which costs less the larger the remainder is, and is shut if there's
-// none.
-fn one_cent(from: Int, to: Int, remainder: Nat, whole: Nat, importance: Cents) -> Pipe {
-  cost = importance - rounding.exact_part(importance, remainder, whole).cents
-  Pipe { from, to, capacity: if remainder.is_zero() { 0 } else { 1 }, cost: u32(cost) }
+// The earlier part wins a tie.
+fn largest_remainders_first(parts: [Part]) -> List<Int> {
+  var positions = List.filled_by(parts.size, at => at)
+  positions.sort_with((a, b) => parts[a].remainder.compare(parts[b].remainder) > 0)
+  positions
+}
+
+// A pipe for rounding a part up, which is shut if it has no remainder.
+fn one_cent(from: Int, to: Int, part: Part, cost: Int) -> Pipe {
+  Pipe { from, to, capacity: if part.remainder.is_zero() { 0 } else { 1 }, cost: u32(cost) }
 }
 
 fn cheapest_flow(node_count: Size, pipes: [Pipe], total: Int) -> List<u32> {

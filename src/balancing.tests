@@ -29,3 +29,27 @@ test "each column's total is less than a cent from exact" (rows: List<(u32, u8, 
     expect (table.sum(row => row[column]) * 12 - twelfths).abs() < 12
   }
 }
+
+test "no fair rounding favors larger remainders more" (drawn: [(u8, u8, u8); 3]) {
+  weights = drawn.map(((a, b, c)) => {
+    row: List<Int> = [a % 3, b % 3, c % 3]
+    row + [6 - row.sum()]
+  })
+
+  sixths = List.filled_by(4, column => weights.sum(row => row[column]))
+  line = [0, 1, 2, 3].sorted_by(column => -(sixths[column] % 6))
+
+  // Each row has one cent, so a rounding is a choice of a column for each row.
+  var fair = List<List<Int>>()
+  for choice in 0..64 {
+    chosen = [choice % 4, choice / 4 % 4, choice / 16]
+    totals = List.filled_by(4, column => Int(chosen.count(each => each == column)))
+    if [0, 1, 2].all(row => weights[row][chosen[row]] > 0)
+        and line.all(column => (totals[column] * 6 - sixths[column]).abs() < 6) {
+      fair.push(line.map(column => totals[column]))
+    }
+  }
+
+  table = split_small([1, 1, 1], weights, 6)
+  expect fair.max() == line.map(column => Int(table.sum(row => row[column])))
+}

@@ -25,6 +25,27 @@ test "the same workshop gets an odd cent in either order" {
   expect issued(Sheet.of(listed.reversed())).totals == issued(Sheet.of(listed)).totals
 }
 
+test "the odd cent goes to the workshop that used most, however slightly" {
+  most = each(0..3)
+  users = List.filled_by(3, at => {
+    workshop("W{at}", 0, [("S", if at == most { 50_000_000_000.01 } else { 50_000_000_000 })])
+  })
+
+  expect issued(Sheet.of(users + [service("S", 1)])).totals[most] == 34
+}
+
+test "a tie over an odd cent goes to the earlier name" {
+  // Both exact totals are a cent and a half, though their parts differ.
+  (a, b) = each(("A", "B"), ("B", "A"))
+  shares = issued(Sheet.of([
+    service("S", 0.01),
+    service("T", 0.01),
+    workshop(a, 0.01, [("S", 4), ("T", 1)]),
+    workshop(b, 0, [("S", 6), ("T", 9)]),
+  ]))
+  expect shares.totals == [2, 1]
+}
+
 test "a share can be larger than the largest cost" {
   largest: amounts.Amount = 92233720368547758.07
   figures = Sheet.of([service("S", largest), workshop("W", largest, [("S", largest)])])
