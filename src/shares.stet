@@ -66,12 +66,8 @@ fn allocate_in_order(take departments: List<Department>) -> Outcome {
 
   if dead_ends.find(departments) is some(found) { return :blocked(found) }
 
-  var workshops = List<Size>()
-  for at, department in departments {
-    if department.is_workshop() { workshops.push(at) }
-  }
-
-  exact = Flows.of(departments)
+  workshops = sheet.workshop_positions(departments)
+  exact = Flows.of(departments, workshops)
   costs = departments.map(department => Cents(department.cost.units))
   parts = balancing.split_all(costs, exact.fractions, exact.whole)
   totals = column_totals(parts, workshops.size)

@@ -25,6 +25,32 @@ pub spec fn has_distinct_names(departments: [Department]) -> Bool {
   }
 }
 
+// How much use was entered, in hundredths, by the positions of the user and the service.
+pub spec fn entered_use(departments: [Department], user: Int, service: Int) -> Int {
+  claim result >= 0
+
+  if not is_service(departments, service) or not 0 <= user < departments.size { return 0 }
+  departments[user].usage.get(departments[service].name)?.units else 0
+}
+
+// How much of a service was used in all.
+pub spec fn all_use(departments: [Department], service: Int) -> Int {
+  range_list(0, departments.size).sum(user => entered_use(departments, user, service))
+}
+
+pub spec fn is_service(departments: [Department], at: Int) -> Bool {
+  0 <= at < departments.size and departments[at].kind is :service(_)
+}
+
+// `positions` has each workshop's, once and in order, and no service's.
+pub spec fn lists_workshops(departments: [Department], positions: [Size]) -> Bool {
+  positions.strictly_sorted((a, b) => a < b)
+    and every at in positions { at < departments.size and not is_service(departments, at) }
+    and every at in 0..departments.size {
+      is_service(departments, at) or any each in positions { each == at }
+    }
+}
+
 pub type Change =
   | add(name: Text, kind: Kind)
   | remove(name: Text)
@@ -93,6 +119,19 @@ pub fn Sheet.changed(self, change: Change) -> Sheet {
   }
 
   Sheet.of(departments)
+}
+
+pub fn workshop_positions(departments: [Department]) -> List<Size> {
+  claim lists_workshops(departments, result)
+
+  var positions = List<Size>()
+  for at, department in departments {
+    invariant lists_workshops(departments[..at], positions)
+
+    if department.is_workshop() { positions.push(at) }
+  }
+
+  positions
 }
 
 // In cents.
