@@ -1,9 +1,10 @@
 // Solves the circular charges, with no rounding. Accountants call this the reciprocal method.
 import big { Integer, Nat }
+import ./dead_ends { has_dead_end }
 import ./equations { Solution }
 import ./sheet { Department, all_use, entered_use, is_service, total_use }
 
-part proofs/flows
+part proofs/flows, proofs/method
 
 // Both tables hold numerators over `whole`.
 pub data Flows {
@@ -26,17 +27,30 @@ pub spec fn follows_use(
 ) -> Bool {
   reaching.size == departments.size and every at in 0..departments.size {
     if is_service(departments, at) {
-      all_use(departments, at) * reaching[at] == weighted_by_use(departments, at, reaching)
+      is_average(departments, at, reaching)
     } else {
       reaching[at] == if at == workshop { whole } else { 0 }
     }
   }
 }
 
+pub spec fn is_average(departments: [Department], service: Int, values: [Int]) -> Bool {
+  all_use(departments, service) * item(values, service)
+    == weighted_by_use(departments, service, values)
+}
+
+spec fn item(values: [Int], at: Int) -> Int { values.get(at) else 0 }
+
 // Adds up each user's value, times its use of the service.
 pub spec fn weighted_by_use(departments: [Department], service: Int, values: [Int]) -> Int {
   range_list(0, departments.size)
-    .sum(user => entered_use(departments, user, service) * (values.get(user) else 0))
+    .sum(user => entered_use(departments, user, service) * item(values, user))
+}
+
+// What these fractions of the costs come to.
+pub spec fn borne(departments: [Department], reaching: [Int]) -> Int {
+  range_list(0, departments.size)
+    .sum(at => (departments.get(at)?.cost.units else 0) * item(reaching, at))
 }
 
 // At these rates, over `whole`, each department passes on or bears its own cost and its charges.
@@ -49,7 +63,7 @@ pub spec fn covers_costs(departments: [Department], rates: [Int], whole: Int) ->
 
 pub spec fn charged(departments: [Department], user: Int, rates: [Int]) -> Int {
   range_list(0, departments.size)
-    .sum(service => entered_use(departments, user, service) * (rates.get(service) else 0))
+    .sum(service => entered_use(departments, user, service) * item(rates, service))
 }
 
 // A workshop counts as passing on one unit, which nobody takes.

@@ -6,11 +6,16 @@ pub type Cents = Int where it >= 0
 // An exact part of an amount, which is `cents` plus `remainder` over the whole that it's a part of.
 pub data Part { cents: Cents, remainder: Nat }
 
+// Whether `cents` is less than one from `exact` over `whole`.
+pub spec fn is_within_a_cent(cents: Int, exact: Int, whole: Int) -> Bool {
+  -whole < cents * whole - exact < whole
+}
+
 // The shares add up to the amount, and each is less than a cent from its exact part.
 pub spec fn is_fair_split(amount: Int, weights: [Nat], shares: [Cents]) -> Bool {
   whole = weights.sum(weight => weight.value())
   shares.size == weights.size and shares.sum() == amount and every at in 0..shares.size {
-    -whole < shares[at] * whole - amount * weights[at].value() < whole
+    is_within_a_cent(shares[at], amount * weights[at].value(), whole)
   }
 }
 

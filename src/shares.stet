@@ -1,8 +1,9 @@
 // Passes every cost on to the workshops, or says why it can't.
+import big { Integer, Nat }
 import ./balancing
 import ./dead_ends { DeadEnds }
 import ./flows { Flows }
-import ./rounding { Cents }
+import ./rounding { Cents, is_within_a_cent }
 import ./sheet { Department, Sheet }
 
 pub type Shares {
@@ -23,6 +24,27 @@ pub type Shares {
   }
   claim @totals.sum() == @departments.sum(department => department.cost.units)
   claim are_column_totals(@parts, @totals)
+  // There's no dead end, no workshop is left out, and `flows` follows the use that was entered.
+  claim not dead_ends.has_dead_end(@departments)
+  claim sheet.lists_workshops(@departments, @workshops)
+  claim @flows.are_exact(@departments, @workshops)
+  // Each part and each share is less than a cent from exact.
+  claim every origin in 0..@departments.size {
+    every column in 0..@workshops.size {
+      is_within_a_cent(
+        @parts[origin][column],
+        @departments[origin].cost.units * @flows.reaching(column)[origin],
+        @flows.whole.value(),
+      )
+    }
+  }
+  claim every column, total in @totals {
+    is_within_a_cent(
+      total,
+      flows.borne(@departments, @flows.reaching(column)),
+      @flows.whole.value(),
+    )
+  }
 
 // A workshop's column is its position in `workshops`, in `totals` and in each row of `parts`.
 pub fn Shares.workshop(self, column: Size) -> read Department { @departments[@workshops[column]] }
@@ -31,6 +53,7 @@ pub type Outcome = issued(Shares) | blocked(DeadEnds)
 
 pub fn allocate(figures: Sheet) -> Outcome {
   claim (result is :blocked(_)) == dead_ends.has_dead_end(in_name_order(figures))
+  claim if result is :issued(shares) { is_permutation(shares.departments, figures.departments) }
   claim if result is :issued(shares) {
     shares.totals.sum() == figures.departments.sum(department => department.cost.units)
   }
@@ -66,12 +89,49 @@ fn allocate_in_order(take departments: List<Department>) -> Outcome {
 
   if dead_ends.find(departments) is some(found) { return :blocked(found) }
 
+  :issued(Shares.of(departments))
+}
+
+fn Shares.of(take departments: List<Department>) -> Shares {
+  proved require not dead_ends.has_dead_end(departments)
+
+  claim identical(result.departments, old departments)
+
   workshops = sheet.workshop_positions(departments)
   exact = Flows.of(departments, workshops)
+  proof flows.every_cost_ends_in_workshops(departments, workshops, exact)
+
   costs = departments.map(department => Cents(department.cost.units))
   parts = balancing.split_all(costs, exact.fractions, exact.whole)
   totals = column_totals(parts, workshops.size)
-  :issued(Shares { departments, workshops, flows: exact, parts, totals })
+
+  // The search that places the odd cents isn't proved, so its totals are checked.
+  if not are_near(totals, workshops.map(at => copy exact.rates[at]), exact.whole) {
+    panic("a share is a cent or more from exact")
+  }
+
+  prove every column in 0..workshops.size {
+    exact.rate_values()[workshops[column]] == flows.borne(departments, exact.reaching(column))
+  } by {
+    flows.bill_equals_costs_borne(departments, workshops, exact, column)
+  }
+
+  Shares { departments, workshops, flows: exact, parts, totals }
+}
+
+fn are_near(totals: [i128], exact: [Nat], whole: Nat) -> Bool {
+  require totals.size == exact.size
+
+  claim result
+    == every at, total in totals { is_within_a_cent(total, exact[at].value(), whole.value()) }
+
+  denominator = whole.to_integer()
+  for at, total in totals {
+    error = Integer.from_i128(total).mul(denominator).sub(exact[at].to_integer())
+    if error.magnitude.compare(whole) >= 0 { return false }
+  }
+
+  true
 }
 
 spec fn are_column_totals(rows: [List<Cents>], totals: [i128]) -> Bool {

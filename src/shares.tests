@@ -52,6 +52,12 @@ test "a share can be larger than the largest cost" {
   expect issued(figures).totals == [i128(largest.units) * 2]
 }
 
+test "the check on the totals refuses one that's a whole cent out" {
+  (thirds, total) = (each(u64(3), 4), each(0..4))
+  expect are_near([i128(total)], [Nat.from_u64(thirds)], Nat.from_u64(3))
+    == (total == 1 or (total == 2 and thirds == 4))
+}
+
 // The plain model: each service hands what it holds to its users, over and over. Each round here
 // doubles the number of handovers. Returns the fraction of each cost that's in each department.
 fn passed_on(departments: [Department]) -> List<List<F64>> {

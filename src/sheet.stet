@@ -42,6 +42,15 @@ pub spec fn is_service(departments: [Department], at: Int) -> Bool {
   0 <= at < departments.size and departments[at].kind is :service(_)
 }
 
+// Nobody outside the group uses a member. `group` has a flag for each department.
+pub spec fn is_closed(departments: [Department], group: [Bool]) -> Bool {
+  group.size == departments.size and every member in 0..group.size {
+    every user in 0..group.size {
+      if group[member] and entered_use(departments, user, member) > 0 { group[user] }
+    }
+  }
+}
+
 // `positions` has each workshop's, once and in order, and no service's.
 pub spec fn lists_workshops(departments: [Department], positions: [Size]) -> Bool {
   positions.strictly_sorted((a, b) => a < b)

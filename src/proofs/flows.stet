@@ -18,8 +18,14 @@ proof fn giver_equation(departments: [Department], giver: Int, row: [Integer], v
   sum_differs_at(
     range_list(0, row.size),
     giver,
-    at => (row.get(at)?.value() else 0) * (values.get(at) else 0),
-    at => -(entered_use(departments, at, giver) * (values.get(at) else 0)),
+    at => (row.get(at)?.value() else 0) * item(values, at),
+    at => -(entered_use(departments, at, giver) * item(values, at)),
+  )
+  sum_scaled(
+    range_list(0, departments.size),
+    -1,
+    at => entered_use(departments, at, giver) * item(values, at),
+    at => -(entered_use(departments, at, giver) * item(values, at)),
   )
 }
 
@@ -37,7 +43,13 @@ proof fn user_equation(departments: [Department], user: Int, row: [Integer], val
   sum_differs_at(
     range_list(0, row.size),
     user,
-    at => (row.get(at)?.value() else 0) * (values.get(at) else 0),
-    at => -(entered_use(departments, user, at) * (values.get(at) else 0)),
+    at => (row.get(at)?.value() else 0) * item(values, at),
+    at => -(entered_use(departments, user, at) * item(values, at)),
+  )
+  sum_scaled(
+    range_list(0, departments.size),
+    -1,
+    at => entered_use(departments, user, at) * item(values, at),
+    at => -(entered_use(departments, user, at) * item(values, at)),
   )
 }
