@@ -73,6 +73,21 @@ pub proof fn order_changes_nothing(one: Sheet, other: Sheet) {
   permutation_sorted(in_name_order(one), in_name_order(other), (a, b) => a.name < b.name)
 }
 
+// A workshop pays nothing toward a group of departments whose services never get to it. Any other
+// workshop is such a group by itself.
+pub proof fn nobody_pays_for_what_never_reaches_them(issued: Shares, group: [Bool], column: Size) {
+  require sheet.is_closed(issued.departments, group)
+  require column < issued.workshops.size and not group[issued.workshops[column]]
+
+  claim every origin in 0..group.size {
+    if group[origin] { issued.parts[origin][column] == 0 }
+  }
+
+  flows.nothing_leaves_a_closed_group(
+    issued.departments, issued.workshops, issued.flows, group, column,
+  )
+}
+
 // Ties over an odd cent are settled by position, so the positions mustn't be the user's.
 fn in_name_order(figures: Sheet) -> List<Department> {
   claim is_permutation(result, figures.departments)

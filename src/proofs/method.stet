@@ -110,6 +110,89 @@ pub proof fn every_cost_ends_in_workshops(
   prove every at, row in flows.fractions { row.sum(each => each.value()) == sums[at] }
 }
 
+// The rule leaves no choice: any two answers that follow it have the same fractions.
+pub proof fn there_is_one_answer(
+  departments: [Department],
+  workshops: [Size],
+  one: Flows,
+  other: Flows,
+  column: Size,
+) {
+  require not has_dead_end(departments) and column < workshops.size
+  require one.are_exact(departments, workshops) and other.are_exact(departments, workshops)
+
+  claim every origin in 0..departments.size {
+    one.reaching(column)[origin] * other.whole.value()
+      == other.reaching(column)[origin] * one.whole.value()
+  }
+
+  first = one.reaching(column).map(each => each * other.whole.value())
+  second = other.reaching(column).map(each => each * one.whole.value())
+  scaling_follows_use(
+    departments,
+    workshops[column],
+    one.reaching(column),
+    one.whole.value(),
+    other.whole.value(),
+  )
+  scaling_follows_use(
+    departments,
+    workshops[column],
+    other.reaching(column),
+    other.whole.value(),
+    one.whole.value(),
+  )
+  workshops_decide(departments, departments.map(_ => true), first, second)
+  workshops_decide(departments, departments.map(_ => true), second, first)
+}
+
+proof fn scaling_follows_use(
+  departments: [Department],
+  workshop: Int,
+  reaching: [Int],
+  whole: Int,
+  factor: Int,
+) {
+  require follows_use(departments, workshop, reaching, whole)
+
+  spec scaled = reaching.map(each => each * factor)
+  claim follows_use(departments, workshop, scaled, whole * factor)
+
+  prove every at in 0..departments.size {
+    weighted_by_use(departments, at, scaled) == factor * weighted_by_use(departments, at, reaching)
+  } by {
+    sum_scaled(
+      range_list(0, departments.size),
+      factor,
+      user => entered_use(departments, user, at) * item(reaching, user),
+      user => entered_use(departments, user, at) * item(scaled, user),
+    )
+  }
+}
+
+pub proof fn nothing_leaves_a_closed_group(
+  departments: [Department],
+  workshops: [Size],
+  flows: Flows,
+  group: [Bool],
+  column: Size,
+) {
+  require not has_dead_end(departments) and flows.are_exact(departments, workshops)
+  require sheet.is_closed(departments, group)
+  require column < workshops.size and group.get(workshops[column]) == false
+
+  claim every at in 0..group.size {
+    if group[at] { flows.reaching(column)[at] == 0 }
+  }
+
+  zeros = departments.map(_ => 0)
+  prove every at in 0..departments.size { is_average(departments, at, zeros) } by {
+    constant_is_average(departments, at, zeros, 0)
+  }
+
+  workshops_decide(departments, group, flows.reaching(column), zeros)
+}
+
 // The fraction of each cost that ends in the first `count` workshops.
 spec fn Flows.reaching_any(self, count: Int) -> [Int] {
   @fractions.map(row => range_list(0, count).sum(column => row.get(column)?.value() else 0))
