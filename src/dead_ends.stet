@@ -1,45 +1,106 @@
 // Finds the departments whose costs can never reach a workshop.
-import graph { Graph }
-import ./sheet { Department }
+import ./downstream { is_downstream }
+import ./sheet { Department, entered_use, is_closed, is_service, is_within }
+
+part proofs/dead_ends
 
 // Each of `groups` serves only itself, and has no smaller group inside it that does. `held_up` are
 // the other services whose costs all end in those groups, and which need no fix of their own.
 pub data DeadEnds { groups: List<List<Text>>, held_up: List<Text> }
 
-pub fn serves(service: Department, user: Department) -> Bool {
-  not service.is_workshop() and user.use_of(service) > 0
-}
-
 // `group` has a flag for each department, which is set for its members.
 pub spec fn serves_only_itself(departments: [Department], group: [Bool]) -> Bool {
-  group.size == departments.size and every member in 0..group.size {
-    if group[member] {
-      not departments[member].is_workshop() and every user in 0..group.size {
-        if serves(departments[member], departments[user]) { group[user] }
-      }
-    }
+  is_closed(departments, group) and every member in 0..group.size {
+    if group[member] { is_service(departments, member) }
   }
 }
 
+pub spec fn is_dead_end(departments: [Department], group: [Bool]) -> Bool {
+  group.has(true) and serves_only_itself(departments, group)
+}
+
 pub spec fn has_dead_end(departments: [Department]) -> Bool {
-  any group: List<Bool> { group.has(true) and serves_only_itself(departments, group) }
+  any group: List<Bool> { is_dead_end(departments, group) }
+}
+
+spec fn is_smallest_dead_end(departments: [Department], group: [Bool]) -> Bool {
+  is_dead_end(departments, group) and every inner: List<Bool> {
+    if is_dead_end(departments, inner) and is_within(inner, group) { is_within(group, inner) }
+  }
+}
+
+spec fn are_names_of(departments: [Department], group: [Bool], names: [Text]) -> Bool {
+  group.size == departments.size
+    and every at in 0..group.size {
+      if group[at] { names.has(departments[at].name) }
+    }
+    and every name in names {
+      any at in 0..group.size { group[at] and departments[at].name == name }
+    }
+}
+
+spec fn names_a_smallest_dead_end(departments: [Department], names: [Text]) -> Bool {
+  any group: List<Bool> {
+    is_smallest_dead_end(departments, group) and are_names_of(departments, group, names)
+  }
+}
+
+spec fn is_named(departments: [Department], group: [Bool], groups: [List<Text>]) -> Bool {
+  any names in groups { are_names_of(departments, group, names) }
+}
+
+// The groups are just the smallest dead ends, and every dead end has one of them inside it.
+spec fn are_the_dead_ends(departments: [Department], groups: [List<Text>]) -> Bool {
+  every names in groups { names_a_smallest_dead_end(departments, names) }
+    and every group: List<Bool> {
+      if is_dead_end(departments, group) { holds_a_named_group(departments, group, groups) }
+    }
+}
+
+spec fn holds_a_named_group(
+  departments: [Department],
+  group: [Bool],
+  groups: [List<Text>],
+) -> Bool {
+  any inner: List<Bool> {
+    is_dead_end(departments, inner)
+      and is_within(inner, group)
+      and is_named(departments, inner, groups)
+  }
+}
+
+// Whether the department is in some dead end, but in none of these groups.
+spec fn is_held_up(departments: [Department], at: Int, groups: [List<Text>]) -> Bool {
+  0 <= at < departments.size
+    and any group: List<Bool> { serves_only_itself(departments, group) and group[at] }
+    and not groups.any(names => names.has(departments[at].name))
+}
+
+spec fn are_held_up(departments: [Department], groups: [List<Text>], names: [Text]) -> Bool {
+  every at in 0..departments.size {
+    if is_held_up(departments, at, groups) { names.has(departments[at].name) }
+  }
+    and every name in names {
+      any at in 0..departments.size {
+        is_held_up(departments, at, groups) and departments[at].name == name
+      }
+    }
+}
+
+pub spec fn DeadEnds.are_those_of(self, departments: [Department]) -> Bool {
+  are_the_dead_ends(departments, @groups) and are_held_up(departments, @groups, @held_up)
 }
 
 pub fn find(departments: [Department]) -> DeadEnds? {
   claim (result is not none) == has_dead_end(departments)
+  claim if result is some(found) { found.are_those_of(departments) }
 
   is_stuck = stuck(departments)
   if not is_stuck.has(true) { return none }
 
-  groups = smallest_groups(departments)
-  var held_up = List<Text>()
-  for at, department in departments {
-    if is_stuck[at] and not groups.any(group => group.has(department.name)) {
-      held_up.push(department.name)
-    }
-  }
-
-  DeadEnds { groups, held_up: held_up.sorted() }
+  prove is_dead_end(departments, is_stuck)
+  groups = smallest_groups(departments, is_stuck)
+  DeadEnds { held_up: held_up_by(departments, is_stuck, groups), groups }
 }
 
 // A sentence for each group, and one for those that are held up.
@@ -87,36 +148,94 @@ spec fn holds_every_dead_end(departments: [Department], is_stuck: [Bool]) -> Boo
 fn way_out(departments: [Department], group: [Bool]) -> (Size, Size)? {
   require group.size == departments.size
 
+  claim if result is some((member, user)) {
+    entered_use(departments, user, member) > 0 and group[member] and not group[user]
+  } else {
+    is_closed(departments, group)
+  }
+
   for member, service in departments {
     if not group[member] { continue }
     for outsider, user in departments {
-      if not group[outsider] and serves(service, user) { return (member, outsider) }
+      if not group[outsider] and service.serves(user) { return (member, outsider) }
     }
   }
 
   none
 }
 
-fn smallest_groups(departments: [Department]) -> List<List<Text>> {
-  users = Graph.of(departments, (edit edges, service) => {
-    for at, user in departments {
-      if serves(service, user) { edges.add(at) }
-    }
-  })
+// A smallest dead end is all that's downstream of its first member, which is downstream of them
+// all.
+fn smallest_groups(departments: [Department], is_stuck: [Bool]) -> List<List<Text>> {
+  proved require serves_only_itself(departments, is_stuck)
+    and holds_every_dead_end(departments, is_stuck)
 
+  claim are_the_dead_ends(departments, result)
+
+  reached = downstream.of_each(departments, is_stuck)
   var groups = List<List<Text>>()
-  for circle in users.strongly_connected_components().to_lists() {
-    is_closed = circle.all(member => {
-      not departments[member].is_workshop()
-        and users.successors(member).all(user => circle.has(user))
-    })
+  for first in 0..departments.size {
+    invariant every names in groups { names_a_smallest_dead_end(departments, names) }
+    invariant every at in 0..first {
+      if is_stuck[at] and leads_a_circle(reached, at) { is_named(departments, reached[at], groups) }
+    }
 
-    if is_closed {
-      groups.push(circle.map(member => copy departments[member].name).sorted())
+    if is_stuck[first] and leads_a_circle(reached, first) {
+      proof circle_is_smallest(departments, is_stuck, reached, first)
+      groups.push(names_of(departments, reached[first]))
     }
   }
 
-  groups.sorted()
+  groups.sort()
+  prove every group: List<Bool> {
+    if is_dead_end(departments, group) { holds_a_named_group(departments, group, groups) }
+  } by {
+    no_dead_end_is_missed(departments, is_stuck, reached, groups, group)
+  }
+
+  groups
+}
+
+// Whether all that this department reaches come after it, and reach it in turn.
+fn leads_a_circle(reached: [List<Bool>], first: Size) -> Bool {
+  first < reached.size and every member in 0..reached.size {
+    reached[first].get(member) != true or (first <= member and reached[member].get(first) == true)
+  }
+}
+
+fn held_up_by(departments: [Department], is_stuck: [Bool], groups: [List<Text>]) -> List<Text> {
+  proved require serves_only_itself(departments, is_stuck)
+    and holds_every_dead_end(departments, is_stuck)
+
+  claim are_held_up(departments, groups, result)
+
+  others = List.filled_by(
+    departments.size,
+    at => is_stuck[at] and not groups.any(names => names.has(departments[at].name)),
+  )
+  prove every at in 0..departments.size { others[at] == is_held_up(departments, at, groups) }
+  names_of(departments, others)
+}
+
+fn names_of(departments: [Department], group: [Bool]) -> List<Text> {
+  require group.size == departments.size
+
+  claim are_names_of(departments, group, result)
+
+  var names = List<Text>()
+  for at, department in departments {
+    invariant every done in 0..at {
+      if group[done] { names.has(departments[done].name) }
+    }
+
+    invariant every name in names {
+      any done in 0..at { group[done] and departments[done].name == name }
+    }
+
+    if group[at] { names.push(department.name) }
+  }
+
+  names.sorted()
 }
 
 fn in_words(names: [Text]) -> Text {

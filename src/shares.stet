@@ -53,6 +53,7 @@ pub type Outcome = issued(Shares) | blocked(DeadEnds)
 
 pub fn allocate(figures: Sheet) -> Outcome {
   claim (result is :blocked(_)) == dead_ends.has_dead_end(in_name_order(figures))
+  claim if result is :blocked(found) { found.are_those_of(in_name_order(figures)) }
   claim if result is :issued(shares) { is_permutation(shares.departments, figures.departments) }
   claim if result is :issued(shares) {
     shares.totals.sum() == figures.departments.sum(department => department.cost.units)
@@ -100,6 +101,7 @@ fn in_name_order(figures: Sheet) -> List<Department> {
 
 fn allocate_in_order(take departments: List<Department>) -> Outcome {
   claim (result is :blocked(_)) == dead_ends.has_dead_end(old departments)
+  claim if result is :blocked(found) { found.are_those_of(old departments) }
   claim if result is :issued(shares) { identical(shares.departments, old departments) }
 
   if dead_ends.find(departments) is some(found) { return :blocked(found) }

@@ -15,6 +15,10 @@ pub fn Department.is_workshop(self) -> Bool { @kind is :workshop }
 
 pub fn Department.use_of(self, service: Department) -> Amount { @usage.get(service.name) else 0 }
 
+pub fn Department.serves(self, user: Department) -> Bool {
+  not @is_workshop() and user.use_of(self) > 0
+}
+
 // The departments, in the order that the user chose.
 pub type Sheet { pub readonly departments: List<Department> }
   claim has_distinct_names(@departments)
@@ -48,6 +52,12 @@ pub spec fn is_closed(departments: [Department], group: [Bool]) -> Bool {
     every user in 0..group.size {
       if group[member] and entered_use(departments, user, member) > 0 { group[user] }
     }
+  }
+}
+
+pub spec fn is_within(inner: [Bool], outer: [Bool]) -> Bool {
+  inner.size == outer.size and every at in 0..inner.size {
+    if inner[at] { outer[at] }
   }
 }
 

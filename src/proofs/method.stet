@@ -288,7 +288,7 @@ proof fn workshops_decide(departments: [Department], group: [Bool], low: [Int], 
   }
 
   prove peak.has(true)
-  prove dead_ends.serves_only_itself(departments, peak)
+  prove dead_ends.is_dead_end(departments, peak)
 }
 
 // An average that none of its terms is above has none below it either.
