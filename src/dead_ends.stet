@@ -105,12 +105,18 @@ pub fn find(departments: [Department]) -> DeadEnds? {
 
 // A sentence for each group, and one for those that are held up.
 pub fn DeadEnds.sentences(self) -> List<Text> {
-  var sentences = @groups.map(group => match group {
-    [name] => "Dead end: no other department uses {name}."
-    else => "Dead end: {in_words(group)} serve only each other."
-  })
+  claim result.size == @groups.size + if @held_up.is_empty() { 0 } else { 1 }
+  claim every at, names in @groups {
+    result[at].starts_with("Dead end: ") and mentions(result[at], names)
+  }
 
-  if not @held_up.is_empty() { sentences.push("That also holds up {in_words(@held_up)}.") }
+  claim @held_up.is_empty() or mentions(result[@groups.size], @held_up)
+
+  var sentences = @groups.map(dead_end_sentence)
+  if not @held_up.is_empty() {
+    sentences.push(sentence("That also holds up ", @held_up, "."))
+  }
+
   sentences
 }
 
@@ -238,9 +244,35 @@ fn names_of(departments: [Department], group: [Bool]) -> List<Text> {
   names.sorted()
 }
 
-fn in_words(names: [Text]) -> Text {
-  require not names.is_empty()
+spec fn mentions(text: [u8], names: [Text]) -> Bool {
+  every name in names { text.contains(name) }
+}
 
-  last = names.size - 1
-  if last == 0 { names[0] } else { "{names[..last].join(", ")} and {names[last]}" }
+fn dead_end_sentence(names: [Text]) -> Text {
+  claim result.starts_with("Dead end: ") and mentions(result, names)
+
+  if names.size == 1 {
+    sentence("Dead end: no other department uses ", names, ".")
+  } else {
+    sentence("Dead end: ", names, " serve only each other.")
+  }
+}
+
+// Puts the names, as in "A, B and C", between the opening and the ending.
+fn sentence(opening: Str, names: [Text], ending: Str) -> Text {
+  claim result.starts_with(opening) and mentions(result, names)
+
+  var text: Text = opening
+  for at, name in names {
+    invariant text.starts_with(opening) and mentions(text, names[..at])
+
+    separator: Str = if at == 0 { "" } else if at == names.size - 1 { " and " } else { ", " }
+    proof adding_keeps_names(text, separator, names[..at])
+    text.add(separator)
+    proof adding_keeps_names(text, name, names[..at])
+    text.add(name)
+  }
+
+  proof adding_keeps_names(text, ending, names)
+  text + ending
 }

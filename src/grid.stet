@@ -15,6 +15,9 @@ pub type Grid {
   pub readonly row: Size = 0,
   pub readonly column: Size = 0,
 }
+  // The warnings are never out of date.
+  claim (@dead_ends is not none) == dead_ends.has_dead_end(@figures.departments)
+  claim if @dead_ends is some(found) { found.are_those_of(@figures.departments) }
 
 pub fn Grid.of(take figures: Sheet) -> Grid {
   var columns: List<Column> = [:department, :unit, :cost]

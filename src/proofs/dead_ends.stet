@@ -112,3 +112,16 @@ proof fn fewer_members(inner: [Bool], outer: [Bool], end: Int) {
 
   if end > 0 { fewer_members(inner, outer, end - 1) }
 }
+
+proof fn adding_keeps_names(text: [u8], more: [u8], names: [Text]) {
+  require mentions(text, names)
+
+  claim mentions(text + more, names) and (text + more).contains(more)
+
+  prove appears_at(text + more, more, text.size)
+  prove every name in names {
+    every at in 0..=text.size {
+      if appears_at(text, name, at) { appears_at(text + more, name, at) }
+    }
+  }
+}
