@@ -6,6 +6,10 @@ pub type Cents = Int where it >= 0
 // An exact part of an amount, which is `cents` plus `remainder` over the whole that it's a part of.
 pub data Part { cents: Cents, remainder: Nat }
 
+pub spec fn Part.rounds_to(self, cents: Int) -> Bool {
+  cents == @cents or (cents == @cents + 1 and not @remainder.is_zero())
+}
+
 // Whether `cents` is less than one from `exact` over `whole`.
 pub spec fn is_within_a_cent(cents: Int, exact: Int, whole: Int) -> Bool {
   -whole < cents * whole - exact < whole
@@ -33,6 +37,7 @@ pub fn split_by_rank(amount: Cents, weights: [Nat], ranks: [Int]) -> List<Cents>
 // largest remainders get the odd cents, and the earlier part wins a tie.
 pub fn round_to(amount: Cents, parts: [Part]) -> List<Cents> {
   claim result.size == parts.size and result.sum() == amount
+  claim every at, part in parts { part.rounds_to(result[at]) }
 
   ranks = parts.map(part => parts.count(other => other.remainder.compare(part.remainder) < 0))
   round_by_rank(amount, parts, ranks)
@@ -44,9 +49,7 @@ fn round_by_rank(amount: Cents, parts: [Part], ranks: [Int]) -> List<Cents> {
     <= parts.count(part => not part.remainder.is_zero())
 
   claim result.size == parts.size and result.sum() == amount
-  claim every at, part in parts {
-    result[at] == part.cents or (result[at] == part.cents + 1 and not part.remainder.is_zero())
-  }
+  claim every at, part in parts { part.rounds_to(result[at]) }
 
   var shares = parts.map(part => part.cents)
   var is_short = parts.map(part => not part.remainder.is_zero())
