@@ -19,7 +19,7 @@ pub fn Results.of(take issued: Shares) -> Results { Results { issued: Frozen.of(
 // Returns true when the user asks to go back to the table.
 pub fn Results.show(edit self) -> Bool {
   if edit @opened is some(opened) {
-    opened.show(@issued.value)
+    opened.show()
     if ui.is_pressed(:escape, help: "shares") { @opened = none }
     return false
   }
@@ -27,7 +27,7 @@ pub fn Results.show(edit self) -> Bool {
   @share_list()
   rate_list(@issued.value)
   if ui.is_pressed(:enter, help: "statement") {
-    @opened = Opened.of(@issued.value, Statement.of(@issued.value, @column), 0)
+    @opened = Opened.of(Statement.of(@issued, @column), 0)
   }
 
   ui.is_pressed(:escape, help: "table")
@@ -82,12 +82,12 @@ fn rate_list(issued: Shares) {
   ui.scroll_list("rates", rows.size, at => ui.label(rows[at]))
 }
 
-fn Opened.of(issued: Shares, take shown: Statement, selected: Size) -> Opened {
-  Opened { lines: Frozen.of(shown.lines(issued)), statement: Frozen.of(shown), selected }
+fn Opened.of(take shown: Statement, selected: Size) -> Opened {
+  Opened { lines: Frozen.of(shown.lines()), statement: Frozen.of(shown), selected }
 }
 
-fn Opened.show(edit self, issued: Shares) {
-  ui.text(@statement.headline(issued), style: Style { bold: true })
+fn Opened.show(edit self) {
+  ui.text(@statement.headline(), style: Style { bold: true })
   ui.label("")
   lines = @lines.value
   ui.with_size((width, _) => {
@@ -100,8 +100,8 @@ fn Opened.show(edit self, issued: Shares) {
   if lines[@selected].role is :route(some(id))
       and ui.is_pressed(:enter, help: "follow this route") {
     var followed = @statement.value
-    followed.follow(issued, id)
-    self = Opened.of(issued, followed, @selected)
+    followed.follow(id)
+    self = Opened.of(followed, @selected)
   }
 }
 

@@ -13,7 +13,18 @@ const page_width = 78
 // One department's spending, and the routes by which part of it reaches the workshop.
 data Source { origin: Size, cents: Cents, routes: List<Route> }
 
-pub type Statement { pub readonly column: Size, pub readonly total: i128, sources: List<Source> }
+spec fn Source.is_true(self, issued: Shares, column: Int) -> Bool {
+  issued.parts.get(@origin)?.get(column) == @cents
+    and every route in @routes { route.is_true(issued, column, @origin) }
+}
+
+pub type Statement { issued: Frozen<Shares>, column: Size, total: i128, sources: List<Source> }
+  claim @column < @issued.totals.size and @total == @issued.totals[@column]
+  // The sources are just the costs that the workshop bears part of, and their routes are true.
+  claim every source in @sources { source.is_true(@issued.value, @column) }
+  claim every origin, row in @issued.parts {
+    row[@column] == 0 or @sources.any(source => source.origin == origin)
+  }
   // The routes add up to their source, and the sources add up to the share.
   claim every source in @sources { source.routes.sum(route => route.cents) == source.cents }
   claim @sources.sum(source => source.cents) == @total
@@ -24,54 +35,59 @@ pub data RouteId { source: Size, route: Size }
 pub type Role = heading | item | route(RouteId?) | total
 pub data Line { role: Role, text: Text, cents: i128? = none }
 
-pub fn Statement.of(issued: Shares, column: Size) -> Statement {
+pub fn Statement.of(issued: Frozen<Shares>, column: Size) -> Statement {
   require column < issued.totals.size
 
   claim result.total == issued.totals[column]
+  claim identical(result.issued, issued) and result.column == column
 
   var sources = List<Source>()
   for origin, row in issued.parts {
     invariant sources.sum(source => source.cents)
       == issued.parts[..origin].sum(each => each.get(column) else 0)
+    invariant every source in sources { source.is_true(issued.value, column) }
+    invariant every done in 0..origin {
+      issued.parts[done][column] == 0 or sources.any(source => source.origin == done)
+    }
 
     if row[column] == 0 { continue }
-    found = routes.from_origin(issued, column, origin)
+    found = routes.from_origin(issued.value, column, origin)
     sources.push(Source { origin, cents: row[column], routes: found })
   }
 
   sources.sort_by(source => -source.cents)
-  Statement { column, total: issued.totals[column], sources }
+  Statement { issued, column, total: issued.totals[column], sources }
 }
 
 // Takes an open route one stop further.
-pub fn Statement.follow(edit self, issued: Shares, id: RouteId) {
+pub fn Statement.follow(edit self, id: RouteId) {
   claim @total == old @total
+  claim identical(@issued, old @issued) and @column == old @column
 
-  routes.follow(issued, @column, edit @sources[id.source].routes, id.route)
+  routes.follow(@issued.value, @column, edit @sources[id.source].routes, id.route)
 }
 
-pub fn Statement.headline(self, issued: Shares) -> Text {
-  spent = amounts.money(sheet.total_cost(issued.departments))
-  "{issued.workshop(@column).name} bears {amounts.money(@total)} € of the {spent} € that was spent."
+pub fn Statement.headline(self) -> Text {
+  spent = amounts.money(sheet.total_cost(@issued.departments))
+  "{@issued.workshop(@column).name} bears {amounts.money(@total)} € of the {spent} € that was spent."
 }
 
-pub fn Statement.lines(self, issued: Shares) -> List<Line> {
+pub fn Statement.lines(self) -> List<Line> {
   total = Line { role: :total, text: "Final share", cents: @total }
   var lines: List<Line> = [Line { role: :heading, text: "What it used" }]
-  lines.append(@charges(issued))
+  lines.append(@charges())
   lines.push(total)
   lines.push(Line { role: :item, text: "" })
   lines.push(Line { role: :heading, text: "Who first spent the money, and how it got here" })
-  for at in 0..@sources.size { lines.append(@source_lines(issued, at)) }
+  for at in 0..@sources.size { lines.append(@source_lines(at)) }
   lines.push(total)
   lines
 }
 
 // Every workshop's statement, each on a page of its own.
-pub fn print_all(issued: Shares) -> Text {
-  List
-    .filled_by(issued.totals.size, column => Statement.of(issued, column).page(issued))
-    .join("\x0c")
+pub fn print_all(take issued: Shares) -> Text {
+  frozen = Frozen.of(issued)
+  List.filled_by(frozen.totals.size, column => Statement.of(frozen, column).page()).join("\x0c")
 }
 
 // Lays the line out in rows of this width. A route's amount is set in from the right, since it's a
@@ -107,13 +123,14 @@ fn price(issued: Shares, service: Size, hundredths: Int) -> Integer {
   scaled.div_rounded(issued.flows.whole.to_integer(), :half_up) else panic("the whole isn't zero")
 }
 
-fn Statement.page(self, issued: Shares) -> Text {
-  rows = @lines(issued).flat_map(line => line.rows(page_width))
-  "{@headline(issued)}\n\n{rows.join("\n")}\n\n"
+fn Statement.page(self) -> Text {
+  rows = @lines().flat_map(line => line.rows(page_width))
+  "{@headline()}\n\n{rows.join("\n")}\n\n"
 }
 
 // The share as a bill: the workshop's own costs, and its use of each service at that one's rate.
-fn Statement.charges(self, issued: Shares) -> List<Line> {
+fn Statement.charges(self) -> List<Line> {
+  issued = @issued.value
   workshop = issued.workshop(@column)
   var billed = i128(workshop.cost.units)
   var lines: List<Line> = [Line { role: :item, text: "Its own costs", cents: billed }]
@@ -134,7 +151,8 @@ fn Statement.charges(self, issued: Shares) -> List<Line> {
   lines
 }
 
-fn Statement.source_lines(self, issued: Shares, at: Size) -> List<Line> {
+fn Statement.source_lines(self, at: Size) -> List<Line> {
+  issued = @issued.value
   source = @sources[at]
   spender = issued.departments[source.origin]
   cents = i128(source.cents)

@@ -38,7 +38,7 @@ test "a cent by which the charges miss the share is shown" {
     workshop("A", 0, [("S", 1)]),
     workshop("B", 0, [("S", 1)]),
   ]))
-  lines = [0, 1].flat_map(column => Statement.of(issued, column).charges(issued))
+  lines = [0, 1].flat_map(column => Statement.of(Frozen.of(issued), column).charges())
   expect lines.filter(line => line.text == "Rounding").map(line => line.cents) == [some(-1)]
 }
 
@@ -51,7 +51,7 @@ test "both halves of a statement add up, with no more than rounding between them
   issued = samples.issued(sketch.without_dead_ends())
   for column, share in issued.totals {
     var sum: i128 = 0, count = 0
-    for line in Statement.of(issued, column).lines(issued) {
+    for line in Statement.of(Frozen.of(issued), column).lines() {
       cents = line.cents else continue
       if line.text == "Rounding" { expect -count <= 2 * cents <= count }
       if line.role is :item { (sum, count) = (sum + cents, count + 1) }
@@ -97,7 +97,7 @@ fn read_entries(section: Str) -> List<Entry> {
 
 // Reads one half of the first workshop's page, checks that it adds up, and drops its total.
 fn printed_half(issued: Shares, heading: Str) -> List<Entry> {
-  page = Statement.of(issued, 0).page(issued)
+  page = Statement.of(Frozen.of(issued), 0).page()
   section = page.split_text("\n\n").first_where(each => each.starts_with(heading))
   var entries = read_entries(section else panic("the page has that heading"))
   expect entries.pop() == Entry { words: "Final share", cents: issued.totals[0] }
