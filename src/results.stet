@@ -3,16 +3,18 @@ import unicode
 import extra/term_ui as ui
 import extra/tui { Style }
 import ./amounts
+import ./bill
+import ./layout { Line, Role }
 import ./shares { Shares }
 import ./sheet
-import ./statement { Role, Statement }
+import ./statement { Statement }
 
 const bar_width = 12
 
 // The state is copied at each key, so the large parts are frozen.
 pub type Results { issued: Frozen<Shares>, column: Size = 0, opened: Opened? = none }
 
-data Opened { statement: Frozen<Statement>, lines: Frozen<List<statement.Line>>, selected: Size }
+data Opened { statement: Frozen<Statement>, lines: Frozen<List<Line>>, selected: Size }
 
 pub fn Results.of(take issued: Shares) -> Results { Results { issued: Frozen.of(issued) } }
 
@@ -71,7 +73,7 @@ fn rate_list(issued: Shares) {
   var cells = List<List<Text>>()
   for at, service in issued.departments {
     if service.kind is :service(unit) {
-      cells.push([unicode.truncate(service.name, 24), unit, "{statement.rate(issued, at)} € each"])
+      cells.push([unicode.truncate(service.name, 24), unit, "{bill.rate(issued, at)} € each"])
     }
   }
 

@@ -1,8 +1,7 @@
 // What a workshop's members are told. The screen and the printed page show the same lines.
-import big { Integer }
-import unicode
-import unicode/wrapping
 import ./amounts
+import ./bill
+import ./layout { Line, RouteId }
 import ./rounding { Cents }
 import ./routes { Route }
 import ./shares { Shares }
@@ -28,12 +27,6 @@ pub type Statement { issued: Frozen<Shares>, column: Size, total: i128, sources:
   // The routes add up to their source, and the sources add up to the share.
   claim every source in @sources { source.routes.sum(route => route.cents) == source.cents }
   claim @sources.sum(source => source.cents) == @total
-
-pub data RouteId { source: Size, route: Size }
-
-// A route has an id if it's open.
-pub type Role = heading | item | route(RouteId?) | total
-pub data Line { role: Role, text: Text, cents: i128? = none }
 
 pub fn Statement.of(issued: Frozen<Shares>, column: Size) -> Statement {
   require column < issued.totals.size
@@ -75,7 +68,7 @@ pub fn Statement.headline(self) -> Text {
 pub fn Statement.lines(self) -> List<Line> {
   total = Line { role: :total, text: "Final share", cents: @total }
   var lines: List<Line> = [Line { role: :heading, text: "What it used" }]
-  lines.append(@charges())
+  lines.append(bill.charges(@issued.value, @column))
   lines.push(total)
   lines.push(Line { role: :item, text: "" })
   lines.push(Line { role: :heading, text: "Who first spent the money, and how it got here" })
@@ -90,65 +83,9 @@ pub fn print_all(take issued: Shares) -> Text {
   List.filled_by(frozen.totals.size, column => Statement.of(frozen, column).page()).join("\x0c")
 }
 
-// Lays the line out in rows of this width. A route's amount is set in from the right, since it's a
-// part of the amount above it.
-pub fn Line.rows(self, width: Int) -> List<Text> {
-  (indent, inset) = match @role {
-    :heading => (0, 0)
-    :item | :total => (2, 0)
-    :route(_) => (4, 12)
-  }
-
-  amount = amounts.money(@cents else return [@text])
-  room = max(width - indent - inset - amount.size - 2, 1)
-  var rows = wrapping.at_spaces(@text, F64(room), word => F64(unicode.display_width(word)))
-  last = if rows.last() is some(row) and unicode.display_width(row) <= room {
-    rows.pop()
-  } else {
-    none
-  }
-
-  rows.push("{unicode.pad_end(last else "", room)}  {amount}")
-  rows.map(row => " ".repeat(indent) + row)
-}
-
-// What a service charges for one unit, in euros, to the nearest four places.
-pub fn rate(issued: Shares, service: Size) -> Text {
-  amounts.fixed_point(price(issued, service, 10_000).decimal(), 4)
-}
-
-// What a service charges for so many hundredths of its unit, to the nearest cent.
-fn price(issued: Shares, service: Size, hundredths: Int) -> Integer {
-  scaled = issued.flows.rates[service].to_integer().mul_int(hundredths)
-  scaled.div_rounded(issued.flows.whole.to_integer(), :half_up) else panic("the whole isn't zero")
-}
-
 fn Statement.page(self) -> Text {
   rows = @lines().flat_map(line => line.rows(page_width))
   "{@headline()}\n\n{rows.join("\n")}\n\n"
-}
-
-// The share as a bill: the workshop's own costs, and its use of each service at that one's rate.
-fn Statement.charges(self) -> List<Line> {
-  issued = @issued.value
-  workshop = issued.workshop(@column)
-  var billed = i128(workshop.cost.units)
-  var lines: List<Line> = [Line { role: :item, text: "Its own costs", cents: billed }]
-  for at, service in issued.departments {
-    used = workshop.use_of(service).units
-    if service.kind is :service(unit) and used > 0 {
-      text = "{service.name}: {amounts.quantity(used)} {unit} at {rate(issued, at)}"
-      cents = price(issued, at, used).to_i128() else panic("a charge is within the total cost")
-      lines.push(Line { role: :item, text, cents })
-      billed += cents
-    }
-  }
-
-  if billed != @total {
-    lines.push(Line { role: :item, text: "Rounding", cents: @total - billed })
-  }
-
-  lines
 }
 
 fn Statement.source_lines(self, at: Size) -> List<Line> {

@@ -38,7 +38,7 @@ test "a cent by which the charges miss the share is shown" {
     workshop("A", 0, [("S", 1)]),
     workshop("B", 0, [("S", 1)]),
   ]))
-  lines = [0, 1].flat_map(column => Statement.of(Frozen.of(issued), column).charges())
+  lines = [0, 1].flat_map(column => bill.charges(issued, column))
   expect lines.filter(line => line.text == "Rounding").map(line => line.cents) == [some(-1)]
 }
 
