@@ -9,6 +9,11 @@ pub data RouteId { source: Size, route: Size }
 pub type Role = heading | item | route(RouteId?) | total
 pub data Line { role: Role, text: Text, cents: i128? = none }
 
+// Routes aren't counted, since they're parts of an item.
+pub spec fn item_total(lines: [Line]) -> Int {
+  lines.sum(line => if line.role is :item { line.cents else 0 } else { 0 })
+}
+
 // Lays the line out in rows of this width. A route's amount is set in from the right, since it's a
 // part of the amount above it.
 pub fn Line.rows(self, width: Int) -> List<Text> {
