@@ -14,9 +14,42 @@ pub spec fn item_total(lines: [Line]) -> Int {
   lines.sum(line => if line.role is :item { line.cents else 0 } else { 0 })
 }
 
+// The last line is the only total, and both it and the items above it come to `share`.
+pub spec fn adds_up_to(lines: [Line], share: Int) -> Bool {
+  last = lines.last() else return false
+  last.role is :total
+    and last.cents is some(cents)
+    and cents == share
+    and lines.count(line => line.role is :total) == 1
+    and item_total(lines) == share
+}
+
+// Each run of routes adds up to the line above it.
+pub spec fn routes_add_up(lines: [Line]) -> Bool {
+  not is_route(lines, 0) and every at in 0..lines.size {
+    if not is_route(lines, at) and is_route(lines, at + 1) {
+      lines[at].cents is some(cents) and cents == route_total(lines, at + 1)
+    }
+  }
+}
+
+pub spec fn is_route(lines: [Line], at: Int) -> Bool { lines.get(at)?.role is some(:route(_)) }
+
+// Adds up the routes from here to the next line of another kind.
+pub spec fn route_total(lines: [Line], at: Int) -> Int {
+  decreases lines.size - at
+
+  if is_route(lines, at) { (lines[at].cents else 0) + route_total(lines, at + 1) } else { 0 }
+}
+
 // Lays the line out in rows of this width. A route's amount is set in from the right, since it's a
 // part of the amount above it.
 pub fn Line.rows(self, width: Int) -> List<Text> {
+  // However narrow the rows are, the amount isn't cut.
+  claim if @cents is some(cents) {
+    result.last() is some(row) and row.ends_with(amounts.money(cents))
+  }
+
   (indent, inset) = match @role {
     :heading => (0, 0)
     :item | :total => (2, 0)

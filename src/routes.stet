@@ -93,7 +93,21 @@ pub fn Route.is_open(self, issued: Shares) -> Bool {
   not issued.departments[@last_stop()].is_workshop()
 }
 
+// The text names each stop in turn, and ends with the workshop if the last stop doesn't.
+pub spec fn Route.is_described_by(self, issued: Shares, column: Int, text: [u8]) -> Bool {
+  path = @stops.map(stop => name_at(issued.departments, stop)).join(" → ")
+  if not is_service(issued.departments, @stops[@stops.size - 1]) { return text == path }
+  issued.workshops.get(column) is some(end)
+    and text == path + " → … → " + name_at(issued.departments, end)
+}
+
+spec fn name_at(departments: [Department], at: Int) -> [u8] {
+  if 0 <= at < departments.size { departments[at].name.bytes } else { [] }
+}
+
 pub fn Route.describe(self, issued: Shares, column: Size) -> Text {
+  claim @is_described_by(issued, column, result)
+
   path = @stops.map(stop => copy issued.departments[stop].name).join(" → ")
   if @is_open(issued) { "{path} → … → {issued.workshop(column).name}" } else { path }
 }

@@ -1,11 +1,13 @@
 // What a workshop's members are told. The screen and the printed page show the same lines.
 import ./amounts
 import ./bill
-import ./layout { Line, RouteId }
+import ./layout { Line, RouteId, adds_up_to, is_route, item_total, route_total, routes_add_up }
 import ./rounding { Cents }
 import ./routes { Route }
 import ./shares { Shares }
 import ./sheet
+
+part proofs/statement
 
 const page_width = 78
 
@@ -15,6 +17,25 @@ data Source { origin: Size, cents: Cents, routes: List<Route> }
 spec fn Source.is_true(self, issued: Shares, column: Int) -> Bool {
   issued.parts.get(@origin)?.get(column) == @cents
     and every route in @routes { route.is_true(issued, column, @origin) }
+}
+
+// A workshop's own cost takes no route.
+spec fn Source.shown_routes(self, issued: Shares) -> [Route] {
+  if sheet.is_service(issued.departments, @origin) { @routes } else { [] }
+}
+
+// The first line names the spender and has its part, and each of the others is one of its routes.
+spec fn Source.is_told_by(self, issued: Shares, column: Int, lines: [Line]) -> Bool {
+  spender = issued.departments.get(@origin) else return false
+  lines.size == 1 + @shown_routes(issued).size
+    and lines[0].role is :item
+    and lines[0].text.starts_with(spender.name)
+    and lines[0].cents == i128(@cents)
+    and every at in 1..lines.size {
+      lines[at].role is :route(_)
+        and lines[at].cents == i128(@routes[at - 1].cents)
+        and @routes[at - 1].is_described_by(issued, column, lines[at].text)
+    }
 }
 
 pub type Statement { issued: Frozen<Shares>, column: Size, total: i128, sources: List<Source> }
@@ -65,16 +86,41 @@ pub fn Statement.headline(self) -> Text {
   "{@issued.workshop(@column).name} bears {amounts.money(@total)} € of the {spent} € that was spent."
 }
 
+// The first half is the bill, and the second has each source in turn. Both add up to the share.
+spec fn Statement.is_told_by(self, first: [Line], second: [Line]) -> Bool {
+  first.size >= 2
+    and second.size >= 3
+    and adds_up_to(first, @issued.totals[@column])
+    and adds_up_to(second, @issued.totals[@column])
+    and bill.is_bill(@issued.value, @column, first[1..first.size - 1])
+    and @are_source_lines(second[2..second.size - 1], @sources.size)
+}
+
+// Whether these are the lines of the first `count` sources, and nothing else.
+spec fn Statement.are_source_lines(self, lines: [Line], count: Int) -> Bool {
+  decreases count
+
+  source = @sources.get(count - 1) else return lines.is_empty()
+  start = lines.size - 1 - source.shown_routes(@issued.value).size
+  start >= 0
+    and source.is_told_by(@issued.value, @column, lines[start..])
+    and @are_source_lines(lines[..start], count - 1)
+}
+
 pub fn Statement.lines(self) -> List<Line> {
-  total = Line { role: :total, text: "Final share", cents: @total }
-  var lines: List<Line> = [Line { role: :heading, text: "What it used" }]
-  lines.append(bill.charges(@issued.value, @column))
-  lines.push(total)
-  lines.push(Line { role: :item, text: "" })
-  lines.push(Line { role: :heading, text: "Who first spent the money, and how it got here" })
-  for at in 0..@sources.size { lines.append(@source_lines(at)) }
-  lines.push(total)
-  lines
+  claim any middle in 0..result.size { @is_told_by(result[..middle], result[middle..]) }
+  claim routes_add_up(result)
+
+  charges = bill.charges(@issued.value, @column)
+  sources = @all_source_lines()
+  first = half([Line { role: :heading, text: "What it used" }], charges, @total)
+  heading = Line { role: :heading, text: "Who first spent the money, and how it got here" }
+  second = half([Line { role: :item, text: "" }, heading], sources, @total)
+
+  proof joined_routes_add_up(first, second)
+  prove @is_told_by(first, second)
+  prove (first + second)[..first.size] == first and (first + second)[first.size..] == second
+  first + second
 }
 
 // Every workshop's statement, each on a page of its own.
@@ -88,7 +134,44 @@ fn Statement.page(self) -> Text {
   "{@headline()}\n\n{rows.join("\n")}\n\n"
 }
 
+fn half(top: [Line], body: [Line], share: i128) -> List<Line> {
+  proved require every line in top { line.cents is none and line.role is :heading | :item }
+  proved require is_body(body, share)
+
+  claim result.size == top.size + body.size + 1 and result[top.size..result.size - 1] == body
+  claim adds_up_to(result, share) and routes_add_up(result)
+
+  total = Line { role: :total, text: "Final share", cents: share }
+  proof joined_routes_add_up(top, body)
+  proof joined_routes_add_up(top + body, [total])
+  top + body + [total]
+}
+
+fn Statement.all_source_lines(self) -> List<Line> {
+  claim @are_source_lines(result, @sources.size) and is_body(result, @total)
+
+  var lines = List<Line>()
+  for at in 0..@sources.size {
+    invariant @are_source_lines(lines, at)
+    invariant is_body(lines, @sources[..at].sum(source => source.cents))
+
+    more = @source_lines(at)
+    proof joined_routes_add_up(lines, more)
+    prove (lines + more)[..lines.size] == lines and (lines + more)[lines.size..] == more
+    lines.append(more)
+  }
+
+  lines
+}
+
 fn Statement.source_lines(self, at: Size) -> List<Line> {
+  require at < @sources.size
+
+  claim @sources[at].is_told_by(@issued.value, @column, result)
+  claim is_body(result, @sources[at].cents) by {
+    source_adds_up(@issued.value, @column, @sources[at], result)
+  }
+
   issued = @issued.value
   source = @sources[at]
   spender = issued.departments[source.origin]
