@@ -95,6 +95,8 @@ pub fn Sheet.empty() -> Sheet { Sheet { departments: [] } }
 
 // Files and changes both come through here, so they follow the same rules.
 pub fn Sheet.of(take departments: List<Department>) -> Sheet {
+  claim if succeeds { identical(result.departments, old departments) }
+
   keys = departments.map(department => unicode.name_key(department.name))
   for at, department in departments {
     invariant has_distinct_names(departments[..at])
@@ -112,6 +114,18 @@ pub fn Sheet.of(take departments: List<Department>) -> Sheet {
 }
 
 pub fn Sheet.changed(self, change: Change) -> Sheet {
+  // A figure that's accepted is in the new sheet.
+  claim if succeeds and change is :set_cost(name, cost) {
+    any department in result.departments { department.name == name and department.cost == cost }
+  }
+
+  claim if succeeds and change is :set_use(user, service, quantity) {
+    any giver in result.departments { giver.name == service and not giver.is_workshop() }
+      and any taker in result.departments {
+        taker.name == user and (taker.usage.get(service) else 0) == quantity
+      }
+  }
+
   var departments = @departments
   match change {
     :add(name, kind) => departments.push(Department { name, kind })

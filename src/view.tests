@@ -1,7 +1,8 @@
 // A Session runs the view with no terminal.
 import io
 import system { FakeDisk, FakeLog }
-import ./samples { cooperative, service, workshop }
+import ./amounts
+import ./samples { Tangle, cooperative, service, workshop }
 import ./sheet { Sheet }
 import ./storage
 
@@ -183,4 +184,31 @@ test "every dead end is named, however many there are" {
   var desk = Desk(Sheet.of(List.filled_by(30, at => service("S{at}", 1))))
   screens = desk.press("s") + desk.press(page_down)
   for at in 0..30 { expect screens.contains("no other department uses S{at}.") }
+}
+
+test "statements that can't be saved aren't said to be written" {
+  var desk = Desk(cooperative())
+  Fs.free_bytes = 0
+  screen = desk.press("spy")
+  expect screen.contains("Can't save") and not screen.contains("The statements are in")
+}
+
+test "a removal or a move that can't be saved says so, and changes nothing" {
+  var desk = Desk(cooperative())
+  Fs.free_bytes = 0
+  expect desk.press(each("xy", ">")).contains("Can't save")
+  expect desk.state.table.figures == cooperative()
+}
+
+test "each workshop's row has its own share, and opens its own statement" (tangle: Tangle) {
+  set_time_limit(120s)
+  issued = samples.issued(tangle.sheet())
+  var desk = Desk(tangle.sheet(), (120, 24))
+  _ = desk.press("s")
+  for column, share in issued.totals {
+    (name, own) = (issued.workshop(column).name, issued.workshop(column).cost.units)
+    row = [own, share - own, share].map(cents => amounts.money(cents)).join(" ")
+    expect desk.press("\r").contains("{name} bears {amounts.money(share)} €")
+    expect desk.press(escape + down).contains("{name} {row}")
+  }
 }
