@@ -26,8 +26,26 @@ fn large_table() -> Text {
   "\{\"departments\":[{departments.join(",")}]}"
 }
 
-fn main() {
-  io.save("costs.json", large_table())
+// One circle of forty services, with the largest costs and quantities. Each of ten workshops uses
+// the least that it can of one service, and so bears a tenth.
+fn tight_circle() -> Text {
+  largest = "92233720368547758.07"
+  departments = List.filled_by(50, at => {
+    figures = if at < 40 {
+      "\{\"service\":\"hours\"},\"cost\":{largest},\"usage\":\{\"D{(at + 1) % 40}\":{largest}}"
+    } else {
+      "\"workshop\",\"usage\":\{\"D{(at - 40) * 4}\":0.01}"
+    }
+
+    "\{\"name\":\"D{at}\",\"kind\":{figures}}"
+  })
+
+  "\{\"departments\":[{departments.join(",")}]}"
+}
+
+// Starts the program on this table, and quits it after `work`.
+fn with_program<E>(table: Str, work: fn(net.Conn, edit tui.Pane) fails E) {
+  io.save("costs.json", table)
   program = settings.program("PROGRAM") else panic("PROGRAM isn't set")
   options = exec.Start {
     input: :terminal,
@@ -40,18 +58,32 @@ fn main() {
   :started(child) = exec.start("{program} costs.json", options) else panic("it didn't start")
   terminal = Exec.stream(child, :input) else panic("it has no terminal")
   var screen = tui.Pane.new(80, 24, 0)
-  wait_for(terminal, edit screen, "70 000.70")
-  terminal.add("dArchive\rboxes\r\x1b[C\x1b[C99,30\r".bytes)
-  wait_for(terminal, edit screen, "Dead end: no other department uses Archive.")
-  terminal.add("\x1b[A\x1b[F5\rs".bytes)
-  wait_for(terminal, edit screen, "60 099.90      70 100.00")
-  terminal.add("py".bytes)
-  wait_for(terminal, edit screen, "The statements are in statements.txt.")
-  if io.read_text("statements.txt").count(" bears ") != 10 { panic("a statement is missing") }
-  if not io.read_text("costs.json").contains("Archive") { panic("the change wasn't saved") }
+  work(terminal, edit screen)
   terminal.add("q".bytes)
 
   // Read to the end, since it can't end while the terminal's buffer is full.
   while tasks.limit_waits(30s, () => terminal.next()) is not none {}
   if not exec.wait_for_end(child) is :exited(0) { panic("it didn't end cleanly") }
+}
+
+fn main() {
+  with_program(large_table(), (terminal, edit screen) => {
+    wait_for(terminal, edit screen, "70 000.70")
+    terminal.add("dArchive\rboxes\r\x1b[C\x1b[C99,30\r".bytes)
+    wait_for(terminal, edit screen, "Dead end: no other department uses Archive.")
+    terminal.add("\x1b[A\x1b[F5\rs".bytes)
+    wait_for(terminal, edit screen, "60 099.90      70 100.00")
+    terminal.add("py".bytes)
+    wait_for(terminal, edit screen, "The statements are in statements.txt.")
+    if io.read_text("statements.txt").count(" bears ") != 10 { panic("a statement is missing") }
+    if not io.read_text("costs.json").contains("Archive") { panic("the change wasn't saved") }
+  })
+
+  with_program(tight_circle(), (terminal, edit screen) => {
+    wait_for(terminal, edit screen, "Own cost")
+    terminal.add("spy".bytes)
+    wait_for(terminal, edit screen, "The statements are in statements.txt.")
+    pages = io.read_text("statements.txt")
+    if pages.count(" bears 368 934 881 474 191 032.28 €") != 10 { panic("a share isn't a tenth") }
+  })
 }
