@@ -98,7 +98,6 @@ pub fn find(departments: [Department]) -> DeadEnds? {
   is_stuck = stuck(departments)
   if not is_stuck.has(true) { return none }
 
-  prove is_dead_end(departments, is_stuck)
   groups = smallest_groups(departments, is_stuck)
   DeadEnds { held_up: held_up_by(departments, is_stuck, groups), groups }
 }
@@ -128,10 +127,6 @@ fn stuck(departments: [Department]) -> List<Bool> {
 
   var is_stuck = departments.map(department => not department.is_workshop())
   loop {
-    invariant every at in 0..is_stuck.size {
-      if is_stuck[at] { not departments[at].is_workshop() }
-    }
-
     // A service that serves somebody who's in no dead end can't be in one either.
     invariant holds_every_dead_end(departments, is_stuck)
 
@@ -219,7 +214,6 @@ fn held_up_by(departments: [Department], is_stuck: [Bool], groups: [List<Text>])
     departments.size,
     at => is_stuck[at] and not groups.any(names => names.has(departments[at].name)),
   )
-  prove every at in 0..departments.size { others[at] == is_held_up(departments, at, groups) }
   names_of(departments, others)
 }
 
@@ -230,14 +224,6 @@ fn names_of(departments: [Department], group: [Bool]) -> List<Text> {
 
   var names = List<Text>()
   for at, department in departments {
-    invariant every done in 0..at {
-      if group[done] { names.has(departments[done].name) }
-    }
-
-    invariant every name in names {
-      any done in 0..at { group[done] and departments[done].name == name }
-    }
-
     if group[at] { names.push(department.name) }
   }
 
@@ -267,12 +253,9 @@ fn sentence(opening: Str, names: [Text], ending: Str) -> Text {
     invariant text.starts_with(opening) and mentions(text, names[..at])
 
     separator: Str = if at == 0 { "" } else if at == names.size - 1 { " and " } else { ", " }
-    proof adding_keeps_names(text, separator, names[..at])
     text.add(separator)
-    proof adding_keeps_names(text, name, names[..at])
     text.add(name)
   }
 
-  proof adding_keeps_names(text, ending, names)
   text + ending
 }

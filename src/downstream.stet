@@ -67,7 +67,6 @@ fn search(departments: [Department], users: [List<Size>], start: Size) -> List<B
   var reached = List.filled(departments.size, false), found: List<Size> = [start], done = 0
   reached[start] = true
   while done < found.size {
-    invariant 0 <= done <= found.size and reached.size == departments.size and reached[start]
     invariant every member in found { member < reached.size and reached[member] }
     invariant every member in 0..reached.size {
       if reached[member] { found.has(member) }

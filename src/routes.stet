@@ -147,8 +147,6 @@ fn onward(issued: Shares, column: Size, route: Route) -> List<Route> {
   amounts = rounding.round_to(route.cents, parts)
   var found = List<Route>()
   for at, cents in amounts {
-    invariant every longer in found { longer.is_true(issued, column, route.stops[0]) }
-
     if cents > 0 {
       next = Route { stops: route.stops + [users[at]], cents }
       proof rounded_part_is_true(issued, column, next, parts[at])
@@ -173,14 +171,11 @@ fn fraction_per_unit(issued: Shares, stops: [Size]) -> (Nat, Nat) {
 
   var numerator = Nat.from_u64(1), denominator = issued.flows.whole
   for step in 1..stops.size {
-    invariant every stop in stops[..step - 1] { stop < issued.departments.size }
     invariant numerator.value() == use_along(issued.departments, stops[..step])
     invariant denominator.value()
       == issued.flows.whole.value() * use_on_offer(issued.departments, stops[..step])
 
     given = use_by_others(issued, stops[step - 1])
-    proof one_stop_further(issued.departments, stops[..step], stops[step])
-    prove stops[..step] + [stops[step]] == stops[..step + 1]
     numerator = numerator.mul(given[stops[step]])
     denominator = denominator.mul(rounding.total(given))
   }

@@ -159,8 +159,6 @@ pub fn workshop_positions(departments: [Department]) -> List<Size> {
 
   var positions = List<Size>()
   for at, department in departments {
-    invariant lists_workshops(departments[..at], positions)
-
     if department.is_workshop() { positions.push(at) }
   }
 

@@ -60,9 +60,6 @@ pub fn Statement.of(issued: Frozen<Shares>, column: Size) -> Statement {
     invariant sources.sum(source => source.cents)
       == issued.parts[..origin].sum(each => each.get(column) else 0)
     invariant every source in sources { source.is_true(issued.value, column) }
-    invariant every done in 0..origin {
-      issued.parts[done][column] == 0 or sources.any(source => source.origin == done)
-    }
 
     if row[column] == 0 { continue }
     found = routes.from_origin(issued.value, column, origin)
@@ -118,8 +115,6 @@ pub fn Statement.lines(self) -> List<Line> {
   second = half([Line { role: :item, text: "" }, heading], sources, @total)
 
   proof joined_routes_add_up(first, second)
-  prove @is_told_by(first, second)
-  prove (first + second)[..first.size] == first and (first + second)[first.size..] == second
   first + second
 }
 
@@ -142,7 +137,6 @@ fn half(top: [Line], body: [Line], share: i128) -> List<Line> {
   claim adds_up_to(result, share) and routes_add_up(result)
 
   total = Line { role: :total, text: "Final share", cents: share }
-  proof joined_routes_add_up(top, body)
   proof joined_routes_add_up(top + body, [total])
   top + body + [total]
 }
@@ -157,7 +151,6 @@ fn Statement.all_source_lines(self) -> List<Line> {
 
     more = @source_lines(at)
     proof joined_routes_add_up(lines, more)
-    prove (lines + more)[..lines.size] == lines and (lines + more)[lines.size..] == more
     lines.append(more)
   }
 

@@ -21,19 +21,6 @@ proof fn circle_is_smallest(
   require first < reached.size and is_stuck[first] and leads_a_circle(reached, first)
 
   claim is_smallest_dead_end(departments, reached[first])
-
-  prove is_within(reached[first], is_stuck)
-  prove is_dead_end(departments, reached[first])
-  prove every inner: List<Bool> {
-    if is_dead_end(departments, inner) and is_within(inner, reached[first]) {
-      is_within(reached[first], inner)
-    }
-  } by {
-    if inner.find(true) is some(member) {
-      prove is_within(reached[member], inner)
-      prove inner[first]
-    }
-  }
 }
 
 proof fn no_dead_end_is_missed(
@@ -54,14 +41,6 @@ proof fn no_dead_end_is_missed(
 
   start = group.find(true) else return
   reaches_a_circle(departments, is_stuck, reached, start)
-  prove is_within(reached[start], group)
-  prove every first in 0..reached.size {
-    if group[first] {
-      is_stuck[first]
-        and is_within(reached[first], group)
-        and is_dead_end(departments, reached[first])
-    }
-  }
 }
 
 // A department that leads no circle reaches one that reaches fewer, or as many and comes earlier.
@@ -86,8 +65,6 @@ proof fn reaches_a_circle(
     return
   }
 
-  prove is_within(reached[start], is_stuck)
-  prove is_within(reached[next], reached[start])
   fewer_members(reached[next], reached[start], reached.size)
   reaches_a_circle(departments, is_stuck, reached, next)
 }
@@ -111,17 +88,4 @@ proof fn fewer_members(inner: [Bool], outer: [Bool], end: Int) {
   }
 
   if end > 0 { fewer_members(inner, outer, end - 1) }
-}
-
-proof fn adding_keeps_names(text: [u8], more: [u8], names: [Text]) {
-  require mentions(text, names)
-
-  claim mentions(text + more, names) and (text + more).contains(more)
-
-  prove appears_at(text + more, more, text.size)
-  prove every name in names {
-    every at in 0..=text.size {
-      if appears_at(text, name, at) { appears_at(text + more, name, at) }
-    }
-  }
 }

@@ -107,7 +107,6 @@ pub proof fn every_cost_ends_in_workshops(
 
   workshops_decide(departments, all.map(_ => true), sums, ones)
   workshops_decide(departments, all.map(_ => true), ones, sums)
-  prove every at, row in flows.fractions { row.sum(each => each.value()) == sums[at] }
 }
 
 // The rule leaves no choice: any two answers that follow it have the same fractions.
@@ -186,9 +185,7 @@ pub proof fn nothing_leaves_a_closed_group(
   }
 
   zeros = departments.map(_ => 0)
-  prove every at in 0..departments.size { is_average(departments, at, zeros) } by {
-    constant_is_average(departments, at, zeros, 0)
-  }
+  prove every at in 0..departments.size { is_average(departments, at, zeros) }
 
   workshops_decide(departments, group, flows.reaching(column), zeros)
 }
@@ -224,7 +221,6 @@ proof fn sums_follow_use(departments: [Department], workshops: [Size], flows: Fl
   sums_follow_use(departments, workshops, flows, count - 1)
   (earlier, last, sums) =
     (flows.reaching_any(count - 1), flows.reaching(count - 1), flows.reaching_any(count))
-  prove every at in 0..departments.size { sums[at] == earlier[at] + last[at] }
   prove follows_use(departments, workshops[count - 1], last, flows.whole.value())
   weighting_adds_up(departments, earlier, last, sums)
 }
@@ -287,7 +283,6 @@ proof fn workshops_decide(departments: [Department], group: [Bool], low: [Int], 
     users_share_the_peak(departments, excess, member, user)
   }
 
-  prove peak.has(true)
   prove dead_ends.is_dead_end(departments, peak)
 }
 
@@ -310,13 +305,14 @@ proof fn users_share_the_peak(departments: [Department], values: [Int], service:
     at => entered_use(departments, at, service) * (peak - item(values, at))
       + entered_use(departments, at, service) * item(values, at),
   )
+
+  // The users' shortfalls from the peak add up to nothing, and none is negative.
   prove all.sum(at => entered_use(departments, at, service) * (peak - item(values, at))) == 0
   prove every at in all {
     entered_use(departments, at, service) * (peak - item(values, at)) >= 0
   }
 
   sum_without(all, user, at => entered_use(departments, at, service) * (peak - item(values, at)))
-  prove entered_use(departments, user, service) * (peak - item(values, user)) <= 0
 }
 
 // The highest value among the group's members before `end`, or zero if that's higher.

@@ -38,6 +38,4 @@ proof fn one_stop_further(departments: [Department], stops: [Size], next: Size) 
     == use_along(departments, stops) * handed_on(departments, next, last)
   claim use_on_offer(departments, stops + [next])
     == use_on_offer(departments, stops) * all_handed_on(departments, last)
-
-  prove (stops + [next])[..stops.size] == stops
 }

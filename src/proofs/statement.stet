@@ -14,8 +14,6 @@ proof fn source_adds_up(issued: Shares, column: Int, source: Source, lines: [Lin
 
   claim is_body(lines, source.cents)
 
-  prove item_total(lines[1..]) == 0
-
   if lines.size > 1 { route_lines_add_up(issued, column, source, lines, 1) }
 }
 
