@@ -39,20 +39,42 @@ A circle makes the routes endless, so `…` stands for every way onward from the
 Shares for 30 departments that all use each other appear at once. For 100 they take about a second, and for 200 about 15 seconds, during which the screen waits.
 
 ## What's proved
-These hold for every answer that the calculation gives. That it always gives one is only tested.
+These hold for every answer that the program gives. Some rest on the checks in the next section. That it always gives an answer is only tested.
 
+*Exact* means by this rule: a workshop keeps its own cost, and a service's cost ends where its users' costs do, in proportion to the use that was entered. It's proved that a table with no dead end can't have two such answers.
+
+**Shares**
 - The workshops' shares add up to the original costs, to the cent. So do the parts of each single cost.
 - Listing the same departments in another order changes no share, and no part of one.
-- Shares are refused exactly when some group of departments serves only itself. Picking out the names to show is only tested.
-- In a statement, the routes add up to the part of the cost that they trace, and those parts add up to the workshop's share.
-- Each part of a cost is less than a cent from the fraction of it that the solver found.
+- Each workshop's part of each cost is less than a cent from exact, and its share is the sum of those parts.
+- A workshop pays nothing toward a cost that never reaches it, such as another workshop's.
+
+**Dead ends**
+- Shares are refused exactly when some group of departments serves only itself.
+- The groups that are named are just the smallest of those, and the departments that are listed as held up are just the other members of any. That holds for a refusal, and for the warnings that are kept with the table.
+- Each named group gets a sentence that has all of its names. The other words, and drawing them, are only tested.
+
+**Statements,** as far as the lines that the screen and the printed page share, however far their routes are followed
+- In each half, the items add up to the last line, which is the workshop's share. The routes below an item add up to it.
+- The first half has the workshop's own cost, and a line that names each service that it used. That line's amount is the use times the exact rate, to the nearest cent. The rates cover just each service's own cost and what it's charged.
+- Rounding is less than a cent, plus half a cent for each charge.
+- The second half names each department whose cost the workshop bears part of, with that part.
+- A route's line names its stops. It begins where the money was spent, each stop used the one before, and it leads to this workshop. Its amount is less than a cent from exact.
+
+**Figures**
+- A cost or a quantity that's accepted is in the changed table. Saving that table is only tested.
 
 ## What's checked on every calculation
-- The solver's answer fits its equations exactly.
-- Every odd cent has found a place that keeps each workshop's total less than a cent from exact.
+The solver and the search that places the odd cents aren't proved. It's proved that no shares are issued unless they pass these checks:
+
+- The fractions and the rates fit their equations exactly. That those equations are the rules above is proved.
+- Each workshop's share, as it's issued, is less than a cent from exact.
 
 ## What's only tested
-- That the equations are the right ones. On generated tables, the shares are compared with a plain model that hands the costs on over and over.
-- That routes follow real use and carry the right amounts, and that the rates and charges are right.
-- Reading and showing numbers, the screens, and the printed page.
+- That a table with no dead end gets its shares and statements. Generated circles of up to 21 rows, with tiny, ordinary, huge and very uneven figures, are compared with an exact model. The built program is run on tables of 50 and 70 rows.
+- Which workshop gets an odd cent.
+- Which routes a statement shows, and that Enter takes one further.
+- Reading numbers and writing them as digits. That includes a statement's headline, and the quantities, rates and costs within a line's words.
+- The screens and the printed page. Tests read generated pages back, and compare their names and figures with the model.
+- That a change leaves the other figures alone, even if it comes from a colleague whose screen is out of date.
 - Saving, with simulated crashes, power cuts, failing disks and colleagues who save at the same time.
