@@ -15,17 +15,12 @@ proof fn giver_equation(departments: [Department], giver: Int, row: [Integer], v
   claim equations.product(row, values)
     == units_out(departments, giver) * values[giver] - weighted_by_use(departments, giver, values)
 
-  sum_differs_at(
-    range_list(0, row.size),
+  diagonal_less_use(
+    row,
+    values,
     giver,
-    at => (row.get(at)?.value() else 0) * item(values, at),
-    at => -(entered_use(departments, at, giver) * item(values, at)),
-  )
-  sum_scaled(
-    range_list(0, departments.size),
-    -1,
-    at => entered_use(departments, at, giver) * item(values, at),
-    at => -(entered_use(departments, at, giver) * item(values, at)),
+    units_out(departments, giver),
+    user => entered_use(departments, user, giver),
   )
 }
 
@@ -40,16 +35,37 @@ proof fn user_equation(departments: [Department], user: Int, row: [Integer], val
   claim equations.product(row, values)
     == units_out(departments, user) * values[user] - charged(departments, user, values)
 
-  sum_differs_at(
-    range_list(0, row.size),
+  diagonal_less_use(
+    row,
+    values,
     user,
+    units_out(departments, user),
+    giver => entered_use(departments, user, giver),
+  )
+}
+
+// A row of either matrix has `units` in its own cell, less some use in every cell.
+proof fn diagonal_less_use(
+  row: [Integer],
+  values: [Int],
+  own: Int,
+  units: Int,
+  used: fn(Int) -> Int,
+) {
+  require 0 <= own < row.size
+  require every at in 0..row.size {
+    row[at].value() == (if at == own { units } else { 0 }) - used(at)
+  }
+
+  spec all = range_list(0, row.size)
+  claim equations.product(row, values)
+    == units * item(values, own) - all.sum(at => used(at) * item(values, at))
+
+  sum_differs_at(
+    all,
+    own,
     at => (row.get(at)?.value() else 0) * item(values, at),
-    at => -(entered_use(departments, user, at) * item(values, at)),
+    at => -(used(at) * item(values, at)),
   )
-  sum_scaled(
-    range_list(0, departments.size),
-    -1,
-    at => entered_use(departments, user, at) * item(values, at),
-    at => -(entered_use(departments, user, at) * item(values, at)),
-  )
+  sum_scaled(all, -1, at => used(at) * item(values, at), at => -(used(at) * item(values, at)))
 }
