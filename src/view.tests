@@ -83,6 +83,12 @@ test "a bad answer is refused with its reason, and Escape or no answer changes n
   expect desk.state.dialog is none and desk.state.table.figures == cooperative()
 }
 
+test "a sign or a decimal mark that begins a figure isn't dropped" {
+  var desk = Desk(cooperative())
+  screen = desk.press("{right}{right}{each("-120", ",5", ".75")}\r")
+  expect desk.state.table.figures == cooperative() and screen.contains("Type a number")
+}
+
 test "removing asks first" {
   var desk = Desk(cooperative())
   expect desk.press("x").contains("Remove Canteen")
