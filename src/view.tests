@@ -89,6 +89,21 @@ test "a sign or a decimal mark that begins a figure isn't dropped" {
   expect desk.state.table.figures == cooperative() and screen.contains("Type a number")
 }
 
+test "a cell gets what all the typed keys mean, or is left alone" (is_cost: Bool, number: u16) {
+  keys = List.filled_by(95, at => Char(u8(at + 32))) + "€−–·¼５".char_list()
+  var desk = Desk(cooperative())
+  _ = desk.press(right.repeat(if is_cost { 2 } else { 4 }))
+  for first in keys.filter(key => not "<>xdwsq".char_list().has(key)) {
+    (typed, before) = ("{first}{number}", copy desk.state.table.figures)
+    _ = desk.press("{typed}\r{escape}")
+    expect desk.state.table.figures == match amounts.parse(typed) {
+      some(cost) if is_cost => before.changed(:set_cost("Canteen", cost))
+      some(used) => before.changed(:set_use("Canteen", "Repairs", used))
+      none => before
+    }
+  }
+}
+
 test "removing asks first" {
   var desk = Desk(cooperative())
   expect desk.press("x").contains("Remove Canteen")
