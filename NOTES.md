@@ -15,7 +15,8 @@
 
 ## Other rules
 - Amounts are in euros. Costs and quantities have at most two decimals, and go up to 92 233 720 368 547 758.07.
-- A point and a comma are both decimal marks, and only spaces may separate thousands. So `1.000` is refused.
+- A point and a comma are both decimal marks, and only spaces may separate thousands. So `1.000` is refused, as are `,5` and `-5`.
+- On a cost or a use, any character that isn't a shortcut begins a new figure.
 - A department counts its service in one unit. It may use itself, which changes no share or rate.
 - No two names may differ only by case. To turn a department into a workshop, or back, remove it and add it again.
 - The dead ends that are named are the smallest groups that serve only themselves. Departments whose costs all end in those are listed as held up.

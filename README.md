@@ -15,7 +15,7 @@ Each row is a department or a workshop. After its own cost, there's a column for
 | Where | Key | What it does |
 |-|-|-|
 | Table | arrows, Home, End, Page Up, Page Down | move the cursor |
-| | a digit, or Enter | edit the cell. Type `1250.75` or `1250,75` |
+| | a number, or Enter | edit the cell. Type `1250.75` or `1250,75` |
 | | `d`, `w` | add a department, or a workshop |
 | | `<`, `>`, `x` | move the row up or down, or remove it |
 | | `s` | show the shares, or else the dead ends that prevent them |

@@ -28,11 +28,12 @@ pub fn App.ask(edit self, take question: Prompt) { @dialog = :asking(question) }
 
 pub fn App.edit_cell(edit self) { @ask(Prompt.for_cell(@table) else return) }
 
-// As in a spreadsheet, a digit begins a new number in the cell.
-pub fn App.type_digit(edit self, digit: Char) {
+// As in a spreadsheet, typing begins a new number in the cell. That goes for any character, or else
+// "-5" and ",5" would be saved as 5.
+pub fn App.begin_number(edit self, first: Char) {
   if @table.columns[@table.column].holds_words() { return }
   var question = Prompt.for_cell(@table) else return
-  question.typed.push_char(digit)
+  question.typed.push_char(first)
   @ask(question)
 }
 

@@ -31,6 +31,7 @@ pub fn show(edit state: App) {
     }
 
     if ui.is_pressed(:char('q'), help: "quit") { ui.quit() }
+    if state.results is none { other_characters(edit state) }
     if not state.notice.is_empty() { ui.text(state.notice, style: Style { color: :yellow }) }
     ui.key_help()
   })
@@ -80,13 +81,18 @@ fn cursor_keys(edit table: Grid) {
 
 fn editing_keys(edit state: App) {
   if ui.is_pressed(:enter, help: "edit") { state.edit_cell() }
-  for digit in "0123456789".chars {
-    if ui.is_pressed(:char(digit)) { state.type_digit(digit) }
-  }
-
   if ui.is_pressed(:char('<'), help: "move up") { state.move_department(-1) }
   if ui.is_pressed(:char('>'), help: "move down") { state.move_department(1) }
   if ui.is_pressed(:char('x'), help: "remove") { state.ask_to_remove() }
+}
+
+// This has to come after the shortcuts, since it takes every character that gets to it.
+fn other_characters(edit state: App) {
+  ui.on_event(event => {
+    :key(:char(typed), :plain) = event else return false
+    state.begin_number(typed)
+    true
+  })
 }
 
 fn question_dialog(edit state: App, take question: Prompt) {

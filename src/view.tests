@@ -172,7 +172,10 @@ test "any keys can be pressed, on a screen of any size" (choices: [u8; 40], widt
   var desk = Desk(cooperative(), (width % 100, height % 30))
   for choice in choices {
     _ = desk.frame()
-    events = desk.session.active_events().filter(event => event is not :key(:char('q'), _))
+    var events = desk.session.active_events().filter(event => event is not :key(:char('q'), _))
+
+    // That list has only the shortcuts, and not the keys that begin a number.
+    for key in "0123456789-,".chars { events.push(:key(:char(key), :plain)) }
     desk.session.send_event(events[choice % events.size])
     expect desk.state.table.figures == (storage.load("costs.json") else cooperative())
     expect desk.state.results is none or desk.state.table.dead_ends is none
