@@ -140,6 +140,23 @@ test "clearing a use isn't accepted if a colleague has renamed the service" {
   expect ane.press("{down}{right.repeat(3)}0\r").contains("Canteen isn't in the table.")
 }
 
+test "a change isn't made to another department that has since taken the name" {
+  var ane = Desk(cooperative()), jon = Desk(cooperative())
+  _ = jon.press(
+    each("\r{clear}Jantokia\r{down}\r{clear}Canteen\r", "xywCanteen\r{right}{right}900\r")
+  )
+  _ = ane.press(each("{right}{right}1\r", "xy"))
+  expect storage.load("costs.json") == jon.state.table.figures
+}
+
+test "a quantity isn't saved in a unit that a colleague has since changed" {
+  var ane = Desk(cooperative()), jon = Desk(cooperative())
+  _ = jon.press("{down}{right}\r{clear}days\r")
+  expect ane.press("{right.repeat(4)}80").contains("The hours that Canteen got from Repairs")
+  _ = ane.press("\r")
+  expect storage.load("costs.json") == jon.state.table.figures
+}
+
 test "s shows the shares and the rates" {
   var desk = Desk(cooperative())
   screen = desk.press("s")
