@@ -79,7 +79,15 @@ test "a file that can't be read isn't taken for a missing one" {
 // The cooperative's departments go by their first positions here, and the first three are services.
 type Id = Int where 0 <= it < 5
 type Figure = Int where 0 <= it <= 2
-type Step = set_cost(Id, Figure) | set_use(Id, Id, Figure) | rename(Id) | swap(Id, Id) | remove(Id)
+
+type Step =
+  | set_cost(Id, Figure)
+  | set_use(Id, Id, Figure)
+  | set_unit(Id, Figure)
+  | rename(Id)
+  | swap(Id, Id)
+  | remove(Id)
+  | add(Id)
 
 // A plain model of the figures, which no name or position can disturb.
 data Ledger { costs: Map<Int, Amount> = Map(), usage: Map<(Int, Int), Amount> = Map() }
@@ -102,7 +110,8 @@ fn Ledger.record(edit self, step: Step) {
     :set_cost(id, figure) => @costs[id] = TwoPlaces.units(figure)
     :set_use(user, service, 0) => _ = @usage.swap_remove((user, service))
     :set_use(user, service, figure) => @usage[(user, service)] = TwoPlaces.units(figure)
-    :rename(_) | :swap(_, _) => {}
+    :set_unit(_, _) | :rename(_) | :swap(_, _) => {}
+    :add(id) => @costs[id] = 0
     :remove(id) => {
       _ = @costs.swap_remove(id)
       @usage.retain((pair, _) => pair.0 != id and pair.1 != id)
@@ -116,31 +125,55 @@ fn Step.as_change(self, names: [Text], new_name: Str) -> (Change, List<Id>) {
     :set_cost(id, figure) => (:set_cost(names[id], TwoPlaces.units(figure)), [id])
     :set_use(user, service, figure) =>
       (:set_use(names[user], names[service], TwoPlaces.units(figure)), [user, service])
+    :set_unit(id, figure) => (:set_unit(names[id], "unit {figure}"), [id])
     :rename(id) => (:rename(names[id], new_name), [id])
     :swap(id, other) => (:swap(names[id], names[other]), [id, other])
     :remove(id) => (:remove(names[id]), [id])
+    :add(id) => (:add(new_name, if id < 3 { :service("hours") } else { :workshop }), [])
   }
 }
 
-test "the file has every figure that was accepted from two colleagues" (steps: [(Bool, Step); 10]) {
+// A colleague's screen. `lost` are the departments that have since been renamed or removed.
+data Screen { shown: Sheet, names: List<Text>, lost: List<Id> = [] }
+
+fn Screen.kind_of(self, id: Id) -> sheet.Kind? {
+  @shown.departments.first_where(each => each.name == @names[id])?.kind
+}
+
+fn Screen.may(self, step: Step, ids: [Id], latest: Screen) -> Bool {
+  ids.all(id => @kind_of(id) is not none and not @lost.has(id)) and match step {
+    :set_use(_, service, _) => service < 3 and @kind_of(service) == latest.kind_of(service)
+    :set_unit(service, _) => service < 3
+    else => true
+  }
+}
+
+test "each change from two colleagues is made to what its author saw, or is refused" (
+  steps: [(Bool, Step); 20],
+) {
   run_as_written()  // The tests above try failures. This one expects each fair change to be saved.
-  var names = cooperative().departments.map(department => copy department.name)
-  var on_screen = [names, names], ledger = Ledger.of(cooperative(), names)
+  first_names = cooperative().departments.map(department => copy department.name)
+  var latest = Screen { shown: cooperative(), names: first_names }
+  var screens = [latest, latest], ledger = Ledger.of(cooperative(), first_names)
   io.save("costs.json", encode(cooperative()))
   for at, (is_ane, step) in steps {
-    colleague = if is_ane { 0 } else { 1 }
-    (change, ids) = step.as_change(on_screen[colleague], "Name {at}")
-    is_fair = ids.all(id => ledger.costs.has(id) and on_screen[colleague][id] == names[id])
-      and step is not :set_use(_, 3 | 4, _)
-    if is_fair {
-      _ = apply("costs.json", Sheet.empty(), change)
+    if step is :add(id) and ledger.costs.has(id) { continue }
+
+    // A name that was given up is the first to be used again.
+    new_name = first_names.first_where(name => not latest.names.has(name)) else "Name {at}"
+    (author, other) = if is_ane { (0, 1) } else { (1, 0) }
+    (change, ids) = step.as_change(screens[author].names, new_name)
+    if screens[author].may(step, ids, latest) {
+      latest.shown = apply("costs.json", screens[author].shown, change)
       ledger.record(step)
-      if step is :rename(id) { names[id] = "Name {at}" }
-      on_screen[colleague] = names
+      if step is :rename(id) | :remove(id) { screens[other].lost.push(id) }
+      if step is :rename(id) | :add(id) { latest.names[id] = new_name }
+      if step is :remove(id) { latest.names[id] = "" }
+      screens[author] = latest
     } else {
-      expect apply("costs.json", Sheet.empty(), change) fails Refusal { .. }
+      expect apply("costs.json", screens[author].shown, change) fails Refusal { .. }
     }
 
-    expect Ledger.of(Sheet.of(saved_departments()), names) == ledger
+    expect Ledger.of(Sheet.of(saved_departments()), latest.names) == ledger
   }
 }
