@@ -25,4 +25,4 @@
 - A statement follows each cost until it has six routes or more, or the open ones have come full circle. A route that rounds to nothing is left out.
 - The statements go into one text file, with a form feed between workshops. It stays as it was written until `p` replaces it. `p` works the shares out afresh, and returns to their list.
 - A change that can't be saved is refused. A file that isn't a valid table is never saved over.
-- Colleagues' changes appear when you next save a change, ask for shares or write the statements. If two people set the same cell, the later one wins. A change is refused if it names a department that a colleague has since renamed or removed.
+- Colleagues' changes appear when you next save a change, ask for shares or write the statements. If two people set the same cell, the later one wins. A change is refused if it names a department that a colleague has since renamed or removed, even if another has that name now, or if it's a quantity in a unit that has since changed. The table is then shown afresh. For that, the file keeps the names that were given up.

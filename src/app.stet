@@ -7,7 +7,12 @@ import ./sheet { Change, Sheet }
 import ./statement
 import ./storage { Refusal }
 
-pub type Dialog = asking(Prompt) | removing(name: Text) | printing | listing_dead_ends
+pub type Dialog =
+  | asking(Prompt)
+  | removing(name: Text)
+  | printing
+  | listing_dead_ends
+  | out_of_date(reason: Text)
 
 // The table is hidden while there are `results`, so they can't outlast a change to it.
 pub data App {
@@ -37,7 +42,7 @@ pub fn App.begin_number(edit self, first: Char) {
   @ask(question)
 }
 
-// The question stays open until its change has been saved.
+// The question stays open if it can be answered again.
 pub fn App.submit(edit self, take question: Prompt) {
   @dialog = none
   match question.answer(@table.figures) {
@@ -98,7 +103,15 @@ fn App.ask_again(edit self, take question: Prompt, problem: Str) {
   @ask(question)
 }
 
+// If the screen was out of date, the change is dropped, since its names may now mean something
+// else.
 fn App.save(edit self, change: Change) {
-  @table.update(storage.apply(@file, @table.figures, change))
+  saved = storage.apply(@file, @table.figures, change) catch refusal {
+    @table.update(refusal.latest else fail refusal)
+    @dialog = :out_of_date(refusal.message)
+    return
+  }
+
+  @table.update(saved)
   if change is :add(name, _) | :rename(_, name) { @table.select(name) }
 }

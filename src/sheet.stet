@@ -19,8 +19,13 @@ pub fn Department.serves(self, user: Department) -> Bool {
   not @is_workshop() and user.use_of(self) > 0
 }
 
-// The departments, in the order that the user chose.
-pub type Sheet { pub readonly departments: List<Department> }
+pub type Sheet {
+  // In the order that the user chose.
+  pub readonly departments: List<Department>,
+  // How often each name has been given up, by a renaming or a removal. That tells a department from
+  // an earlier one of the same name.
+  pub readonly times_freed: Map<Text, Int> = Map(),
+}
   claim has_distinct_names(@departments)
 
 pub spec fn has_distinct_names(departments: [Department]) -> Bool {
@@ -79,7 +84,23 @@ pub type Change =
   | set_use(user: Text, service: Text, quantity: Amount)
   | swap(name: Text, other: Text)
 
-pub type Problem = bad_name | bad_unit | name_taken(Text) | unknown(Text) | not_a_service(Text)
+// The departments that have to be there already.
+fn Change.subjects(self) -> List<Text> {
+  match self {
+    :add(_, _) => []
+    :remove(name) | :rename(name, _) | :set_unit(name, _) | :set_cost(name, _) => [name]
+    :set_use(name, other, _) | :swap(name, other) => [name, other]
+  }
+}
+
+pub type Problem =
+  | bad_name
+  | bad_unit
+  | name_taken(Text)
+  | unknown(Text)
+  | not_a_service(Text)
+  | replaced(Text)
+  | other_unit(Text)
 
 pub fn Problem.message(self) -> Text {
   match self {
@@ -88,13 +109,18 @@ pub fn Problem.message(self) -> Text {
     :name_taken(name) => "The name {name} is taken."
     :unknown(name) => "{name} isn't in the table."
     :not_a_service(name) => "{name} is a workshop, so it serves nobody."
+    :replaced(name) => "{name} was renamed or removed, and that name has been used again."
+    :other_unit(name) => "The use of {name} is now counted in another unit."
   }
 }
 
 pub fn Sheet.empty() -> Sheet { Sheet { departments: [] } }
 
 // Files and changes both come through here, so they follow the same rules.
-pub fn Sheet.of(take departments: List<Department>) -> Sheet {
+pub fn Sheet.of(
+  take departments: List<Department>,
+  take times_freed: Map<Text, Int> = Map(),
+) -> Sheet {
   claim if succeeds { identical(result.departments, old departments) }
 
   keys = departments.map(department => unicode.name_key(department.name))
@@ -110,7 +136,25 @@ pub fn Sheet.of(take departments: List<Department>) -> Sheet {
     for name, _ in department.usage { _ = service_position(departments, name) }
   }
 
-  Sheet { departments }
+  Sheet { departments, times_freed }
+}
+
+// Says why a change that was made while looking at `shown` wouldn't mean the same in this sheet.
+pub fn Sheet.conflict(self, shown: Sheet, change: Change) -> Problem? {
+  for name in change.subjects() {
+    if @kind_of(name) is none { return :unknown(name) }
+    if @times_freed.get(name) != shown.times_freed.get(name) { return :replaced(name) }
+  }
+
+  if change is :set_use(_, service, _) and @kind_of(service) != shown.kind_of(service) {
+    return :other_unit(service)
+  }
+
+  none
+}
+
+fn Sheet.kind_of(self, name: Str) -> Kind? {
+  @departments.first_where(department => department.name == name)?.kind
 }
 
 pub fn Sheet.changed(self, change: Change) -> Sheet {
@@ -126,18 +170,21 @@ pub fn Sheet.changed(self, change: Change) -> Sheet {
       }
   }
 
-  var departments = @departments
+  var departments = @departments, times_freed = @times_freed
   match change {
     :add(name, kind) => departments.push(Department { name, kind })
     :remove(name) => {
       _ = departments.remove(position(departments, name))
       for edit user in departments { user.usage.retain((used, _) => used != name) }
+      times_freed.increment(name)
     }
     :rename(name, new_name) => {
       departments[position(departments, name)].name = new_name
       for edit user in departments {
         if user.usage.swap_remove(name) is some(quantity) { user.usage[new_name] = quantity }
       }
+
+      if new_name != name { times_freed.increment(name) }
     }
     :set_unit(name, unit) => departments[service_position(departments, name)].kind = :service(unit)
     :set_cost(name, cost) => departments[position(departments, name)].cost = cost
@@ -151,7 +198,7 @@ pub fn Sheet.changed(self, change: Change) -> Sheet {
       departments.swap(position(departments, name), position(departments, other))
   }
 
-  Sheet.of(departments)
+  Sheet.of(departments, times_freed)
 }
 
 pub fn workshop_positions(departments: [Department]) -> List<Size> {

@@ -6,10 +6,11 @@ import ./sheet { Change, Department, Sheet }
 // The screen is frozen while a save waits for another one.
 const longest_wait = 3s
 
-data Saved { departments: List<Department> }
+data Saved { departments: List<Department>, times_freed: Map<Text, Int> = Map() }
 Saved is Json { is_saved = true }
 
-pub data Refusal { message: Text }
+// `latest` is what the file holds, if the change was refused because the screen was out of date.
+pub data Refusal { message: Text, latest: Sheet? = none }
 
 // Returns none if there's no such file.
 pub fn load(path: Path) -> Sheet? {
@@ -27,6 +28,10 @@ pub fn apply(path: Path, shown: Sheet, change: Change) -> Sheet {
   var changed = Sheet.empty()
   io.update(path, wait: longest_wait, contents => {
     current = if contents is some(bytes) { decode(bytes) } else { shown }
+    if current.conflict(shown, change) is some(problem) {
+      fail Refusal { message: problem.message(), latest: current }
+    }
+
     changed = current.changed(change) catch problem { fail Refusal { message: problem.message() } }
     encode(changed)
   }) catch io.Error(e) {
@@ -49,11 +54,15 @@ pub fn save_statements(path: Path, sheet_path: Path, pages: Str) {
 }
 
 fn encode(figures: Sheet) -> List<u8> {
-  concat([json.pretty(json.encode(Saved { departments: figures.departments })), "\n"])
+  saved = Saved { departments: figures.departments, times_freed: figures.times_freed }
+  concat([json.pretty(json.encode(saved)), "\n"])
 }
 
 fn decode(contents: [u8]) -> Sheet {
-  Sheet.of(json.decode_saved<Saved>(contents).departments) catch e {
+  {
+    saved = json.decode_saved<Saved>(contents)
+    Sheet.of(saved.departments, saved.times_freed)
+  } catch e {
     reason: Text = match e {
       json.Error(problem) => "{problem}"
       sheet.Problem(problem) => problem.message()

@@ -41,6 +41,7 @@ pub fn show(edit state: App) {
     :removing(name) => removal_dialog(edit state, name)
     :printing => printing_dialog(edit state)
     :listing_dead_ends => dead_end_dialog(edit state)
+    :out_of_date(reason) => out_of_date_dialog(edit state, reason)
   }
 }
 
@@ -129,6 +130,15 @@ fn dead_end_dialog(edit state: App) {
   ui.dialog("dead ends", "These costs never reach a workshop", width: :fixed(70), () => {
     ui.text("For each dead end, enter who else uses it, or remove it.\n")
     dead_end_list(state.table)
+    cancel_key(edit state)
+  })
+}
+
+// A notice would be gone at the next key, and missed by someone who's typing a run of figures.
+fn out_of_date_dialog(edit state: App, reason: Str) {
+  ui.dialog("out of date", "Your change wasn't made", width: :fixed(60), () => {
+    ui.text(reason, style: warning)
+    ui.text("The table had changed since you saw it, and is now shown as it stands.")
     cancel_key(edit state)
   })
 }

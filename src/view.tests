@@ -157,6 +157,21 @@ test "a quantity isn't saved in a unit that a colleague has since changed" {
   expect storage.load("costs.json") == jon.state.table.figures
 }
 
+test "a change from an old screen is refused until Escape, and can then be made on the new one" {
+  var ane = Desk(cooperative()), jon = Desk(cooperative())
+  _ = jon.press("\r{clear}Jantokia\r{down}\r{clear}Canteen\r")
+  expect ane.press("{right}{right}1\r\r{down}2\r").contains("Your change wasn't made")
+  expect storage.load("costs.json") == jon.state.table.figures
+  expect ane.press(escape).contains("Jantokia meals 500.00")
+  expect ane.press("{up}1\r").contains("Jantokia meals 1.00")
+}
+
+test "keeping a name as it is doesn't put a colleague's screen out of date" {
+  var ane = Desk(cooperative()), jon = Desk(cooperative())
+  _ = jon.press("\r\r")
+  expect ane.press("{right}{right}1\r").contains("Canteen meals 1.00")
+}
+
 test "s shows the shares and the rates" {
   var desk = Desk(cooperative())
   screen = desk.press("s")
