@@ -47,6 +47,13 @@ test "a long name doesn't push its amount off the row" {
   expect line.rows(16) == ["  Lehiakortasuna", "            1.00"]
 }
 
+test "a printed page doesn't break an amount in two" {
+  name = "Mantenimiento de maquinaria y de instalaciones"
+  figures = Sheet.of([service(name, 1_291_350.50), workshop("W", 0, [(name, 1)])])
+  page = print_all(samples.issued(figures))
+  expect page.contains("1 291 350.5000") and not page.contains("spent 1\n")
+}
+
 test "both halves of a statement add up, with no more than rounding between them" (sketch: Sketch) {
   issued = samples.issued(sketch.without_dead_ends())
   for column, share in issued.totals {

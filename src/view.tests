@@ -190,6 +190,12 @@ test "a statement is opened, one of its routes is followed, and Escape leads bac
   expect desk.press(escape).contains("Serves in")
 }
 
+test "a statement's headline doesn't break an amount in two" {
+  var desk = Desk(Sheet.of([workshop("Taller de mecanizado de precisión Norte", 1_234_872.50)]))
+  _ = desk.press("s\r")
+  expect desk.frame().text().contains("1 234 872.50 € that was spent")
+}
+
 test "no shares are shown until a dead end is fixed" {
   var desk = Desk(cooperative())
   screen = desk.press("dArchive\rboxes\rs")
