@@ -129,3 +129,11 @@ pub fn issued(figures: Sheet) -> Shares {
   :issued(found) = shares.allocate(figures) else panic("the sheet has no dead end")
   found
 }
+
+pub type NameLength = Int where 0 <= it <= 70
+
+// A name of several words, which others share but for the ending.
+pub fn long_name(length: NameLength, ending: Str) -> Text {
+  words = "Mantenimiento de maquinaria y de instalaciones de la planta de Arrasate"
+  "{words[..length].trim()}{ending}"
+}

@@ -2,7 +2,7 @@
 import io
 import system { FakeDisk, FakeLog }
 import ./amounts
-import ./samples { Tangle, cooperative, service, workshop }
+import ./samples { NameLength, Tangle, cooperative, long_name, service, workshop }
 import ./sheet { Sheet }
 import ./storage
 
@@ -194,6 +194,34 @@ test "a statement's headline doesn't break an amount in two" {
   var desk = Desk(Sheet.of([workshop("Taller de mecanizado de precisión Norte", 1_234_872.50)]))
   _ = desk.press("s\r")
   expect desk.frame().text().contains("1 234 872.50 € that was spent")
+}
+
+// Whether a row ends in a whole number that the next row could be the rest of.
+fn breaks_a_figure(page: Str) -> Bool {
+  rows = page.lines().map(row => copy row.trim())
+  List.filled_by(rows.size - 1, at => at).any(at => {
+    last_word = rows[at].words().last() else return false
+    last_word.to_int() is not none and rows[at + 1].first_bytes(3).to_int() is not none
+  })
+}
+
+test "no statement breaks a figure, on screen or paper" (
+  length: NameLength,
+  cents: u32,
+  extra: u8,
+) {
+  (name, figure) = (long_name(length, "s"), amounts.TwoPlaces.units(Int(cents) + 100_000))
+  figures =
+    Sheet.of([service(name, figure), workshop(long_name(length, "w"), figure, [(name, figure)])])
+  var desk = Desk(figures, (50 + extra % 50, 60))
+  _ = desk.press("s\r")
+  expect not breaks_a_figure(desk.frame().text())
+  _ = desk.press("py")
+  pages = io.read_text("out.txt")
+  expect not breaks_a_figure(pages)
+
+  // A printer would break a longer row wherever it happened to end.
+  expect pages.lines().all(row => row.char_count() <= 78)
 }
 
 test "no shares are shown until a dead end is fixed" {
