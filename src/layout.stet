@@ -3,6 +3,8 @@ import unicode
 import unicode/wrapping
 import ./amounts
 
+const no_break_space = "\u{a0}"
+
 pub data RouteId { source: Size, route: Size }
 
 // A route has an id if it's open.
@@ -58,7 +60,7 @@ pub fn Line.rows(self, width: Int) -> List<Text> {
 
   amount = amounts.money(@cents else return [@text])
   room = max(width - indent - inset - amount.size - 2, 1)
-  var rows = wrapping.at_spaces(@text, F64(room), word => F64(unicode.display_width(word)))
+  var rows = wrap(@text, room)
   last = if rows.last() is some(row) and unicode.display_width(row) <= room {
     rows.pop()
   } else {
@@ -68,3 +70,19 @@ pub fn Line.rows(self, width: Int) -> List<Text> {
   rows.push("{unicode.pad_end(last else "", room)}  {amount}")
   rows.map(row => " ".repeat(indent) + row)
 }
+
+// Breaks the text at its spaces, apart from those between a figure's thousands.
+pub fn wrap(text: Str, width: Int) -> List<Text> {
+  var joined = ""
+  for word in text.split(' ') {
+    is_in_figure = is_digit(joined.bytes.last()) and is_digit(word.bytes.first())
+    joined.add(if is_in_figure { no_break_space } else { " " })
+    joined.add(word)
+  }
+
+  wrapping
+    .at_spaces(joined, F64(width), word => F64(unicode.display_width(word)))
+    .map(row => row.replace(no_break_space, " "))
+}
+
+fn is_digit(byte: u8?) -> Bool { byte is some('0'..='9') }

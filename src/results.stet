@@ -89,10 +89,13 @@ fn Opened.of(take shown: Statement, selected: Size) -> Opened {
 }
 
 fn Opened.show(edit self) {
-  ui.text(@statement.headline(), style: Style { bold: true })
-  ui.label("")
   lines = @lines.value
   ui.with_size((width, _) => {
+    for row in layout.wrap(@statement.headline(), width) {
+      ui.label(row, style: Style { bold: true })
+    }
+
+    ui.label("")
     @selected = ui.list("statement", lines.size, @selected, at => {
       // The last two columns are left for the scrollbar.
       for row in lines[at].rows(width - 2) { ui.label(row, style: line_style(lines[at].role)) }

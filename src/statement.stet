@@ -126,7 +126,7 @@ pub fn print_all(take issued: Shares) -> Text {
 
 fn Statement.page(self) -> Text {
   rows = @lines().flat_map(line => line.rows(page_width))
-  "{@headline()}\n\n{rows.join("\n")}\n\n"
+  "{layout.wrap(@headline(), page_width).join("\n")}\n\n{rows.join("\n")}\n\n"
 }
 
 fn half(top: [Line], body: [Line], share: i128) -> List<Line> {
