@@ -181,6 +181,26 @@ test "s shows the shares and the rates" {
   expect screen.contains("Canteen meals 4.0000 € each")
 }
 
+test "workshops whose long names begin alike can be told apart in the list of shares" {
+  var desk = Desk(Sheet.of([
+    workshop("Taller de mecanizado de precisión Norte", 1),
+    workshop("Taller de mecanizado de precisión Sur", 2),
+  ]))
+  screen = desk.press("s")
+  expect screen.contains("Norte") and screen.contains("Sur")
+}
+
+test "a long unit doesn't hide the rates" {
+  unit = "square meters of heated floor space, averaged over the whole year"
+  var desk = Desk(cooperative().changed(:set_unit("Repairs", unit)))
+  expect desk.press("s").contains("Canteen meals 4.0000 € each")
+}
+
+test "a figure that doesn't fit a narrow table isn't shown as a smaller one" {
+  var desk = Desk(Sheet.of([workshop("Taller de mecanizado Sur", 1_234_567)]), (34, 24))
+  expect desk.press(right + right).contains("Sur 1 234…")
+}
+
 test "a statement is opened, one of its routes is followed, and Escape leads back" {
   var desk = Desk(cooperative())
   expect desk.press("s{down}\r").contains("Foundry bears 1 500.00 €")
