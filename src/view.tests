@@ -201,6 +201,34 @@ test "a figure that doesn't fit a narrow table isn't shown as a smaller one" {
   expect desk.press(right + right).contains("Sur 1 234…")
 }
 
+test "the shares and rates have every figure and word, however long the names and units" (
+  name_length: NameLength,
+  unit_length: NameLength,
+  cents: u32,
+) {
+  (giver, user) = (long_name(name_length, "1"), long_name(name_length, "2"))
+  unit = long_name(unit_length, "3")
+  cost = amounts.TwoPlaces.units(cents)
+  var desk = Desk(Sheet.of([service(giver, cost, unit: unit), workshop(user, 0, [(giver, 1)])]))
+  screen = desk.press("s")
+  shown = amounts.money(cents)
+  expect screen.contains("0.00 {shown} {shown}") and screen.contains("{shown}00 € each")
+  words = screen.words().list()
+  for label in [giver, user, unit] { expect label.words().all(word => words.has(word)) }
+}
+
+test "the figure under the cursor is whole or marked as cut" (
+  length: NameLength,
+  cents: u32,
+  extra: u8,
+) {
+  figures = Sheet.of([workshop(long_name(length, "w"), amounts.TwoPlaces.units(cents))])
+  var desk = Desk(figures, (30 + extra % 20, 24))
+  _ = desk.press(end)
+  shown = ui.highlighted_text(desk.frame())
+  expect shown.trim() == amounts.money(cents) or shown.ends_with("…")
+}
+
 test "a statement is opened, one of its routes is followed, and Escape leads back" {
   var desk = Desk(cooperative())
   expect desk.press("s{down}\r").contains("Foundry bears 1 500.00 €")
