@@ -47,7 +47,7 @@ fn columns_that_fit(table: Grid, room: Int) -> List<Size> {
   shown
 }
 
-// A long name or unit is cut short, but a number never is.
+// A long name or unit is cut short, but a number gets all the room that it needs.
 fn width(table: Grid, at: Size) -> Int {
   column = table.columns[at]
   (title, subtitle) = table.heading(column)
@@ -62,7 +62,9 @@ fn width(table: Grid, at: Size) -> Int {
 
 fn draw_column(edit frame: Frame, table: Grid, at: Size, left: Int, first: Size, end: Size) {
   column = table.columns[at]
-  room = width(table, at)
+
+  // What doesn't fit the screen ends in an ellipsis, or a number would pass for a smaller one.
+  room = min(width(table, at), frame.columns - left)
   (title, subtitle) = table.heading(column)
   frame.put(left, 0, aligned(title, column, room), Style { bold: true })
   frame.put(left, 1, aligned(subtitle, column, room), Style { dim: true })

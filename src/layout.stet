@@ -1,8 +1,10 @@
-// The lines of a statement, and how they're laid out.
+// The lines of a statement, and how they and the tables of results are laid out.
 import unicode
+import extra/ucd/breaks
 import unicode/wrapping
 import ./amounts
 
+const widest_words = 24
 const no_break_space = "\u{a0}"
 
 pub data RouteId { source: Size, route: Size }
@@ -86,3 +88,26 @@ pub fn wrap(text: Str, width: Int) -> List<Text> {
 }
 
 fn is_digit(byte: u8?) -> Bool { byte is some('0'..='9') }
+
+// Lines the entries up in columns, and returns the rows of each. Words are set to the left, and go
+// on in further rows if they're long, so they're never cut and can't push a figure off the screen.
+pub fn in_columns(entries: [List<Text>], alignments: [unicode.Align]) -> List<List<Text>> {
+  blocks = entries.map(cells => wrap_cells(cells, alignments))
+  text = unicode.format_table(blocks.flat_map(block => copy block), alignments)
+  rows = text.lines()
+  var end = 0
+  blocks.map(block => {
+    end += block.size
+    rows[end - block.size..end].map(row => copy row)
+  })
+}
+
+fn wrap_cells(cells: [Text], alignments: [unicode.Align]) -> List<List<Text>> {
+  columns: List<List<Text>> = List.filled_by(cells.size, at => {
+    if alignments[at] is not :left { return [cells[at]] }
+    breaks.wrap(cells[at], breaks.WrapOptions { columns: widest_words })
+  })
+
+  height = columns.map(column => column.size).max() else 0
+  List.filled_by(height, row => columns.map(column => copy (column.get(row) else "")))
+}

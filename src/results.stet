@@ -1,5 +1,4 @@
 // The screens that show the workshops' shares, and one workshop's statement.
-import unicode
 import extra/term_ui as ui
 import extra/tui { Style }
 import ./amounts
@@ -47,22 +46,24 @@ fn Results.share_list(edit self) {
   }
 
   cells.push(share_cells("Total", all_own, issued.totals.sum()))
-  text = unicode.format_table(cells, [:left, :right, :right, :right])
-  rows = text.lines()
+  entries = layout.in_columns(cells, [:left, :right, :right, :right])
   count = issued.totals.size
-  ui.label(rows[0], style: Style { bold: true })
+  height = min(entries[1..=count].sum(rows => rows.size), 10)
+  ui.label(entries[0][0], style: Style { bold: true })
   ui.autofocus("shares")
-  @column = ui.list("shares", count, @column, height: :fixed(min(count, 10)), column => {
-    ui.label("{rows[column + 1]}  {bar(issued.totals[column], spent)}")
+  @column = ui.list("shares", count, @column, height: :fixed(height), column => {
+    rows = entries[column + 1]
+    ui.label("{rows[0]}  {bar(issued.totals[column], spent)}")
+    for row in rows[1..] { ui.label(row) }
   })
 
-  ui.label(rows[count + 1], style: Style { bold: true })
+  ui.label(entries[count + 1][0], style: Style { bold: true })
   ui.label("The original costs were {amounts.money(spent)} €.", style: Style { dim: true })
   ui.label("")
 }
 
 fn share_cells(name: Str, own: i128, total: i128) -> List<Text> {
-  [unicode.truncate(name, 24), amounts.money(own), amounts.money(total - own), amounts.money(total)]
+  [name, amounts.money(own), amounts.money(total - own), amounts.money(total)]
 }
 
 fn bar(share: i128, spent: i128) -> Text {
@@ -73,13 +74,12 @@ fn rate_list(issued: Shares) {
   var cells = List<List<Text>>()
   for at, service in issued.departments {
     if service.kind is :service(unit) {
-      cells.push([unicode.truncate(service.name, 24), unit, "{bill.rate(issued, at)} € each"])
+      cells.push([service.name, unit, "{bill.rate(issued, at)} € each"])
     }
   }
 
   if cells.is_empty() { return ui.spacer() }
-  text = unicode.format_table(cells, [:left, :left, :right])
-  rows = text.lines()
+  rows = layout.in_columns(cells, [:left, :left, :right]).flat_map(entry => copy entry)
   ui.label("Rates, with the circular charges included", style: Style { bold: true })
   ui.scroll_list("rates", rows.size, at => ui.label(rows[at]))
 }

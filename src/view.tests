@@ -217,6 +217,24 @@ test "the shares and rates have every figure and word, however long the names an
   for label in [giver, user, unit] { expect label.words().all(word => words.has(word)) }
 }
 
+test "any name and unit that are accepted get their share, rate and statement" (label: Text) {
+  name = each(
+    label,
+    "\u{ad}",
+    "{"a".repeat(24)}\u{ad}",
+    "{"a".repeat(24)} \u{200b} ",
+    "  工房".repeat(9),
+  )
+  figures = Sheet.of([service(name, 7, unit: name), workshop("W{name}", 0, [(name, 2)])]) catch _ {
+    return
+  }
+
+  var desk = Desk(figures, (80, 200))
+  screen = desk.press("s")
+  expect screen.contains("0.00 7.00 7.00") and screen.contains("3.5000 € each")
+  expect desk.press("\r").contains("Final share 7.00")
+}
+
 test "the figure under the cursor is whole or marked as cut" (
   length: NameLength,
   cents: u32,
