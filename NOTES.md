@@ -4,6 +4,9 @@
 - **Can a workshop serve others?** Taken as no. A workshop has costs of its own and uses departments, but passes nothing on.
 - **Is a department that nobody uses a dead end, even if it cost nothing?** Taken as yes, since its figures are probably missing.
 - **Can a cost be negative, as after a refund?** Taken as no. Enter the net cost.
+- **What if the file is moved or deleted while it's open?** Taken as an accident. With no warning, the shares come from the table on screen, and the next change makes the file again. So they can miss what a colleague saved just before. The alternative is to refuse both.
+- **Do colleagues work on different computers, through a shared folder?** Taken as no. Saves take turns only on one computer, so across two, one of two changes made in the same instant could be lost.
+- **Should names be in dictionary order?** Taken as no. They go by character code, so `Zura` is before `altzairua` and `Área`, in the list of shares and in a tie over a cent. Changing that can move a cent in tables that were already issued.
 
 ## Rules that always hold
 1. **No cent is lost or made up.** The workshops' shares add up to the original costs, and so do the parts of each single cost.
@@ -16,13 +19,15 @@
 ## Other rules
 - Amounts are in euros. Costs and quantities have at most two decimals, and go up to 92 233 720 368 547 758.07.
 - A point and a comma are both decimal marks, and only spaces may separate thousands. So `1.000` is refused, as are `,5` and `-5`.
-- On a cost or a use, any character that isn't a shortcut begins a new figure.
+- On a cost or a use, any character that isn't a shortcut begins a new figure. A paste counts only once its question is open, and its line breaks become spaces, so two cells `100` and `200` are shown and read as `100 200`.
 - A department counts its service in one unit. It may use itself, which changes no share or rate.
 - No two names may differ only by case. To turn a department into a workshop, or back, remove it and add it again.
+- The table cuts a long name or unit short, and the question for a cell has it in full. The shares, rates and statements wrap it. A figure is never broken across rows, and ends in `…` if the window is too narrow for it.
 - The dead ends that are named are the smallest groups that serve only themselves. Departments whose costs all end in those are listed as held up.
 - Odd cents go to the workshops whose exact totals have the largest remainders, as far as rule 4 allows. A tie goes to the earlier name, so renaming can move a cent.
-- A charge is worked out from the exact rate, and not the four decimals that are shown. If the rounded charges miss the share, the statement has a line for the difference, called Rounding.
+- A charge is worked out from the exact rate, and not the four decimals that are shown, which for a tiny unit may be `0.0000`. If the rounded charges miss the share, the statement has a line for the difference, called Rounding.
 - A statement follows each cost until it has six routes or more, or the open ones have come full circle. A route that rounds to nothing is left out.
 - The statements go into one text file, with a form feed between workshops. It stays as it was written until `p` replaces it. `p` works the shares out afresh, and returns to their list.
 - A change that can't be saved is refused. A file that isn't a valid table is never saved over.
-- Colleagues' changes appear when you next save a change, ask for shares or write the statements. If two people set the same cell, the later one wins. A change is refused if it names a department that a colleague has since renamed or removed, even if another has that name now, or if it's a quantity in a unit that has since changed. The table is then shown afresh. For that, the file keeps the names that were given up.
+- Colleagues' changes appear when you next save a change, ask for shares or write the statements. If two people set the same cell, the later one wins.
+- A change is refused if a colleague has since renamed or removed a department that it names, or changed the unit of its quantity. The table is then shown afresh. The file counts the names that were given up, so this holds even if another department has the name now, unless the file was edited by hand.

@@ -8,7 +8,7 @@ A cost-sharing table for the terminal. The canteen feeds the repair crew, the re
     cp examples/cooperative.json tmp/costs.json
     tmp/main tmp/costs.json
 
-Name a file that doesn't exist to start an empty table. Each change is saved as you make it.
+Name a file that doesn't exist to start an empty table. Each change is saved as you make it. Colleagues on the same computer can have the file open together.
 
 Each row is a department or a workshop. After its own cost, there's a column for its use of each department.
 
@@ -36,7 +36,7 @@ In the example, `s`, Down and Enter open the foundry's statement, which has thes
 
 A circle makes the routes endless, so `…` stands for every way onward from there.
 
-Shares for 30 departments that all use each other appear at once. For 100 they take about a second, and for 200 about 15 seconds, during which the screen waits.
+Shares for 30 departments that all use each other appear at once. For 100 they take about a second, and for 200 about 15 seconds, during which the screen waits, even for Ctrl-C.
 
 ## What's proved
 These hold for every answer that the program gives. Some rest on the checks in the next section. That it always gives an answer is only tested.
@@ -50,7 +50,7 @@ These hold for every answer that the program gives. Some rest on the checks in t
 - A workshop pays nothing toward a cost that never reaches it, such as another workshop's.
 
 **Dead ends**
-- Shares are refused exactly when some group of departments serves only itself.
+- The calculation refuses shares exactly when some group of departments serves only itself.
 - The groups that are named are just the smallest of those, and the departments that are listed as held up are just the other members of any. That holds for a refusal, and for the warnings that are kept with the table.
 - Each named group gets a sentence that has all of its names. The other words, and drawing them, are only tested.
 
@@ -74,7 +74,8 @@ The solver and the search that places the odd cents aren't proved. It's proved t
 - That a table with no dead end gets its shares and statements. Generated circles of up to 21 rows, with tiny, ordinary, huge and very uneven figures, are compared with an exact model. The built program is run on tables of 50 and 70 rows.
 - Which workshop gets an odd cent.
 - Which routes a statement shows, and that Enter takes one further.
-- Reading numbers and writing them as digits. That includes a statement's headline, and the quantities, rates and costs within a line's words.
+- Reading the keys that are typed as a number, and writing numbers as digits. That includes a statement's headline, and the quantities, rates and costs within a line's words.
 - The screens and the printed page. Tests read generated pages back, and compare their names and figures with the model.
-- That a change leaves the other figures alone, even if it comes from a colleague whose screen is out of date.
+- That a change goes to the department that its author saw and leaves the other figures alone, even if their screen is out of date.
+- That the shares are worked out from what the file holds now.
 - Saving, with simulated crashes, power cuts, failing disks and colleagues who save at the same time.
