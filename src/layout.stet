@@ -1,6 +1,6 @@
 // The lines of a statement, and how they and the tables of results are laid out.
 import unicode
-import extra/ucd/breaks
+import extra/tui { Run }
 import unicode/wrapping
 import ./amounts
 
@@ -105,7 +105,8 @@ pub fn in_columns(entries: [List<Text>], alignments: [unicode.Align]) -> List<Li
 fn wrap_cells(cells: [Text], alignments: [unicode.Align]) -> List<List<Text>> {
   columns: List<List<Text>> = List.filled_by(cells.size, at => {
     if alignments[at] is not :left { return [cells[at]] }
-    breaks.wrap(cells[at], breaks.WrapOptions { columns: widest_words })
+    rows = tui.wrap([Run { text: cells[at] }], widest_words)
+    rows.map(runs => copy runs.map(run => copy run.text).join("").trim_end())
   })
 
   height = columns.map(column => column.size).max() else 0

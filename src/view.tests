@@ -220,6 +220,7 @@ test "the shares and rates have every figure and word, however long the names an
 test "any name and unit that are accepted get their share, rate and statement" (label: Text) {
   name = each(
     label,
+    "a".repeat(70),
     "\u{ad}",
     "{"a".repeat(24)}\u{ad}",
     "{"a".repeat(24)} \u{200b} ",
