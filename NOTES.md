@@ -1,12 +1,7 @@
 # Notes
 
 ## Open questions
-- **Can a workshop serve others?** Taken as no. A workshop has costs of its own and uses departments, but passes nothing on.
-- **Is a department that nobody uses a dead end, even if it cost nothing?** Taken as yes, since its figures are probably missing.
-- **Can a cost be negative, as after a refund?** Taken as no. Enter the net cost.
 - **What if the file is moved or deleted while it's open?** Taken as an accident. With no warning, the shares come from the table on screen, and the next change makes the file again. So they can miss what a colleague saved just before. The alternative is to refuse both.
-- **Do colleagues work on different computers, through a shared folder?** Taken as no. Saves take turns only on one computer, so across two, one of two changes made in the same instant could be lost.
-- **Should names be in dictionary order?** Taken as no. They go by character code, so `Zura` is before `altzairua` and `Área`, in the list of shares and in a tie over a cent. Changing that can move a cent in tables that were already issued.
 
 ## Rules that always hold
 1. **No cent is lost or made up.** The workshops' shares add up to the original costs, and so do the parts of each single cost.
@@ -17,6 +12,10 @@
 6. **A figure that was accepted isn't lost,** to a crash or to a colleague who has the same file open.
 
 ## Other rules
+- A workshop serves nobody. It has costs of its own and uses departments, but passes nothing on.
+- A department that nobody uses is a dead end, even if it cost nothing.
+- A cost can't be negative. After a refund, enter the net cost.
+- Names go by character code, so `Zura` is before `altzairua` and `Área`, in the list of shares and in a tie over a cent.
 - Amounts are in euros. Costs and quantities have at most two decimals, and go up to 92 233 720 368 547 758.07.
 - A point and a comma are both decimal marks, and only spaces may separate thousands. So `1.000` is refused, as are `,5` and `-5`.
 - On a cost or a use, any character that isn't a shortcut begins a new figure. A paste counts only once its question is open, and its line breaks become spaces, so two cells `100` and `200` are shown and read as `100 200`.

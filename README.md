@@ -8,7 +8,7 @@ A cost-sharing table for the terminal. The canteen feeds the repair crew, the re
     cp examples/cooperative.json tmp/costs.json
     tmp/main tmp/costs.json
 
-Name a file that doesn't exist to start an empty table. Each change is saved as you make it. Colleagues on the same computer can have the file open together.
+Name a file that doesn't exist to start an empty table. Each change is saved as you make it. Colleagues on the same computer can have the file open together. **Work on one computer:** saving from two at once, as through a shared folder, can lose a change.
 
 Each row is a department or a workshop. After its own cost, there's a column for its use of each department.
 
