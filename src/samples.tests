@@ -5,6 +5,8 @@ import ./dead_ends
 import ./shares { Shares }
 import ./sheet { Department, Sheet }
 
+pub const example: [u8] = embed "../examples/cooperative.json"
+
 pub fn service(
   name: Str,
   cost: Amount,

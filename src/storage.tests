@@ -2,9 +2,7 @@ import sim
 import system { FakeDisk, FakeLog }
 import tasks
 import ./amounts { Amount, TwoPlaces }
-import ./samples { Sketch, cooperative }
-
-const example: [u8] = embed "../examples/cooperative.json"
+import ./samples { Sketch, cooperative, example }
 
 with Fs, Disk, FileInfo, FileControl = FakeDisk.new(), Log = FakeLog.new()
 

@@ -2,7 +2,7 @@
 import io
 import system { FakeDisk, FakeLog }
 import ./amounts
-import ./samples { NameLength, Tangle, cooperative, long_name, service, workshop }
+import ./samples { NameLength, Tangle, cooperative, example, long_name, service, workshop }
 import ./sheet { Sheet }
 import ./storage
 
@@ -23,6 +23,15 @@ fn Desk.new(take figures: Sheet, size: (Int, Int) = (80, 24)) -> Desk {
     state: App { file: "costs.json", statements_file: "out.txt", table: Grid.of(figures) },
     session: ui.Session.new(size),
   }
+}
+
+fn Desk.open(file: Path = "costs.json", size: (Int, Int) = (80, 24)) -> Desk {
+  Desk { state: App.open(file, "out.txt"), session: ui.Session.new(size) }
+}
+
+fn Desk.with_example() -> Desk {
+  io.save("costs.json", example)
+  Desk.open()
 }
 
 fn Desk.frame(edit self) -> tui.Frame {
@@ -368,4 +377,34 @@ test "each workshop's row has its own share, and opens its own statement" (tangl
     expect desk.press("\r").contains("{name} bears {amounts.money(share)} €")
     expect desk.press(escape + down).contains("{name} {row}")
   }
+}
+
+test "the shares and every change are refused while the file is missing" {
+  var desk = Desk.with_example()
+  io.rename("costs.json", "moved.json")
+  screen = desk.press(each("s", "{right}{right}1\r", "wKilns\r", ">", "xy"))
+  expect screen.contains("costs.json is missing") and not screen.contains("Final share")
+  expect desk.press(escape).contains("Canteen meals 48 200.00") and not io.exists("costs.json")
+}
+
+test "no statement comes from a missing file, and work goes on when it's back" {
+  var ane = Desk.with_example(), jon = Desk.open()
+  _ = ane.press("spy")
+  pages = io.read_text("out.txt")
+  _ = jon.press("{right}{right}50 000\r")
+  io.rename("costs.json", "moved.json")
+  screen = ane.press(each("py", "\r"))
+  expect screen.contains("costs.json is missing") and not screen.contains("Final share")
+  expect io.read_text("out.txt") == pages
+
+  io.rename("moved.json", "costs.json")
+  expect ane.press("s").contains("Total 468 200.25 242 750.50 710 950.75")
+}
+
+test "the first change makes the file, and no later one makes it again" {
+  var desk = Desk.open()
+  _ = desk.press("wFoundry\r")
+  expect io.exists("costs.json")
+  io.remove("costs.json")
+  expect desk.press("wStoves\r").contains("costs.json is missing") and not io.exists("costs.json")
 }
