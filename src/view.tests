@@ -12,6 +12,7 @@ const right = "\x1b[C"
 const page_down = "\x1b[6~"
 const escape = "\x1b"
 const clear = "\x15"
+const home = "\x1b[H"
 const end = "\x1b[F"
 
 with Fs, Disk, FileInfo, FileControl = FakeDisk.new(), Log = FakeLog.new()
@@ -407,4 +408,75 @@ test "the first change makes the file, and no later one makes it again" {
   expect io.exists("costs.json")
   io.remove("costs.json")
   expect desk.press("wStoves\r").contains("costs.json is missing") and not io.exists("costs.json")
+}
+
+// All that can be asked of the file. The last key does it, and the others lead up to that.
+table Errand   | first_keys: Str   | last_key: Str {
+  add_workshop | "wKilns"          | "\r"
+  add_service  | "dArchive\rboxes" | "\r"
+  rename       | "\rs"             | "\r"
+  set_unit     | "\x1b[C\rs"       | "\r"
+  set_cost     | "\x1b[C\x1b[C7"   | "\r"
+  set_use      | "\x1b[F7"         | "\r"
+  move_row     | "\x1b[B"          | "<"
+  remove       | "x"               | "y"
+  shares       | ""                | "s"
+  statement    | "s\x1b[B"         | "\r"
+  print        | "sp"              | "y"
+}
+
+fn files_on_disk() -> Map<Text, List<u8>> { Fs.files }
+
+test "each errand is done on what the file holds then, or is refused if that's missing" (
+  errand: Errand,
+  is_new: Bool,
+  cost: u32,
+) {
+  file: Path = "books/costs.json"
+  io.make_folders("books")
+  if not is_new { io.save(file, example) }
+  var ane = Desk.open(file)
+  if is_new {
+    _ = ane.press("dCanteen\rmeals\rwFoundry\r{end}1\r{up}{home}")
+  }
+
+  _ = ane.press(errand.first_keys)
+  var jon = Desk.open(file)
+  _ = jon.press("{right}{right}{cost}\r")
+
+  moved: Path? = each(none, some(file), some("books"))
+  if moved is some(path) {
+    io.rename(path, "elsewhere")
+    (before, shown) = (files_on_disk(), copy ane.state.table.figures)
+    screen = ane.press(errand.last_key)
+    expect screen.contains("books/costs.json is missing") and screen.contains("Canteen meals")
+    expect ane.state.results is none and ane.state.table.figures == shown
+    expect files_on_disk() == before and not io.exists(path)
+    io.rename("elsewhere", path)
+    _ = ane.press("{escape}{home}{up}{errand.first_keys}")
+  }
+
+  // The outcome is the same as for someone who has only just opened the file.
+  contents = io.read(file)
+  outcome = (ane.press(errand.last_key), files_on_disk())
+  io.save(file, contents)
+  var newcomer = Desk.open(file)
+  expect outcome == (newcomer.press(errand.first_keys + errand.last_key), files_on_disk())
+}
+
+test "a file that a colleague made is missed once it's been read, even for a refused change" {
+  var desk = Desk.open()
+  io.save("costs.json", example)
+  _ = desk.press(each("s", "wKilns\r", "wFoundry\r") + escape)
+  io.remove("costs.json")
+  expect desk.press(each("s", "wLamps\r")).contains("costs.json is missing")
+  expect not io.exists("costs.json")
+}
+
+test "a file isn't missed if the first change was never saved" {
+  var desk = Desk.open()
+  Fs.free_bytes = 0
+  _ = desk.press(each("s", "w\r", "wFoundry\r") + escape)
+  Fs.free_bytes = 1 << 20
+  expect desk.press("wFoundry\r").contains("Foundry (workshop)") and io.exists("costs.json")
 }
