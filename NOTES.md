@@ -1,7 +1,7 @@
 # Notes
 
 ## Open questions
-- **What if the file is moved or deleted while it's open?** Taken as an accident. With no warning, the shares come from the table on screen, and the next change makes the file again. So they can miss what a colleague saved just before. The alternative is to refuse both.
+None.
 
 ## Rules that always hold
 1. **No cent is lost or made up.** The workshops' shares add up to the original costs, and so do the parts of each single cost.
@@ -10,6 +10,7 @@
 4. **No workshop pays for another.** Its share, and its part of each cost, is less than a cent from the exact answer. So it pays nothing toward a cost that never reaches it.
 5. **A statement adds up.** Its routes follow real use, and add up to the workshop's share.
 6. **A figure that was accepted isn't lost,** to a crash or to a colleague who has the same file open.
+7. **Shares and statements are worked out only from what the file holds at that moment.**
 
 ## Other rules
 - A workshop serves nobody. It has costs of its own and uses departments, but passes nothing on.
@@ -28,5 +29,7 @@
 - A statement follows each cost until it has six routes or more, or the open ones have come full circle. A route that rounds to nothing is left out.
 - The statements go into one text file, with a form feed between workshops. It stays as it was written until `p` replaces it. `p` works the shares out afresh, and returns to their list.
 - A change that can't be saved is refused. A file that isn't a valid table is never saved over.
-- Colleagues' changes appear when you next save a change, ask for shares or write the statements. If two people set the same cell, the later one wins.
+- Once the file has been read or saved, even if it was read for a change that was refused, it mustn't be missing. While it is, every change, the shares and the statements are refused by a message that names it. Nothing is written, and the table stays on screen.
+- Enter on a share works the shares out afresh if the file has changed, and stays on their list if that workshop has gone. Shares or a statement that are already on screen stay as they were, also while routes are followed.
+- Colleagues' changes appear when you next save a change, ask for shares, or open or write statements. If two people set the same cell, the later one wins.
 - A change is refused if a colleague has since renamed or removed a department that it names, or changed the unit of its quantity. The table is then shown afresh. The file counts the names that were given up, so this holds even if another department has the name now, unless the file was edited by hand.

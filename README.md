@@ -8,7 +8,9 @@ A cost-sharing table for the terminal. The canteen feeds the repair crew, the re
     cp examples/cooperative.json tmp/costs.json
     tmp/main tmp/costs.json
 
-Name a file that doesn't exist to start an empty table. Each change is saved as you make it. Colleagues on the same computer can have the file open together. **Work on one computer:** saving from two at once, as through a shared folder, can lose a change.
+Name a file that doesn't exist to start an empty table. Each change is saved as you make it, and the first one makes the file. If the file then goes missing, changes, shares and statements are refused until it's back. There's no need to restart.
+
+Colleagues on the same computer can have the file open together. **Work on one computer:** saving from two at once, as through a shared folder, can lose a change.
 
 Each row is a department or a workshop. After its own cost, there's a column for its use of each department.
 
@@ -77,5 +79,5 @@ The solver and the search that places the odd cents aren't proved. It's proved t
 - Reading the keys that are typed as a number, and writing numbers as digits. That includes a statement's headline, and the quantities, rates and costs within a line's words.
 - The screens and the printed page. Tests read generated pages back, and compare their names and figures with the model.
 - That a change goes to the department that its author saw and leaves the other figures alone, even if their screen is out of date.
-- That the shares are worked out from what the file holds now.
+- That shares and statements are worked out from what the file holds now, and that they and all changes are refused while it's missing.
 - Saving, with simulated crashes, power cuts, failing disks and colleagues who save at the same time.

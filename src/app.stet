@@ -3,9 +3,9 @@ import ./grid { Grid }
 import ./prompt { Prompt }
 import ./results { Results }
 import ./shares { Shares }
-import ./sheet { Change, Sheet }
+import ./sheet { Change }
 import ./statement
-import ./storage { Refusal }
+import ./storage { Refusal, SheetFile }
 
 pub type Dialog =
   | asking(Prompt)
@@ -16,7 +16,7 @@ pub type Dialog =
 
 // The table is hidden while there are `results`, so they can't outlast a change to it.
 pub data App {
-  file: Path,
+  file: SheetFile,
   statements_file: Path,
   table: Grid,
   results: Results? = none,
@@ -24,8 +24,9 @@ pub data App {
   notice: Text = "",
 }
 
-pub fn App.open(take file: Path, take statements_file: Path) -> App {
-  figures = storage.load(file) else Sheet.empty()
+pub fn App.open(take path: Path, take statements_file: Path) -> App {
+  var file = SheetFile(path)
+  figures = file.load()
   App { file, statements_file, table: Grid.of(figures) }
 }
 
@@ -70,6 +71,11 @@ pub fn App.show_shares(edit self) {
   _ = @issue() catch refusal { return @notice.add(refusal.message) }
 }
 
+pub fn App.open_statement(edit self, workshop: Str) {
+  @refresh_results() catch refusal { return @notice.add(refusal.message) }
+  if edit @results is some(results) { results.open(workshop) }
+}
+
 pub fn App.print_statements(edit self) {
   @dialog = none
   @write_statements() catch refusal { return @notice.add(refusal.message) }
@@ -78,13 +84,19 @@ pub fn App.print_statements(edit self) {
 
 fn App.write_statements(edit self) {
   pages = statement.print_all(@issue())
-  storage.save_statements(@statements_file, @file, pages)
+  storage.save_statements(@statements_file, @file.path, pages)
+}
+
+// A large table takes seconds, so the shares are kept if the file still holds their figures.
+fn App.refresh_results(edit self) {
+  shown = @results.take()
+  if @file.load() == @table.figures { @results = shown } else { _ = @issue() }
 }
 
 // Reads the file again first, since a colleague may have changed it.
 fn App.issue(edit self) -> Shares {
   @results = none
-  if storage.load(@file) is some(latest) { @table.update(latest) }
+  @table.update(@file.load())
   if @table.figures.departments.is_empty() {
     fail Refusal { message: "There's nothing to share yet." }
   }
@@ -106,7 +118,7 @@ fn App.ask_again(edit self, take question: Prompt, problem: Str) {
 // If the screen was out of date, the change is dropped, since its names may now mean something
 // else.
 fn App.save(edit self, change: Change) {
-  saved = storage.apply(@file, @table.figures, change) catch refusal {
+  saved = @file.apply(@table.figures, change) catch refusal {
     @table.update(refusal.latest else fail refusal)
     @dialog = :out_of_date(refusal.message)
     return

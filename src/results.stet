@@ -13,25 +13,35 @@ const bar_width = 12
 // The state is copied at each key, so the large parts are frozen.
 pub type Results { issued: Frozen<Shares>, column: Size = 0, opened: Opened? = none }
 
+// The screen that the user asks to go to.
+pub type Request = table | statement(workshop: Text)
+
 data Opened { statement: Frozen<Statement>, lines: Frozen<List<Line>>, selected: Size }
 
 pub fn Results.of(take issued: Shares) -> Results { Results { issued: Frozen.of(issued) } }
 
-// Returns true when the user asks to go back to the table.
-pub fn Results.show(edit self) -> Bool {
+// The list of shares stays on screen if there's no such workshop.
+pub fn Results.open(edit self, workshop: Str) {
+  @column = @issued.workshops.find_where(at => @issued.departments[at].name == workshop) else return
+  @opened = Opened.of(Statement.of(@issued, @column), 0)
+}
+
+pub fn Results.show(edit self) -> Request? {
   if edit @opened is some(opened) {
     opened.show()
     if ui.is_pressed(:escape, help: "shares") { @opened = none }
-    return false
+    return none
   }
 
   @share_list()
   rate_list(@issued.value)
+  var request: Request? = none
   if ui.is_pressed(:enter, help: "statement") {
-    @opened = Opened.of(Statement.of(@issued, @column), 0)
+    request = :statement(@issued.workshop(@column).name)
   }
 
-  ui.is_pressed(:escape, help: "table")
+  if ui.is_pressed(:escape, help: "table") { request = :table }
+  request
 }
 
 fn Results.share_list(edit self) {

@@ -12,22 +12,27 @@ Saved is Json { is_saved = true }
 // `latest` is what the file holds, if the change was refused because the screen was out of date.
 pub data Refusal { message: Text, latest: Sheet? = none }
 
-// Returns none if there's no such file.
-pub fn load(path: Path) -> Sheet? {
-  contents = io.read(path) catch e {
-    if e.reason is :missing { return none }
+// Until it has been read or saved, a missing file is an empty table. From then on it's refused,
+// since the table may live on elsewhere with figures that aren't on screen.
+pub type SheetFile { pub readonly path: Path, has_existed: Bool = false }
+
+pub fn SheetFile.new(take path: Path) -> SheetFile { SheetFile { path } }
+
+pub fn SheetFile.load(edit self) -> Sheet {
+  contents = io.read(@path) catch e {
+    if e.reason is :missing { return @sheet_in(none) }
     fail Refusal { message: "Can't read {e.unquoted()}" }
   }
 
-  decode(contents)
+  @sheet_in(contents)
 }
 
 // Makes the change to what the file holds now, so that a colleague's changes are kept, and returns
-// the result once it's saved. If there's no file, it starts from `shown`.
-pub fn apply(path: Path, shown: Sheet, change: Change) -> Sheet {
+// the result once it's saved.
+pub fn SheetFile.apply(edit self, shown: Sheet, change: Change) -> Sheet {
   var changed = Sheet.empty()
-  io.update(path, wait: longest_wait, contents => {
-    current = if contents is some(bytes) { decode(bytes) } else { shown }
+  io.update(copy @path, wait: longest_wait, contents => {
+    current = @sheet_in(contents)
     if current.conflict(shown, change) is some(problem) {
       fail Refusal { message: problem.message(), latest: current }
     }
@@ -35,10 +40,26 @@ pub fn apply(path: Path, shown: Sheet, change: Change) -> Sheet {
     changed = current.changed(change) catch problem { fail Refusal { message: problem.message() } }
     encode(changed)
   }) catch io.Error(e) {
+    if e.reason is :missing and @has_existed { fail @missing() }  // Its folder has gone too.
     fail Refusal { message: "Can't save {e.unquoted()}" }
   }
 
+  @has_existed = true
   changed
+}
+
+fn SheetFile.sheet_in(edit self, contents: [u8]?) -> Sheet {
+  bytes = contents else {
+    if @has_existed { fail @missing() }
+    return Sheet.empty()
+  }
+
+  @has_existed = true
+  decode(bytes)
+}
+
+fn SheetFile.missing(self) -> Refusal {
+  Refusal { message: "The file {@path.display()} is missing. Put it back to go on." }
 }
 
 pub fn save_statements(path: Path, sheet_path: Path, pages: Str) {

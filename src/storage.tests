@@ -6,10 +6,9 @@ import ./samples { Sketch, cooperative, example }
 
 with Fs, Disk, FileInfo, FileControl = FakeDisk.new(), Log = FakeLog.new()
 
-fn saved_departments() -> List<Department> {
-  figures = load("costs.json") else panic("the file is there")
-  figures.departments
-}
+fn costs() -> SheetFile { SheetFile("costs.json") }
+
+fn saved_departments() -> List<Department> { decode(io.read("costs.json")).departments }
 
 test "a sheet reads back as it was saved" (sketch: Sketch) {
   expect decode(encode(sketch.sheet())) == sketch.sheet()
@@ -20,9 +19,12 @@ test "the example can be shared out" {
 }
 
 test "the first change makes the file" {
-  expect load("costs.json") is none
-  changed = apply("costs.json", cooperative(), :set_cost("Canteen", 92233720368547758.07))
-  expect load("costs.json") == changed and changed.departments.size == 5
+  var file = costs()
+  expect file.load() == Sheet.empty() and not io.exists("costs.json")
+  first = file.apply(Sheet.empty(), :add("Foundry", :workshop))
+  expect saved_departments() == [samples.workshop("Foundry", 0)]
+  changed = file.apply(first, :set_cost("Foundry", 92233720368547758.07))
+  expect costs().load() == changed and changed.departments[0].cost == 92233720368547758.07
 }
 
 test "a file that isn't a valid table is refused, and left alone" {
@@ -37,16 +39,17 @@ test "a file that isn't a valid table is refused, and left alone" {
     `{"departments":[{"name":"A","kind":"workshop"},{"name":"a","kind":"workshop"}]}`,
   )
   io.save("costs.json", contents)
-  expect load("costs.json") fails Refusal { .. }
-  expect apply("costs.json", Sheet.empty(), :add("C", :workshop)) fails Refusal { .. }
+  expect costs().load() fails Refusal { .. }
+  expect costs().apply(Sheet.empty(), :add("C", :workshop)) fails Refusal { .. }
   expect io.read_text("costs.json") == contents
 }
 
 test "colleagues who save at the same time keep each other's figures" {
   shown = cooperative()
+  io.save("costs.json", encode(shown))
   names: List<Text> = ["Canteen", "Repairs", "Computers"]
   is_accepted = simulate(() => tasks.map(names, name => {
-    _ = apply("costs.json", shown, :set_cost(name, 7)) catch _ { return false }
+    _ = costs().apply(shown, :set_cost(name, 7)) catch _ { return false }
     true
   }))
 
@@ -60,7 +63,7 @@ test "whatever fails, the file has the old figures or the new, and the new if th
   after = before.changed(:set_cost("Canteen", 7))
   io.save("costs.json", encode(before))
   is_accepted = simulate(() => sim.with_crashes(() => {
-    _ = apply("costs.json", before, :set_cost("Canteen", 7)) catch _ { return false }
+    _ = costs().apply(before, :set_cost("Canteen", 7)) catch _ { return false }
     true
   }))
 
@@ -71,7 +74,7 @@ test "whatever fails, the file has the old figures or the new, and the new if th
 
 test "a file that can't be read isn't taken for a missing one" {
   io.make_folders("costs.json")
-  expect load("costs.json") fails Refusal { .. }
+  expect costs().load() fails Refusal { .. }
 }
 
 // The cooperative's departments go by their first positions here, and the first three are services.
@@ -162,14 +165,14 @@ test "each change from two colleagues is made to what its author saw, or is refu
     (author, other) = if is_ane { (0, 1) } else { (1, 0) }
     (change, ids) = step.as_change(screens[author].names, new_name)
     if screens[author].may(step, ids, latest) {
-      latest.shown = apply("costs.json", screens[author].shown, change)
+      latest.shown = costs().apply(screens[author].shown, change)
       ledger.record(step)
       if step is :rename(id) | :remove(id) { screens[other].lost.push(id) }
       if step is :rename(id) | :add(id) { latest.names[id] = new_name }
       if step is :remove(id) { latest.names[id] = "" }
       screens[author] = latest
     } else {
-      expect apply("costs.json", screens[author].shown, change) fails Refusal { .. }
+      expect costs().apply(screens[author].shown, change) fails Refusal { .. }
     }
 
     expect Ledger.of(Sheet.of(saved_departments()), latest.names) == ledger

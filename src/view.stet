@@ -19,12 +19,22 @@ pub fn show(edit state: App) {
   ui.column(height: :fill, padding: (1, 0), () => {
     ui.row(gap: 2, () => {
       ui.label("Departments Serving Each Other", style: Style { bold: true })
-      ui.label("{state.file.display()}", style: Style { dim: true }, align: :right, width: :fill)
+      ui.label(
+        "{state.file.path.display()}",
+        style: Style { dim: true },
+        align: :right,
+        width: :fill,
+      )
     })
 
     ui.label("")
     if edit state.results is some(results) {
-      if results.show() { state.results = none }
+      match results.show() {
+        some(:table) => state.results = none
+        some(:statement(workshop)) => state.open_statement(workshop)
+        none => {}
+      }
+
       if ui.is_pressed(:char('p'), help: "print statements") { state.dialog = :printing }
     } else {
       table_screen(edit state)

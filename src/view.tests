@@ -1,10 +1,11 @@
 // A Session runs the view with no terminal.
 import io
+import json
 import system { FakeDisk, FakeLog }
 import ./amounts
 import ./samples { NameLength, Tangle, cooperative, example, long_name, service, workshop }
 import ./sheet { Sheet }
-import ./storage
+import ./storage { SheetFile }
 
 const up = "\x1b[A"
 const down = "\x1b[B"
@@ -20,10 +21,8 @@ with Fs, Disk, FileInfo, FileControl = FakeDisk.new(), Log = FakeLog.new()
 type Desk { state: App, session: ui.Session }
 
 fn Desk.new(take figures: Sheet, size: (Int, Int) = (80, 24)) -> Desk {
-  Desk {
-    state: App { file: "costs.json", statements_file: "out.txt", table: Grid.of(figures) },
-    session: ui.Session.new(size),
-  }
+  io.save("costs.json", "\{\"departments\":{json.encode(figures.departments)}}")
+  Desk.open(size: size)
 }
 
 fn Desk.open(file: Path = "costs.json", size: (Int, Int) = (80, 24)) -> Desk {
@@ -44,6 +43,8 @@ fn Desk.press(edit self, keys: Str) -> Text {
   @session.send_keys(keys, uses_alt: false)
   @frame().text().words().list().join(" ")
 }
+
+fn saved_sheet() -> Sheet { SheetFile("costs.json").load() }
 
 test "the table shows costs, use and totals, and says what the cursor is on" {
   var desk = Desk(cooperative())
@@ -70,10 +71,10 @@ test "a large table scrolls both ways, and keeps its names in view" {
 }
 
 test "a table is typed in from nothing, and each figure is saved" {
-  var desk = Desk(Sheet.empty())
+  var desk = Desk.open()
   expect desk.press("").contains("The table is empty")
   _ = desk.press("dCanteen\rmeals\r{right}{right}1200,5\rwFoundry\r{right}30\r")
-  expect storage.load("costs.json") == Sheet.of([
+  expect saved_sheet() == Sheet.of([
     service("Canteen", 1200.50, unit: "meals"),
     workshop("Foundry", 0, [("Canteen", 30)]),
   ])
@@ -156,7 +157,7 @@ test "a change isn't made to another department that has since taken the name" {
     each("\r{clear}Jantokia\r{down}\r{clear}Canteen\r", "xywCanteen\r{right}{right}900\r")
   )
   _ = ane.press(each("{right}{right}1\r", "xy"))
-  expect storage.load("costs.json") == jon.state.table.figures
+  expect saved_sheet() == jon.state.table.figures
 }
 
 test "a quantity isn't saved in a unit that a colleague has since changed" {
@@ -164,14 +165,14 @@ test "a quantity isn't saved in a unit that a colleague has since changed" {
   _ = jon.press("{down}{right}\r{clear}days\r")
   expect ane.press("{right.repeat(4)}80").contains("The hours that Canteen got from Repairs")
   _ = ane.press("\r")
-  expect storage.load("costs.json") == jon.state.table.figures
+  expect saved_sheet() == jon.state.table.figures
 }
 
 test "a change from an old screen is refused until Escape, and can then be made on the new one" {
   var ane = Desk(cooperative()), jon = Desk(cooperative())
   _ = jon.press("\r{clear}Jantokia\r{down}\r{clear}Canteen\r")
   expect ane.press("{right}{right}1\r\r{down}2\r").contains("Your change wasn't made")
-  expect storage.load("costs.json") == jon.state.table.figures
+  expect saved_sheet() == jon.state.table.figures
   expect ane.press(escape).contains("Jantokia meals 500.00")
   expect ane.press("{up}1\r").contains("Jantokia meals 1.00")
 }
@@ -320,7 +321,7 @@ test "any keys can be pressed, on a screen of any size" (choices: [u8; 40], widt
     // That list has only the shortcuts, and not the keys that begin a number.
     for key in "0123456789-,".chars { events.push(:key(:char(key), :plain)) }
     desk.session.send_event(events[choice % events.size])
-    expect desk.state.table.figures == (storage.load("costs.json") else cooperative())
+    expect desk.state.table.figures == saved_sheet()
     expect desk.state.results is none or desk.state.table.dead_ends is none
   }
 }
@@ -344,7 +345,7 @@ test "the statements are never written over the table" {
   var desk = Desk(cooperative())
   desk.state.statements_file = "./costs.json"
   expect desk.press(">spy").contains("can't be saved over the table")
-  expect storage.load("costs.json") == desk.state.table.figures
+  expect saved_sheet() == desk.state.table.figures
 }
 
 test "every dead end is named, however many there are" {
@@ -479,4 +480,19 @@ test "a file isn't missed if the first change was never saved" {
   _ = desk.press(each("s", "w\r", "wFoundry\r") + escape)
   Fs.free_bytes = 1 << 20
   expect desk.press("wFoundry\r").contains("Foundry (workshop)") and io.exists("costs.json")
+}
+
+test "Enter opens the chosen workshop's statement, though a colleague has added one before it" {
+  var ane = Desk(cooperative()), jon = Desk.open()
+  _ = ane.press("s{down}")
+  _ = jon.press("wAnvils\r")
+  expect ane.press("\r").contains("Foundry bears 1 500.00 €")
+}
+
+test "Enter on a workshop that a colleague has removed shows the shares afresh" {
+  var ane = Desk(cooperative()), jon = Desk.open()
+  _ = ane.press("s{down}")
+  _ = jon.press("{down.repeat(3)}xy")
+  screen = ane.press("\r")
+  expect screen.contains("Bicycles 0.00 2 300.00 2 300.00") and not screen.contains("Foundry")
 }
