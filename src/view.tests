@@ -496,3 +496,25 @@ test "Enter on a workshop that a colleague has removed shows the shares afresh" 
   screen = ane.press("\r")
   expect screen.contains("Bicycles 0.00 2 300.00 2 300.00") and not screen.contains("Foundry")
 }
+
+// How a terminal sends a paste.
+fn paste(text: Str) -> Text { "\x1b[200~{text}\x1b[201~" }
+
+test "two pasted cells don't become one figure" {
+  var desk = Desk.with_example()
+  cells = "100{each("\n", "\r", "\r\n", "\t")}200"
+  screen = desk.press("{right}{right}\r{paste(cells)}")
+  expect desk.press("\r").contains("Canteen meals 48 200.00") and desk.state.dialog is none
+  expect screen.contains("Paste one cell at a time.")
+}
+
+test "two pasted cells don't become one name" {
+  var desk = Desk.with_example()
+  screen = desk.press("\r" + paste("Stores\nLegal"))
+  expect screen.contains("│ Canteen │") and screen.contains("Paste one cell at a time.")
+}
+
+test "one cell is pasted without the line break that ends it" {
+  var desk = Desk.with_example()
+  expect desk.press("{right}{right}\r{paste("1 250,75\r\n")}\r").contains("Canteen meals 1 250.75")
+}
