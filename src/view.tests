@@ -10,6 +10,7 @@ import ./storage { SheetFile }
 const up = "\x1b[A"
 const down = "\x1b[B"
 const right = "\x1b[C"
+const left = "\x1b[D"
 const page_down = "\x1b[6~"
 const escape = "\x1b"
 const clear = "\x15"
@@ -517,4 +518,58 @@ test "two pasted cells don't become one name" {
 test "one cell is pasted without the line break that ends it" {
   var desk = Desk.with_example()
   expect desk.press("{right}{right}\r{paste("1 250,75\r\n")}\r").contains("Canteen meals 1 250.75")
+}
+
+table Separator | text: Str {
+  lf            | "\n"
+  cr            | "\r"
+  cr_lf         | "\r\n"
+  tab           | "\t"
+  vertical_tab  | "\x0b"
+  form_feed     | "\x0c"
+  next_line     | "\u{85}"
+  line          | "\u{2028}"
+  paragraph     | "\u{2029}"
+}
+
+fn joined(separators: [Separator]) -> Text { separators.map(each => copy each.text).join("") }
+
+// The screen and the saved table after these keys.
+fn outcome_of(keys: Str) -> (Text, Sheet) {
+  var desk = Desk(cooperative())
+  (desk.press(keys), saved_sheet())
+}
+
+// Opens each question in turn, types in it, and moves back into what was typed.
+fn begin_answer(steps_back: u8) -> Text {
+  errand = each(Errand.add_workshop, :add_service, :rename, :set_unit, :set_cost, :set_use)
+  opening = if errand is :add_service { each("d", errand.first_keys) } else { errand.first_keys }
+  "{opening}12{left.repeat(steps_back % 3)}"
+}
+
+test "in any question, pasting one cell is the same as typing it" (
+  steps_back: u8,
+  before: List<Separator>,
+  number: u16?,
+  after: List<Separator>,
+) {
+  start = begin_answer(steps_back)
+  cell: Text = if number is some(whole) { amounts.quantity(Int(whole) * 100) } else { "" }
+  pasted = paste("{joined(before)}{cell}{joined(after)}")
+  expect outcome_of("{start}{pasted}9\r") == outcome_of("{start}{cell}9\r")
+}
+
+test "in any question, a paste of several cells is refused and leaves no trace" (
+  steps_back: u8,
+  cells: (u16, u16),
+  between: Separator,
+  others: [List<Separator>; 3],
+) {
+  start = begin_answer(steps_back)
+  inside = "{cells.0}{between.text}{joined(others[0])}{cells.1}"
+  var desk = Desk(cooperative())
+  screen = desk.press(start + paste("{joined(others[1])}{inside}{joined(others[2])}"))
+  expect screen.contains("Paste one cell at a time.") and saved_sheet() == cooperative()
+  outcome = (desk.press("9\r"), saved_sheet())
+  expect outcome == outcome_of("{start}9\r")
 }
