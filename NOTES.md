@@ -11,6 +11,7 @@ None.
 5. **A statement adds up.** Its routes follow real use, and add up to the workshop's share.
 6. **A figure that was accepted isn't lost,** to a crash or to a colleague who has the same file open.
 7. **Shares and statements are worked out only from what the file holds at that moment.**
+8. **One paste of several cells never becomes one figure or one name.**
 
 ## Other rules
 - A workshop serves nobody. It has costs of its own and uses departments, but passes nothing on.
@@ -19,7 +20,8 @@ None.
 - Names go by character code, so `Zura` is before `altzairua` and `Área`, in the list of shares and in a tie over a cent.
 - Amounts are in euros. Costs and quantities have at most two decimals, and go up to 92 233 720 368 547 758.07.
 - A point and a comma are both decimal marks, and only spaces may separate thousands. So `1.000` is refused, as are `,5` and `-5`.
-- On a cost or a use, any character that isn't a shortcut begins a new figure. A paste counts only once its question is open, and its line breaks become spaces, so two cells `100` and `200` are shown and read as `100 200`.
+- On a cost or a use, any character that isn't a shortcut begins a new figure. A paste counts only once its question is open.
+- A paste's line breaks are all of Unicode's: LF, CR, VT, FF, NEL, and the line and paragraph separators. A refused paste leaves the question's text and cursor as they were.
 - A department counts its service in one unit. It may use itself, which changes no share or rate.
 - No two names may differ only by case. To turn a department into a workshop, or back, remove it and add it again.
 - The table cuts a long name or unit short, and the question for a cell has it in full. The shares, rates and statements wrap it. A figure is never broken across rows, and ends in `…` if the window is too narrow for it.

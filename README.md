@@ -28,6 +28,8 @@ Each row is a department or a workshop. After its own cost, there's a column for
 | | Escape | go back |
 | All three | `q` | quit |
 
+Paste one cell at a time, into an open question. Line breaks and tabs at either end of a paste are dropped, and a paste that has one inside is refused. A terminal that sends a paste as ordinary keys can't be told from typing, so there two cells may still be joined, and a line break may act as Enter.
+
 In the example, `s`, Down and Enter open the foundry's statement, which has these lines:
 
     Repairs, which spent 91 350.50                                   53 999.99
@@ -77,6 +79,7 @@ The solver and the search that places the odd cents aren't proved. It's proved t
 - Which workshop gets an odd cent.
 - Which routes a statement shows, and that Enter takes one further.
 - Reading the keys that are typed as a number, and writing numbers as digits. That includes a statement's headline, and the quantities, rates and costs within a line's words.
+- That pasting one cell is the same as typing it, and that a paste of several is refused.
 - The screens and the printed page. Tests read generated pages back, and compare their names and figures with the model.
 - That a change goes to the department that its author saw and leaves the other figures alone, even if their screen is out of date.
 - That shares and statements are worked out from what the file holds now, and that they and all changes are refused while it's missing.

@@ -39,7 +39,7 @@ pub fn App.edit_cell(edit self) { @ask(Prompt.for_cell(@table) else return) }
 pub fn App.begin_number(edit self, first: Char) {
   if @table.columns[@table.column].holds_words() { return }
   var question = Prompt.for_cell(@table) else return
-  question.typed.push_char(first)
+  _ = question.handle_event(:key(:char(first), :plain))
   @ask(question)
 }
 

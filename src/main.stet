@@ -21,8 +21,13 @@ Options is cli.Cli { file as "FILE" }
 // How long the program has to finish after a signal such as SIGTERM.
 const time_to_stop = 5s
 
-// Without the mouse, the terminal lets people select a figure and copy it.
-const ui_options = ui.Options { uses_mouse: false, uses_alt: false }
+// Without the mouse, the terminal lets people select a figure and copy it. A paste has to arrive
+// whole, or a piece of it could pass for one cell.
+const ui_options = ui.Options {
+  uses_mouse: false,
+  uses_alt: false,
+  max_paste_bytes: Size.largest(),
+}
 
 // Takes over the terminal, runs the view until it ends, and then puts the terminal back.
 fn run_on_screen(edit app: App) -> ui.Ending {

@@ -1,5 +1,6 @@
 // A question to the user, and the change that its answer makes.
 import unicode
+import extra/tui { Editor }
 import ./amounts { Amount }
 import ./grid { Grid }
 import ./sheet { Change, Sheet }
@@ -17,7 +18,7 @@ pub type Prompt {
   question: Question,
   pub readonly title: Text,
   pub readonly hint: Text = "",
-  pub typed: Text = "",
+  pub readonly typed: Editor = Editor.new([]),
   pub problem: Text = "",
 }
 
@@ -38,9 +39,9 @@ pub fn Prompt.for_cell(table: Grid) -> Prompt? {
   column = table.columns[table.column]
   (name, title, now) = (department.name, table.caption(), table.cell(table.row, column))
   match column {
-    :department => Prompt { question: :new_name(name), title, typed: now }
+    :department => Prompt { question: :new_name(name), title, typed: Editor.with_text(now, []) }
     :unit if department.is_workshop() => none
-    :unit => Prompt { question: :unit(name), title, typed: now }
+    :unit => Prompt { question: :unit(name), title, typed: Editor.with_text(now, []) }
     :cost => Prompt { question: :cost(name), title, hint: now }
     :use_of(row) => Prompt {
       question: :quantity(name, table.figures.departments[row].name),
@@ -50,8 +51,35 @@ pub fn Prompt.for_cell(table: Grid) -> Prompt? {
   }
 }
 
+// Edits the answer, and returns false if the event isn't for it.
+pub fn Prompt.handle_event(edit self, event: tui.Event) -> Bool {
+  match event {
+    :paste(text) => @paste(text)
+    :key(:enter, _) | :key(:char('j'), :ctrl) => return false  // The editor would begin a new line.
+    else => return @typed.handle_event(event)
+  }
+
+  true
+}
+
+fn Prompt.paste(edit self, text: Str) {
+  cell = unicode.trim_where(text, separates_cells)
+  if cell.chars.any(separates_cells) {
+    @problem = "Paste one cell at a time."
+  } else {
+    @problem.clear()
+    _ = @typed.handle_event(:paste(cell))
+  }
+}
+
+// A tab, or any of Unicode's line breaks.
+fn separates_cells(char: Char) -> Bool {
+  char is '\t' | '\n' | '\r' | '\x0b' | '\x0c' | '\u{85}' | '\u{2028}' | '\u{2029}'
+}
+
 pub fn Prompt.answer(self, figures: Sheet) -> Answer {
-  typed = unicode.trim(@typed)
+  text = @typed.text()
+  typed = unicode.trim(text)
   match @question {
     :new_workshop => :change(:add(typed, :workshop))
     :new_service => ask_for_unit(typed, figures)

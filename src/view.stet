@@ -109,11 +109,25 @@ fn other_characters(edit state: App) {
 fn question_dialog(edit state: App, take question: Prompt) {
   ui.dialog("ask {question.title}", "", width: :fixed(60), () => {
     ui.text(question.title, style: Style { bold: true })
-    is_submitted = ui.text_input("answer", edit question.typed, placeholder: question.hint)
+    answer_input(edit question)
     state.ask(question)
     ui.text(question.problem, style: warning)
-    if is_submitted { state.submit(question) }
+    if ui.is_pressed(:enter) { state.submit(question) }
     cancel_key(edit state)
+  })
+}
+
+// `ui.text_input` hides its cursor, so a paste couldn't be trimmed and then put there.
+fn answer_input(edit question: Prompt) {
+  ui.control("answer", _ => {
+    ui.on_event(event => question.handle_event(event))
+    ui.canvas(height: :fixed(1), (edit frame) => {
+      (text, cursor) = (question.typed.text(), tui.display_width(question.typed.before_cursor))
+      scrolled = max(cursor + 1 - frame.columns, 0)
+      if text.is_empty() { frame.put(0, 0, question.hint, Style { dim: true }) }
+      frame.put(-scrolled, 0, text, Style {})
+      frame.cursor = (cursor - scrolled, 0)
+    })
   })
 }
 

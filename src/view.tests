@@ -573,3 +573,21 @@ test "in any question, a paste of several cells is refused and leaves no trace" 
   outcome = (desk.press("9\r"), saved_sheet())
   expect outcome == outcome_of("{start}9\r")
 }
+
+test "the warning about a paste goes when one cell is pasted" {
+  var desk = Desk(cooperative())
+  screen = desk.press("w" + paste("Kilns\tLamps") + paste("Kilns"))
+  expect screen.contains("│ Kilns │") and not screen.contains("Paste one cell")
+}
+
+test "an answer stays on one row, which scrolls to its cursor" {
+  var desk = Desk(cooperative())
+  expect desk.press("w{long_name(70, "\n\x1b[13;2uZ")}").contains("ArrasatZ │")
+  expect desk.press(home).contains("│ Mantenimiento")
+}
+
+test "a question shows the cell's figure until something is typed" {
+  var desk = Desk(cooperative())
+  expect desk.press("{right}{right}\r").contains("│ 500.00 │")
+  expect desk.press("7").contains("│ 7 │")
+}

@@ -79,6 +79,15 @@ fn main() {
     if not io.read_text("costs.json").contains("Archive") { panic("the change wasn't saved") }
   })
 
+  // By default, the library would split this paste, and its last piece would be one cell.
+  with_program(`{"departments":[]}`, (terminal, edit screen) => {
+    wait_for(terminal, edit screen, "The table is empty")
+    terminal.add("wKilns\x1b[200~100\t{"2".repeat(17 << 20)}\x1b[201~".bytes)
+    wait_for(terminal, edit screen, "Paste one cell at a time.")
+    terminal.add("\r".bytes)
+    wait_for(terminal, edit screen, "Kilns  (workshop)")
+  })
+
   with_program(tight_circle(), (terminal, edit screen) => {
     wait_for(terminal, edit screen, "Own cost")
     terminal.add("spy".bytes)
