@@ -2,7 +2,7 @@
 import io
 import json
 import system { FakeDisk, FakeLog }
-import ./amounts
+import ./amounts { Amount }
 import ./samples { NameLength, Tangle, cooperative, example, long_name, service, workshop }
 import ./sheet { Sheet }
 import ./storage { SheetFile }
@@ -590,4 +590,52 @@ test "a question shows the cell's figure until something is typed" {
   var desk = Desk(cooperative())
   expect desk.press("{right}{right}\r").contains("│ 500.00 │")
   expect desk.press("7").contains("│ 7 │")
+}
+
+test "a small rate explains its charge, in the list, on screen and on paper" {
+  var desk = Desk(Sheet.of([
+    service("Water", 27_400, unit: "litres"),
+    service("Storage", 1_200, unit: "kB"),
+    workshop("Foundry", 0, [("Water", 15_000_000), ("Storage", 75_000_000)]),
+    workshop("Stoves", 0, [("Water", 5_000_000), ("Storage", 25_000_000)]),
+  ]))
+  expect desk.press("s").contains("Storage kB 0.000012000 € each Water litres 0.0013700 € each")
+  for statement in desk.first_statements() {
+    expect statement.contains("Water: 15 000 000 litres at 0.0013700 20 550.00")
+    expect statement.contains("Storage: 75 000 000 kB at 0.000012000 900.00")
+  }
+}
+
+// From the list of shares, returns the words of the first statement on screen, and then on paper.
+fn Desk.first_statements(edit self) -> List<Text> {
+  screen = @press("\r")
+  _ = @press("py")
+  pages = io.read_text("out.txt")
+  [screen, pages.cut('\x0c').0.words().list().join(" ")]
+}
+
+// The rate of a service that has one user. It has to be the same everywhere, and the charge has to
+// be the whole cost.
+fn shown_rate(cost: Amount, used: Amount) -> Text {
+  var desk = Desk(Sheet.of([service("S", cost), workshop("W", 0, [("S", used)])]))
+  screen = desk.press("s")
+  (_, some(rest)) = screen.cut_text("S hours ") else panic("the rate is listed")
+  rate = rest.cut_text(" € each").0
+  for statement in desk.first_statements() {
+    expect statement.contains("hours at {rate} {amounts.money(cost.units)} Final share")
+  }
+
+  rate
+}
+
+test "a rate below one euro has five significant digits, and others have four decimals" {
+  expect shown_rate(2, 3) == "0.66667"
+  expect shown_rate(9_999.96, 10_000) == "1.00000"
+  expect shown_rate(3, 3) == "1.0000"
+  expect shown_rate(0, 3) == "0.0000"
+}
+
+test "a rate has twelve decimals at most" {
+  expect shown_rate(0.01, 3_000_000) == "0.000000003333"
+  expect shown_rate(0.01, 100_000_000_000) == "<0.000000000001"
 }
