@@ -30,6 +30,22 @@ pub fn Fraction.rounds_to(self, cents: i128) -> Bool {
   cents >= 0 and error.magnitude.compare(@denominator) < 0
 }
 
+// This many euros as a rate is written, though with no spaces. It works as one would by hand, on
+// the first thirteen decimals.
+pub fn Fraction.as_rate(self) -> Text {
+  if @numerator.is_zero() { return "0.0000" }
+  division = @numerator.mul(natural(10).pow(13)).div_rem(@denominator) else panic("it's a number")
+  digits = division.quotient.decimal().pad_start(14, '0')
+  point = digits.size - 13
+  first = digits[..point + 12].bytes.find_where(digit => digit != '0') else return "<0.000000000001"
+  end = if first < point { point + 4 } else { min(first + 5, point + 12) }
+  kept = Nat.parse_decimal(digits[..end]) else panic("they're digits")
+  var rounded =
+    kept.add(natural(if digits[end] >= '5' { 1 } else { 0 })).decimal().pad_start(end, '0')
+  rounded.insert(rounded.size - (end - point), ".")
+  rounded
+}
+
 // For each department, the fraction of its cost that ends in each department.
 pub fn destinations(departments: [Department]) -> List<List<Fraction>> {
   var weights = departments.map(giver => departments.map(user => {

@@ -174,5 +174,5 @@ test "the printed page charges for what the workshop used, at the real rate" (
   exact = exact_charge(issued.departments, issued.workshops[0], name)
   expect amounts.parse(used) == user.usage[name]
   expect exact.rounds_to(charge.cents)
-  expect exact.times(Fraction.of(10_000, user.usage[name].units)).rounds_to(digits_of(unit_rate))
+  expect unit_rate.replace(" ", "") == exact.times(Fraction.of(1, user.usage[name].units)).as_rate()
 }

@@ -3,6 +3,7 @@ import io
 import json
 import system { FakeDisk, FakeLog }
 import ./amounts { Amount }
+import ./model { Fraction }
 import ./samples { NameLength, Tangle, cooperative, example, long_name, service, workshop }
 import ./sheet { Sheet }
 import ./storage { SheetFile }
@@ -638,4 +639,25 @@ test "a rate below one euro has five significant digits, and others have four de
 test "a rate has twelve decimals at most" {
   expect shown_rate(0.01, 3_000_000) == "0.000000003333"
   expect shown_rate(0.01, 100_000_000_000) == "<0.000000000001"
+}
+
+test "a rate of any size is shown as its exact digits say, and as zero only if it is" (
+  cents: u16,
+  digits: u8,
+  zeros: u8,
+) {
+  hundredths = (Int(digits) + 1) * Int(10).pow(zeros % 17)
+  rate = shown_rate(amounts.TwoPlaces.units(cents), amounts.TwoPlaces.units(hundredths))
+  expect rate.bytes.any(digit => digit is '1'..='9') == (cents > 0)
+  expect rate.replace(" ", "") == Fraction.of(cents, hundredths).as_rate()
+}
+
+test "a rate's edges and ties go by the exact rate" {
+  expect shown_rate(1, 10) == "0.10000"
+  expect shown_rate(9_999.96, 100_000) == "0.100000"
+  expect shown_rate(123_445, 1_000_000) == "0.12345"
+  expect shown_rate(100_005, 100_000) == "1.0001"
+  expect shown_rate(0.05, 20_000_000_000) == "0.000000000003"
+  expect shown_rate(0.01, 10_000_000_000) == "0.000000000001"
+  expect shown_rate(0.01, 10_000_000_000.01) == "<0.000000000001"
 }
