@@ -12,6 +12,7 @@ None.
 6. **A figure that was accepted isn't lost,** to a crash or to a colleague who has the same file open.
 7. **Shares and statements are worked out only from what the file holds at that moment.**
 8. **One paste of several cells never becomes one figure or one name.**
+9. **A rate that isn't zero is never shown as zero.**
 
 ## Other rules
 - A workshop serves nobody. It has costs of its own and uses departments, but passes nothing on.
@@ -27,7 +28,8 @@ None.
 - The table cuts a long name or unit short, and the question for a cell has it in full. The shares, rates and statements wrap it. A figure is never broken across rows, and ends in `…` if the window is too narrow for it.
 - The dead ends that are named are the smallest groups that serve only themselves. Departments whose costs all end in those are listed as held up.
 - Odd cents go to the workshops whose exact totals have the largest remainders, as far as rule 4 allows. A tie goes to the earlier name, so renaming can move a cent.
-- A charge is worked out from the exact rate, and not the four decimals that are shown, which for a tiny unit may be `0.0000`. If the rounded charges miss the share, the statement has a line for the difference, called Rounding.
+- An exact rate of zero, or of one euro or more, is shown with four decimals. One in between has as many as reach its fifth significant digit, but twelve at most. The last is rounded half up, and trailing zeros stay. One above zero and below 0.000000000001 reads `<0.000000000001`.
+- A charge is worked out from the exact rate, and not the decimals that are shown. If the rounded charges miss the share, the statement has a line for the difference, called Rounding.
 - A statement follows each cost until it has six routes or more, or the open ones have come full circle. A route that rounds to nothing is left out.
 - The statements go into one text file, with a form feed between workshops. It stays as it was written until `p` replaces it. `p` works the shares out afresh, and returns to their list.
 - A change that can't be saved is refused. A file that isn't a valid table is never saved over.

@@ -65,6 +65,10 @@ These hold for every answer that the program gives. Some rest on the checks in t
 - The second half names each department whose cost the workshop bears part of, with that part.
 - A route's line names its stops. It begins where the money was spent, each stop used the one before, and it leads to this workshop. Its amount is less than a cent from exact.
 
+**Rates,** as far as the digits that are then written out
+- A rate that isn't zero is never rounded to zero. It's given as too small to show just when it's above zero and below 0.000000000001.
+- Any other is the exact rate, rounded half up to between four and twelve decimals. Unless it's zero, it has at least five significant digits, or else all twelve decimals. That it has no more decimals than those need is only tested.
+
 **Figures**
 - A cost or a quantity that's accepted is in the changed table. Saving that table is only tested.
 

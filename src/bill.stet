@@ -1,11 +1,15 @@
 // A share as a bill: the workshop's own costs, and its use of each service at that one's rate.
-import big { Integer }
+import big { Integer, Nat }
 import ./amounts
 import ./flows
 import ./layout { Line }
 import ./rounding
 import ./shares { Shares }
 import ./sheet { entered_use }
+
+// A rate's decimals. Below one euro, there are four after its first significant digit.
+const fewest_places = 4
+const most_places = 12
 
 // The workshop's own costs come first, and then a charge for each service that it used. Only a line
 // for rounding may follow, of less than a cent plus half a cent for each charge.
@@ -103,9 +107,43 @@ fn charge(issued: Shares, user: Size, service: Size) -> (Text, i128)? {
   ("{giver.name}: {amounts.quantity(used)} {unit} at {rate(issued, service)}", cents)
 }
 
-// What a service charges for one unit, in euros, to the nearest four places.
+// What a service charges for one unit, in euros.
 pub fn rate(issued: Shares, service: Size) -> Text {
-  amounts.fixed_point(price(issued, service, 10_000).decimal(), 4)
+  (digits, places) =
+    rounded_rate(issued, service) else return "<" + amounts.fixed_point("1", most_places)
+  amounts.fixed_point(digits.decimal(), places)
+}
+
+// The rate's digits, and how many of them are decimals. It's none if the rate is too small to show.
+fn rounded_rate(issued: Shares, service: Size) -> (Integer, Size)? {
+  require service < issued.flows.rates.size
+
+  spec exact = issued.flows.rate_values()[service]
+  spec euro = issued.flows.whole.value()
+  claim (result is none) == (0 < exact * 1_000_000_000_000 < euro)
+  claim if result is some((digits, places)) {
+    4 <= places <= 12
+      and big.is_rounded_quotient(digits.value(), Int(10).pow(places) * exact, euro, :half_up)
+      and (digits.value() >= 10_000 or places == 12 or exact == 0)
+  }
+
+  // Nobody is charged at a rate that's given as zero.
+  claim if result is some((digits, _)) { (digits.value() == 0) == (exact == 0) }
+
+  (numerator, whole) = (issued.flows.rates[service], issued.flows.whole)
+  if begins_after(most_places, numerator, whole) { return none }
+  var places: Size = fewest_places
+  while places < most_places and begins_after(places - fewest_places, numerator, whole) {
+    places += 1
+  }
+
+  (price(issued, service, Int(10).pow(places)), places)
+}
+
+// Whether this fraction has a first significant digit, and it comes after so many decimals.
+fn begins_after(places: Size, numerator: Nat, whole: Nat) -> Bool {
+  not numerator.is_zero()
+    and numerator.mul(Nat.from_u64(u64(Int(10).pow(places)))).compare(whole) < 0
 }
 
 // What a service charges for so many hundredths of its unit, to the nearest cent.

@@ -225,7 +225,13 @@ test "the shares and rates have every figure and word, however long the names an
   var desk = Desk(Sheet.of([service(giver, cost, unit: unit), workshop(user, 0, [(giver, 1)])]))
   screen = desk.press("s")
   shown = amounts.money(cents)
-  expect screen.contains("0.00 {shown} {shown}") and screen.contains("{shown}00 € each")
+  zeros = match cents {
+    1..=9 => "0000"
+    10..=99 => "000"
+    else => "00"
+  }
+
+  expect screen.contains("0.00 {shown} {shown}") and screen.contains("{shown}{zeros} € each")
   words = screen.words().list()
   for label in [giver, user, unit] { expect label.words().all(word => words.has(word)) }
 }
