@@ -33,7 +33,7 @@ None.
 - A statement follows each cost until it has six routes or more, or the open ones have come full circle. A route that rounds to nothing is left out.
 - The statements go into one text file, with a form feed between workshops. It stays as it was written until `p` replaces it. `p` works the shares out afresh, and returns to their list.
 - A change that can't be saved is refused. A file that isn't a valid table is never saved over.
-- Once the file has been read or saved, even if it was read for a change that was refused, it mustn't be missing. While it is, every change, the shares and the statements are refused by a message that names it. Nothing is written, and the table stays on screen.
+- Once the file has been read or saved, every change, the shares and the statements are refused while it's missing, by a message that names it. Nothing is written, and the table stays on screen.
 - Enter on a share works the shares out afresh if the file has changed, and stays on their list if that workshop has gone. Shares or a statement that are already on screen stay as they were, also while routes are followed.
 - Colleagues' changes appear when you next save a change, ask for shares, or open or write statements. If two people set the same cell, the later one wins.
 - A change is refused if a colleague has since renamed or removed a department that it names, or changed the unit of its quantity. The table is then shown afresh. The file counts the names that were given up, so this holds even if another department has the name now, unless the file was edited by hand.

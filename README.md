@@ -8,7 +8,7 @@ A cost-sharing table for the terminal. The canteen feeds the repair crew, the re
     cp examples/cooperative.json tmp/costs.json
     tmp/main tmp/costs.json
 
-Name a file that doesn't exist to start an empty table. Each change is saved as you make it, and the first one makes the file. If the file then goes missing, changes, shares and statements are refused until it's back. There's no need to restart.
+Name a file that doesn't exist to start an empty table. Each change is saved as you make it, and the first one makes the file. If the file then goes missing, changes, shares and statements are refused until it's back. There's no need to restart. Only a file that's moved in the very instant of a save can still be made again.
 
 Colleagues on the same computer can have the file open together. **Work on one computer:** saving from two at once, as through a shared folder, can lose a change.
 
