@@ -1,7 +1,7 @@
 # Notes
 
 ## Open questions
-None.
+- **Should a name or a unit that looks like a formula be marked when it's written out?** A spreadsheet may run a cell that begins with `=`, `+`, `-` or `@`. The usual guard is a `'` in front, which Excel then shows as part of the name. The ticket's format has no such mark, so they're written just as the table has them.
 
 ## Rules that always hold
 1. **No cent is lost or made up.** The workshops' shares add up to the original costs, and so do the parts of each single cost.
@@ -13,6 +13,10 @@ None.
 7. **Shares and statements are worked out only from what the file holds at that moment.**
 8. **One paste of several cells never becomes one figure or one name.**
 9. **A rate that isn't zero is never shown as zero.**
+10. **A spreadsheet is taken whole or not at all,** even in a crash, and changes exactly what its preview showed.
+11. **Writing the table out and reading it back changes nothing.**
+12. **The written shares agree with the statements to the cent,** and add up both across and down.
+13. **Nothing is ever written out over the table's own file.**
 
 ## Other rules
 - A workshop serves nobody. It has costs of its own and uses departments, but passes nothing on.
@@ -33,7 +37,19 @@ None.
 - A statement follows each cost until it has six routes or more, or the open ones have come full circle. A route that rounds to nothing is left out.
 - The statements go into one text file, with a form feed between workshops. It stays as it was written until `p` replaces it. `p` works the shares out afresh, and returns to their list.
 - A change that can't be saved is refused. A file that isn't a valid table is never saved over.
-- Once the file has been read or saved, every change, the shares and the statements are refused while it's missing, by a message that names it. Nothing is written, and the table stays on screen.
+- Once the file has been read or saved, every change, the shares, the statements, reading in and writing out are refused while it's missing, by a message that names it. Nothing is written, and the table stays on screen.
 - Enter on a share works the shares out afresh if the file has changed, and stays on their list if that workshop has gone. Shares or a statement that are already on screen stay as they were, also while routes are followed.
-- Colleagues' changes appear when you next save a change, ask for shares, or open or write statements. If two people set the same cell, the later one wins.
+- Colleagues' changes appear when you next save a change, ask for shares, open or write statements, or read in or write out a CSV file. If two people set the same cell, the later one wins.
 - A change is refused if a colleague has since renamed or removed a department that it names, or changed the unit of its quantity. The table is then shown afresh. The file counts the names that were given up, so this holds even if another department has the name now, unless the file was edited by hand.
+
+## Other rules for CSV files
+- A file's name is taken as it's typed, from the folder that the program was started in, and may lead anywhere. Nothing is added to it, and `~` isn't expanded. A folder, a pipe or a device is refused. No name cancels the question.
+- While the table's file is missing, the question for `i` or `e` says so as it opens, and refuses any answer.
+- The headings are the first row that isn't blank. Row numbers count blank rows, and not the line breaks in a quoted cell.
+- `Serves in` and `Own cost` are known by their places. Further right, those words are a department's name. A blank heading is refused.
+- `(workshop)` has to be spelled just so. Any other word there is a unit, as the preview shows.
+- In a row that has too many or too few cells, the figures aren't checked, since they may be in the wrong columns.
+- Problems go by row. The preview's changes go by the table's order, and a new row's figures are changes from zero.
+- Any difference in the table since the preview stops `y`, even in a row that the file leaves out. The fresh preview comes from the CSV file as it was first read.
+- If `y` can't save, the preview stays open, to be tried again.
+- `e` on a statement writes the shares of all the workshops, and returns to their list. A part that's zero is written `0,00`.
