@@ -22,6 +22,9 @@ pub fn money(cents: i128) -> Text {
   if cents < 0 { "-" + fixed_point("{-cents}", 2) } else { fixed_point("{cents}", 2) }
 }
 
+// Writes cents or hundredths as "1234,50", for a spreadsheet.
+pub fn with_comma(cents: i128) -> Text { money(cents).replace(" ", "").replace(".", ",") }
+
 // Writes hundredths with only the places that they need, as in "1 200" or "7.5".
 pub fn quantity(hundredths: i128) -> Text {
   text = money(hundredths)

@@ -22,6 +22,7 @@ test "money has two places, and a quantity has those it needs" {
 test "what's shown can be typed back" (amount: Amount) {
   expect parse(money(amount.units)) == amount
   expect parse(quantity(amount.units)) == amount
+  expect parse(with_comma(amount.units)) == amount
 }
 
 test "any text is read or refused" (typed: Text) { _ = parse(typed) }

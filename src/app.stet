@@ -1,16 +1,18 @@
 // The state of the interface, and what the user can do to it.
+import ./export
 import ./grid { Grid }
 import ./prompt { Prompt }
 import ./results { Results }
 import ./shares { Shares }
 import ./sheet { Change }
 import ./statement
-import ./storage { Refusal, SheetFile }
+import ./storage { CsvFile, Refusal, SheetFile }
 
 pub type Dialog =
   | asking(Prompt)
   | removing(name: Text)
   | printing
+  | replacing(file_name: Text)
   | listing_dead_ends
   | out_of_date(reason: Text)
 
@@ -32,6 +34,12 @@ pub fn App.open(take path: Path, take statements_file: Path) -> App {
 
 pub fn App.ask(edit self, take question: Prompt) { @dialog = :asking(question) }
 
+// If the table's file is missing, the user hears of it before typing a name.
+pub fn App.ask_for_file(edit self, take question: Prompt) {
+  _ = @file.load() catch refusal { question.problem = refusal.message }
+  @ask(question)
+}
+
 pub fn App.edit_cell(edit self) { @ask(Prompt.for_cell(@table) else return) }
 
 // As in a spreadsheet, typing begins a new number in the cell. That goes for any character, or else
@@ -51,6 +59,7 @@ pub fn App.submit(edit self, take question: Prompt) {
     :next(following) => @ask(following)
     :refused(message) => @ask_again(question, message)
     :change(change) => @save(change) catch refusal { @ask_again(question, refusal.message) }
+    :write(name) => @write_out(name) catch refusal { @ask_again(question, refusal.message) }
   }
 }
 
@@ -85,6 +94,23 @@ pub fn App.print_statements(edit self) {
 fn App.write_statements(edit self) {
   pages = statement.print_all(@issue())
   storage.save_statements(@statements_file, @file.path, pages)
+}
+
+pub fn App.replace_file(edit self, name: Str) {
+  @dialog = none
+  @write_out(name, may_replace: true) catch refusal { @notice = refusal.message }
+}
+
+fn App.write_out(edit self, name: Str, may_replace: Bool = false) {
+  @table.update(@file.load())
+  target = CsvFile(name)
+  if not may_replace and target.is_taken(@file) {
+    @dialog = :replacing(name)
+    return
+  }
+
+  target.save(@file, export.table_text(@table.figures), may_replace)
+  @notice = "The table is in {name}."
 }
 
 // A large table takes seconds, so the shares are kept if the file still holds their figures.

@@ -1,4 +1,4 @@
-// A question to the user, and the change that its answer makes.
+// A question to the user, and what its answer asks for.
 import unicode
 import extra/tui { Editor }
 import ./amounts { Amount }
@@ -13,6 +13,7 @@ type Question =
   | unit(name: Text)
   | cost(name: Text)
   | quantity(user: Text, service: Text)
+  | file_to_write
 
 pub type Prompt {
   question: Question,
@@ -22,7 +23,7 @@ pub type Prompt {
   pub problem: Text = "",
 }
 
-pub type Answer = change(Change) | next(Prompt) | unchanged | refused(Text)
+pub type Answer = change(Change) | write(file_name: Text) | next(Prompt) | unchanged | refused(Text)
 
 pub fn Prompt.for_workshop() -> Prompt {
   Prompt { question: :new_workshop, title: "The name of a workshop that sells goods" }
@@ -30,6 +31,10 @@ pub fn Prompt.for_workshop() -> Prompt {
 
 pub fn Prompt.for_service() -> Prompt {
   Prompt { question: :new_service, title: "The name of a department that serves others" }
+}
+
+pub fn Prompt.for_writing() -> Prompt {
+  Prompt { question: :file_to_write, title: "The name of a CSV file to write the table to" }
 }
 
 // Returns none if the cursor isn't on something that can be edited. Words are there to be amended,
@@ -88,6 +93,8 @@ pub fn Prompt.answer(self, figures: Sheet) -> Answer {
     :unit(name) => :change(:set_unit(name, typed))
     :cost(name) => with_amount(typed, cost => :set_cost(name, cost))
     :quantity(user, service) => with_amount(typed, used => :set_use(user, service, used))
+    :file_to_write if typed.is_empty() => :unchanged
+    :file_to_write => :write(typed)
   }
 }
 

@@ -1,6 +1,8 @@
-// Keeps the sheet in a JSON file, which several people may have open.
+// Keeps the sheet in a JSON file, which several people may have open, and handles the files that
+// are exchanged with it.
 import io
 import json { Json }
+import system
 import ./sheet { Change, Department, Sheet }
 
 // The screen is frozen while a save waits for another one.
@@ -72,6 +74,45 @@ pub fn save_statements(path: Path, sheet_path: Path, pages: Str) {
   } catch io.Error(e) {
     fail Refusal { message: "Can't save {e.unquoted()}" }
   }
+}
+
+// A CSV file that the user has named.
+pub type CsvFile { path: Path }
+
+// The name comes from the keyboard, so like one on the command line, it may lead anywhere.
+pub fn CsvFile.new(name: Str) -> CsvFile { CsvFile { path: system.any_path(name) } }
+
+// Whether saving would replace a file. It's refused if that's one that can't be replaced.
+pub fn CsvFile.is_taken(self, table: SheetFile) -> Bool {
+  {
+    @check_apart_from(table)
+    io.exists(@path)
+  } catch io.Error(e) {
+    fail Refusal { message: "Can't save {e.unquoted()}" }
+  }
+}
+
+pub fn CsvFile.save(self, table: SheetFile, text: Str, may_replace: Bool) {
+  {
+    @check_apart_from(table)
+    if may_replace { io.save(@path, text) } else { io.save_new(@path, text, wait: longest_wait) }
+  } catch io.Error(e) {
+    fail Refusal { message: "Can't save {e.unquoted()}" }
+  }
+}
+
+fn CsvFile.check_apart_from(self, table: SheetFile) {
+  @check_kind()
+
+  // `is_within` also knows the table's place before its first change has made the file.
+  if io.is_same_file(@path, table.path) or io.is_within(@path, table.path) {
+    fail Refusal { message: "That's the table's own file. Choose another name." }
+  }
+}
+
+// A pipe or a device could freeze the screen.
+fn CsvFile.check_kind(self) {
+  if io.stat(@path) is some(found) and found.kind is not :file { fail io.error(@path, :not_file) }
 }
 
 fn encode(figures: Sheet) -> List<u8> {

@@ -50,6 +50,7 @@ pub fn show(edit state: App) {
     :asking(question) => question_dialog(edit state, question)
     :removing(name) => removal_dialog(edit state, name)
     :printing => printing_dialog(edit state)
+    :replacing(name) => replacing_dialog(edit state, name)
     :listing_dead_ends => dead_end_dialog(edit state)
     :out_of_date(reason) => out_of_date_dialog(edit state, reason)
   }
@@ -72,6 +73,7 @@ fn table_screen(edit state: App) {
   if ui.is_pressed(:char('d'), help: "add department") { state.ask(Prompt.for_service()) }
   if ui.is_pressed(:char('w'), help: "add workshop") { state.ask(Prompt.for_workshop()) }
   if ui.is_pressed(:char('s'), help: "shares") { state.show_shares() }
+  if ui.is_pressed(:char('e'), help: "write CSV") { state.ask_for_file(Prompt.for_writing()) }
 }
 
 fn dead_end_list(table: Grid) {
@@ -145,6 +147,14 @@ fn printing_dialog(edit state: App) {
       "Write every workshop's statement to {state.statements_file.display()}, in place of anything that's there?"
     )
     if ui.is_pressed(:char('y'), help: "write") { state.print_statements() }
+    cancel_key(edit state)
+  })
+}
+
+fn replacing_dialog(edit state: App, name: Str) {
+  ui.dialog("replace", "", () => {
+    ui.text("{name} exists already. Replace it?")
+    if ui.is_pressed(:char('y'), help: "replace") { state.replace_file(name) }
     cancel_key(edit state)
   })
 }

@@ -1,4 +1,5 @@
 // A Session runs the view with no terminal.
+import file_details
 import io
 import json
 import system { FakeDisk, FakeLog }
@@ -106,7 +107,7 @@ test "a cell gets what all the typed keys mean, or is left alone" (is_cost: Bool
   keys = List.filled_by(95, at => Char(u8(at + 32))) + "€−–·¼５".char_list()
   var desk = Desk(cooperative())
   _ = desk.press(right.repeat(if is_cost { 2 } else { 4 }))
-  for first in keys.filter(key => not "<>xdwsq".char_list().has(key)) {
+  for first in keys.filter(key => not "<>xdwsqe".char_list().has(key)) {
     (typed, before) = ("{first}{number}", copy desk.state.table.figures)
     _ = desk.press("{typed}\r{escape}")
     expect desk.state.table.figures == match amounts.parse(typed) {
@@ -432,6 +433,7 @@ table Errand   | first_keys: Str   | last_key: Str {
   shares       | ""                | "s"
   statement    | "s\x1b[B"         | "\r"
   print        | "sp"              | "y"
+  write_table  | "enew.csv"        | "\r"
 }
 
 fn files_on_disk() -> Map<Text, List<u8>> { Fs.files }
@@ -469,6 +471,7 @@ test "each errand is done on what the file holds then, or is refused if that's m
   contents = io.read(file)
   outcome = (ane.press(errand.last_key), files_on_disk())
   io.save(file, contents)
+  io.remove("new.csv")
   var newcomer = Desk.open(file)
   expect outcome == (newcomer.press(errand.first_keys + errand.last_key), files_on_disk())
 }
@@ -666,4 +669,75 @@ test "a rate's edges and ties go by the exact rate" {
   expect shown_rate(0.05, 20_000_000_000) == "0.000000000003"
   expect shown_rate(0.01, 10_000_000_000) == "0.000000000001"
   expect shown_rate(0.01, 10_000_000_000.01) == "<0.000000000001"
+}
+
+// The bytes that the program writes for these lines.
+fn as_written(lines: Str) -> List<u8> { copy "\u{feff}{lines.replace("\n", "\r\n")}\r\n".bytes }
+
+const example_table = """
+  Name;Serves in;Own cost;Canteen;Repairs;Computers;Building
+  Canteen;meals;48200,00;;;60,00;180,00
+  Repairs;hours;91350,50;880,00;;;120,00
+  Computers;hours;63900,00;440,00;310,50;;
+  Building;m²;37500,00;;;;
+  Foundry;(workshop);212000,00;3300,00;1650,00;240,00;1400,00
+  Bicycles;(workshop);158400,25;2640,00;520,00;710,00;900,00
+  Stoves;(workshop);97800,00;;430,00;190,00;650,00
+  """
+
+test "e writes the table out" {
+  var desk = Desk.with_example()
+  expect desk.press("etable.csv\r").contains("The table is in table.csv.")
+  expect io.read("table.csv") == as_written(example_table)
+}
+
+test "a table is written out though it's empty, or has a dead end" {
+  var desk = Desk.open()
+  _ = desk.press("eempty.csv\rdArchive\rboxes\retable.csv\r")
+  expect io.read("empty.csv") == as_written("Name;Serves in;Own cost")
+  expect io.read("table.csv") == as_written("Name;Serves in;Own cost;Archive\nArchive;boxes;0,00;")
+}
+
+test "e asks before it replaces a file, and then writes what the table holds by then" {
+  var ane = Desk.with_example(), jon = Desk.open()
+  io.save("table.csv", "last year's")
+  expect ane.press("etable.csv\r").contains("table.csv exists already. Replace it?")
+  _ = ane.press("\r{escape}etable.csv\r")
+  expect io.read_text("table.csv") == "last year's"
+  _ = jon.press("{right}{right}7\r")
+  _ = ane.press("y")
+  expect io.read("table.csv") == as_written(example_table.replace("48200", "7"))
+}
+
+test "the table's own file is never written over, by any name" {
+  var desk = Desk.with_example()
+  io.make_folders("books")
+  file_details.make_symlink("costs.json", "link.csv")
+  name = each("costs.json", "./costs.json", "books/../costs.json", "link.csv")
+  expect desk.press("e{name}\r").contains("That's the table's own file.")
+  _ = desk.press("y")
+  expect io.read("costs.json") == example
+}
+
+test "nor is a file that has become the table's since it was asked about" {
+  var desk = Desk.with_example()
+  io.save("table.csv", "last year's")
+  _ = desk.press("etable.csv\r")
+  io.remove("table.csv")
+  file_details.make_symlink("costs.json", "table.csv")
+  expect desk.press("y").contains("That's the table's own file.")
+  expect io.read("costs.json") == example
+}
+
+test "nothing is written where a new table's file will be" {
+  var desk = Desk.open()
+  expect desk.press("e./costs.json\r").contains("the table's own file")
+  expect not io.exists("costs.json")
+}
+
+test "a CSV file that can't be saved says so, and its name can be amended" {
+  var desk = Desk.with_example()
+  io.make_folders("books")
+  expect desk.press("e{each("books", "nowhere/table.csv")}\r").contains("Can't save")
+  expect desk.press("{clear}books/table.csv\r").contains("The table is in books/table.csv.")
 }
