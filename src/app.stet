@@ -1,5 +1,5 @@
 // The state of the interface, and what the user can do to it.
-import ./export
+import ./export { Subject }
 import ./grid { Grid }
 import ./prompt { Prompt }
 import ./results { Results }
@@ -12,7 +12,7 @@ pub type Dialog =
   | asking(Prompt)
   | removing(name: Text)
   | printing
-  | replacing(file_name: Text)
+  | replacing(Subject, file_name: Text)
   | listing_dead_ends
   | out_of_date(reason: Text)
 
@@ -59,7 +59,14 @@ pub fn App.submit(edit self, take question: Prompt) {
     :next(following) => @ask(following)
     :refused(message) => @ask_again(question, message)
     :change(change) => @save(change) catch refusal { @ask_again(question, refusal.message) }
-    :write(name) => @write_out(name) catch refusal { @ask_again(question, refusal.message) }
+    :write(subject, name) => @write_out(subject, name) catch refusal {
+      // The list of dead ends takes the question's place.
+      if @dialog is none {
+        @ask_again(question, refusal.message)
+      } else {
+        @notice = refusal.message
+      }
+    }
   }
 }
 
@@ -96,21 +103,33 @@ fn App.write_statements(edit self) {
   storage.save_statements(@statements_file, @file.path, pages)
 }
 
-pub fn App.replace_file(edit self, name: Str) {
+pub fn App.replace_file(edit self, subject: Subject, name: Str) {
   @dialog = none
-  @write_out(name, may_replace: true) catch refusal { @notice = refusal.message }
+  @write_out(subject, name, may_replace: true) catch refusal { @notice = refusal.message }
 }
 
-fn App.write_out(edit self, name: Str, may_replace: Bool = false) {
-  @table.update(@file.load())
+fn App.write_out(edit self, subject: Subject, name: Str, may_replace: Bool = false) {
+  figures = @file.load() catch refusal {
+    @results = none
+    fail refusal
+  }
+
   target = CsvFile(name)
   if not may_replace and target.is_taken(@file) {
-    @dialog = :replacing(name)
+    @dialog = :replacing(subject, name)
     return
   }
 
-  target.save(@file, export.table_text(@table.figures), may_replace)
-  @notice = "The table is in {name}."
+  text = match subject {
+    :table => {
+      @table.update(figures)
+      export.table_text(@table.figures)
+    }
+    :shares => export.shares_text(@issue())
+  }
+
+  target.save(@file, text, may_replace)
+  @notice = "Wrote the {subject.name} to {name}."
 }
 
 // A large table takes seconds, so the shares are kept if the file still holds their figures.

@@ -2,6 +2,7 @@
 import unicode
 import extra/tui { Editor }
 import ./amounts { Amount }
+import ./export { Subject }
 import ./grid { Grid }
 import ./sheet { Change, Sheet }
 
@@ -13,7 +14,7 @@ type Question =
   | unit(name: Text)
   | cost(name: Text)
   | quantity(user: Text, service: Text)
-  | file_to_write
+  | file_to_write(Subject)
 
 pub type Prompt {
   question: Question,
@@ -23,7 +24,12 @@ pub type Prompt {
   pub problem: Text = "",
 }
 
-pub type Answer = change(Change) | write(file_name: Text) | next(Prompt) | unchanged | refused(Text)
+pub type Answer =
+  | change(Change)
+  | write(Subject, file_name: Text)
+  | next(Prompt)
+  | unchanged
+  | refused(Text)
 
 pub fn Prompt.for_workshop() -> Prompt {
   Prompt { question: :new_workshop, title: "The name of a workshop that sells goods" }
@@ -33,8 +39,9 @@ pub fn Prompt.for_service() -> Prompt {
   Prompt { question: :new_service, title: "The name of a department that serves others" }
 }
 
-pub fn Prompt.for_writing() -> Prompt {
-  Prompt { question: :file_to_write, title: "The name of a CSV file to write the table to" }
+pub fn Prompt.for_writing(subject: Subject) -> Prompt {
+  title = "The name of a CSV file to write the {subject.name} to"
+  Prompt { question: :file_to_write(subject), title }
 }
 
 // Returns none if the cursor isn't on something that can be edited. Words are there to be amended,
@@ -93,8 +100,8 @@ pub fn Prompt.answer(self, figures: Sheet) -> Answer {
     :unit(name) => :change(:set_unit(name, typed))
     :cost(name) => with_amount(typed, cost => :set_cost(name, cost))
     :quantity(user, service) => with_amount(typed, used => :set_use(user, service, used))
-    :file_to_write if typed.is_empty() => :unchanged
-    :file_to_write => :write(typed)
+    :file_to_write(_) if typed.is_empty() => :unchanged
+    :file_to_write(subject) => :write(subject, typed)
   }
 }
 

@@ -2,6 +2,7 @@
 import extra/term_ui as ui
 import extra/tui { Style }
 import ./app { App }
+import ./export { Subject }
 import ./grid { Grid }
 import ./grid_view
 import ./prompt { Prompt }
@@ -36,6 +37,7 @@ pub fn show(edit state: App) {
       }
 
       if ui.is_pressed(:char('p'), help: "print statements") { state.dialog = :printing }
+      writing_key(edit state, :shares)
     } else {
       table_screen(edit state)
     }
@@ -50,7 +52,7 @@ pub fn show(edit state: App) {
     :asking(question) => question_dialog(edit state, question)
     :removing(name) => removal_dialog(edit state, name)
     :printing => printing_dialog(edit state)
-    :replacing(name) => replacing_dialog(edit state, name)
+    :replacing(subject, name) => replacing_dialog(edit state, subject, name)
     :listing_dead_ends => dead_end_dialog(edit state)
     :out_of_date(reason) => out_of_date_dialog(edit state, reason)
   }
@@ -73,7 +75,13 @@ fn table_screen(edit state: App) {
   if ui.is_pressed(:char('d'), help: "add department") { state.ask(Prompt.for_service()) }
   if ui.is_pressed(:char('w'), help: "add workshop") { state.ask(Prompt.for_workshop()) }
   if ui.is_pressed(:char('s'), help: "shares") { state.show_shares() }
-  if ui.is_pressed(:char('e'), help: "write CSV") { state.ask_for_file(Prompt.for_writing()) }
+  writing_key(edit state, :table)
+}
+
+fn writing_key(edit state: App, subject: Subject) {
+  if ui.is_pressed(:char('e'), help: "write CSV") {
+    state.ask_for_file(Prompt.for_writing(subject))
+  }
 }
 
 fn dead_end_list(table: Grid) {
@@ -151,10 +159,10 @@ fn printing_dialog(edit state: App) {
   })
 }
 
-fn replacing_dialog(edit state: App, name: Str) {
+fn replacing_dialog(edit state: App, subject: Subject, name: Str) {
   ui.dialog("replace", "", () => {
     ui.text("{name} exists already. Replace it?")
-    if ui.is_pressed(:char('y'), help: "replace") { state.replace_file(name) }
+    if ui.is_pressed(:char('y'), help: "replace") { state.replace_file(subject, name) }
     cancel_key(edit state)
   })
 }

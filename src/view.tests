@@ -433,6 +433,7 @@ table Errand   | first_keys: Str   | last_key: Str {
   shares       | ""                | "s"
   statement    | "s\x1b[B"         | "\r"
   print        | "sp"              | "y"
+  write_shares | "senew.csv"       | "\r"
   write_table  | "enew.csv"        | "\r"
 }
 
@@ -687,7 +688,7 @@ const example_table = """
 
 test "e writes the table out" {
   var desk = Desk.with_example()
-  expect desk.press("etable.csv\r").contains("The table is in table.csv.")
+  expect desk.press("etable.csv\r").contains("Wrote the table to table.csv.")
   expect io.read("table.csv") == as_written(example_table)
 }
 
@@ -714,7 +715,7 @@ test "the table's own file is never written over, by any name" {
   io.make_folders("books")
   file_details.make_symlink("costs.json", "link.csv")
   name = each("costs.json", "./costs.json", "books/../costs.json", "link.csv")
-  expect desk.press("e{name}\r").contains("That's the table's own file.")
+  expect desk.press("{each("", "s")}e{name}\r").contains("That's the table's own file.")
   _ = desk.press("y")
   expect io.read("costs.json") == example
 }
@@ -739,5 +740,40 @@ test "a CSV file that can't be saved says so, and its name can be amended" {
   var desk = Desk.with_example()
   io.make_folders("books")
   expect desk.press("e{each("books", "nowhere/table.csv")}\r").contains("Can't save")
-  expect desk.press("{clear}books/table.csv\r").contains("The table is in books/table.csv.")
+  expect desk.press("{clear}books/table.csv\r").contains("Wrote the table to books/table.csv.")
+}
+
+const example_shares = """
+  Workshop;Own cost;Building;Canteen;Computers;Repairs;Final share
+  Bicycles;158400,25;11616,45;20744,53;39182,58;22296,81;252240,62
+  Foundry;212000,00;18093,78;26025,83;14505,15;53999,99;324624,75
+  Stoves;97800,00;7789,77;1429,64;10212,27;15053,70;132285,38
+  Total;468200,25;37500,00;48200,00;63900,00;91350,50;709150,75
+  """
+
+test "e on the shares or a statement writes the shares out, and returns to their list" {
+  var desk = Desk.with_example()
+  screen = desk.press("{each("s", "s\r")}eshares.csv\r")
+  expect screen.contains("Wrote the shares to shares.csv.") and screen.contains("Passed on")
+  expect io.read("shares.csv") == as_written(example_shares)
+}
+
+test "no shares are written out if a colleague has made a dead end since they were shown" {
+  var ane = Desk.with_example(), jon = Desk.open()
+  is_replacing = each(false, true)
+  if is_replacing { io.save("shares.csv", "last year's") }
+  _ = ane.press("seshares.csv{if is_replacing { "\r" } else { "" }}")
+  _ = jon.press("dArchive\rboxes\r")
+  before = files_on_disk()
+  screen = ane.press(if is_replacing { "y" } else { "\r" })
+  expect screen.contains("no other department uses Archive") and screen.contains("No shares")
+  expect files_on_disk() == before
+}
+
+test "a statement isn't made from old figures after writing out was called off" {
+  var ane = Desk.with_example(), jon = Desk.open()
+  io.save("shares.csv", "last year's")
+  _ = ane.press("s")
+  _ = jon.press("{right}{right}50 000\r")
+  expect ane.press("eshares.csv\r{escape}\r").contains("of the 710 950.75 €")
 }
