@@ -2,7 +2,7 @@
 import ./amounts
 import ./shares { Shares }
 import ./sheet { Department, Sheet }
-import ./spreadsheet { cost_heading, name_heading, unit_heading, workshop_mark }
+import ./spreadsheet { cost_heading, name_heading, unit_heading }
 
 pub type Subject = table | shares
 
@@ -11,8 +11,8 @@ pub fn table_text(figures: Sheet) -> Text {
   headings: List<Text> = [name_heading, unit_heading, cost_heading]
   var rows: List<List<Text>> = [headings + services.map(service => copy service.name)]
   for department in figures.departments {
-    unit: Text = if department.kind is :service(unit) { unit } else { workshop_mark }
-    var cells: List<Text> = [department.name, unit, amounts.with_comma(department.cost.units)]
+    cost = amounts.with_comma(department.cost.units)
+    var cells: List<Text> = [department.name, department.serves_in(), cost]
     for service in services {
       used = department.use_of(service)
       cells.push(if used == 0 { "" } else { amounts.with_comma(used.units) })

@@ -70,7 +70,7 @@ pub fn Grid.cell(self, row: Size, column: Column) -> Text {
   department = @figures.departments[row]
   match column {
     :department => department.name
-    :unit => if department.kind is :service(unit) { unit } else { "(workshop)" }
+    :unit => department.serves_in()
     :cost => amounts.money(department.cost.units)
     :use_of(service) => {
       used = department.use_of(@figures.departments[service])

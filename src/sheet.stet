@@ -13,7 +13,18 @@ pub Department is Json
 
 pub fn Department.is_workshop(self) -> Bool { @kind is :workshop }
 
+// What a workshop has in place of a unit.
+pub const workshop_mark = "(workshop)"
+
+pub fn Department.serves_in(self) -> Text {
+  if @kind is :service(unit) { unit } else { workshop_mark }
+}
+
 pub fn Department.use_of(self, service: Department) -> Amount { @usage.get(service.name) else 0 }
+
+pub fn Department.set_use(edit self, service: Str, quantity: Amount) {
+  if quantity > 0 { @usage[service] = quantity } else { _ = @usage.swap_remove(service) }
+}
 
 pub fn Department.serves(self, user: Department) -> Bool {
   not @is_workshop() and user.use_of(self) > 0
@@ -191,8 +202,7 @@ pub fn Sheet.changed(self, change: Change) -> Sheet {
     :set_use(user, service, quantity) => {
       // A zero isn't stored, so `Sheet.of` wouldn't notice that its service has gone.
       _ = service_position(departments, service)
-      edit usage = departments[position(departments, user)].usage
-      if quantity > 0 { usage[service] = quantity } else { _ = usage.swap_remove(service) }
+      departments[position(departments, user)].set_use(service, quantity)
     }
     :swap(name, other) =>
       departments.swap(position(departments, name), position(departments, other))
@@ -232,7 +242,7 @@ fn service_position(departments: [Department], name: Str) -> Size {
   at
 }
 
-fn is_label(text: Str) -> Bool {
+pub fn is_label(text: Str) -> Bool {
   unicode.display_width(unicode.trim(text)) > 0
     and not text.chars.any(char => char.is_unsafe_to_print())
 }

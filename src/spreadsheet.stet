@@ -2,11 +2,10 @@
 import csv
 import unicode
 
-// The headings that come before the departments', and what a workshop has under the second.
+// The headings that come before the departments'.
 pub const name_heading = "Name"
 pub const unit_heading = "Serves in"
 pub const cost_heading = "Own cost"
-pub const workshop_mark = "(workshop)"
 
 // Without this, Excel misreads accented letters.
 const byte_order_mark = "\u{feff}"
