@@ -1,4 +1,5 @@
-import ./samples { cooperative, service, workshop }
+import ./export
+import ./samples { Sketch, Slot, Small, Tangle, cooperative, service, workshop }
 
 fn merged(text: Str, figures: Sheet = cooperative()) -> Sheet {
   merge(figures, spreadsheet.read(text))
@@ -88,4 +89,90 @@ test "one problem doesn't hide a bad figure" {
 test "a problem shows the characters that can't be seen" {
   problem = Problem { row: 2, heading: "a\nb", fault: :bad_figure("1\u{a0}250") }
   expect problem.message().starts_with(`Row 2, a<U+000A>b: "1<U+00A0>250" isn't a figure`)
+}
+
+test "a table that's written out reads back the same, into itself or into nothing" (
+  tangle: Tangle,
+) {
+  figures = tangle.sheet()
+  expect merged(export.table_text(figures), each(figures, Sheet.empty())) == figures
+}
+
+test "any name and unit that are accepted read back the same" (label: Text) {
+  odd = each(
+    label,
+    "Name",
+    "Serves in",
+    "own cost",
+    "(workshop)",
+    "=1+1",
+    "'=1",
+    " a ",
+    "\"",
+    ";",
+    "a,b",
+  )
+  figures = Sheet.of([
+    service(odd, 7, [(odd, 1)], unit: odd),
+    workshop("W{odd}", 0, [(odd, 2)]),
+  ]) catch _ {
+    return
+  }
+
+  expect merged(export.table_text(figures), figures) == figures
+}
+
+// The model makes the changes one at a time, as someone would who retyped the file. The file's rows
+// and columns are drawn from a whole table, of which only some rows are known.
+test "reading a file in is the same as typing its cells" (
+  sketch: Sketch,
+  unknown: [Slot; 3],
+  rows: List<(Slot, [Small; 9])>,
+  columns: List<Slot>,
+  has_costs: Bool,
+) {
+  whole = sketch.sheet().departments
+  var before = sketch.sheet()
+  for at, department in whole {
+    if unknown.has(at) { before = before.changed(:remove(department.name)) }
+  }
+
+  var typed = before, given = Map<Int, [Small; 9]>()
+  for (slot, figures) in rows { given[slot % whole.size] = figures }
+  for at, _ in given {
+    if unknown.has(at) { typed = typed.changed(:add(whole[at].name, whole[at].kind)) }
+  }
+
+  services = Set.of(columns.map(slot => slot % whole.size))
+    .filter(at => not whole[at].is_workshop() and (given.has(at) or not unknown.has(at)))
+  var text: Text = if has_costs { "name,serves in,OWN COST" } else { "Name,Serves in" }
+  for used in services { text.add(",{whole[used].name.lower_ascii()}") }
+  for at, figures in given {
+    name = whole[at].name
+    serves_in: Text = if unknown.has(at) or figures[0] > 6 { whole[at].serves_in() } else { "" }
+    text.add("\n{if unknown.has(at) { name } else { name.lower_ascii() }},{serves_in}")
+    if has_costs {
+      text.add(",{figures[8]}")
+      typed = typed.changed(:set_cost(name, amounts.TwoPlaces.units(figures[8] * 100)))
+    }
+
+    for used in services {
+      text.add(if figures[used] == 0 { "," } else { ",\"{figures[used]},0\"" })
+      quantity = amounts.TwoPlaces.units(figures[used] * 100)
+      typed = typed.changed(:set_use(name, whole[used].name, quantity))
+    }
+  }
+
+  expect merged(text, before) == typed
+}
+
+test "any cells are taken or refused" (headings: List<Slot>, rows: List<List<Slot>>, other: Text) {
+  words: List<Text> = ["", "1", "Serves in", "Own cost", "canteen", "Foundry", "(workshop)", other]
+  var cells: List<List<Text>> = [["Name"]]
+  for slot in headings.first_items(3) { cells[0].push(words[slot]) }
+  for row in rows {
+    cells.push(row.first_items(cells[0].size).map(slot => copy words[slot]))
+  }
+
+  for (row, _, _) in problems_in(spreadsheet.write(cells)) { expect 1 <= row <= cells.size }
 }
