@@ -1,0 +1,99 @@
+// What a spreadsheet would do to the table. The changes are found by comparing the two tables, so
+// they don't depend on how the file was understood.
+import unicode { name_key }
+import ./amounts { Amount }
+import ./dead_ends
+import ./intake
+import ./layout { Line }
+import ./sheet { Department, Sheet }
+import ./spreadsheet { Spreadsheet }
+
+// One figure that differs. `service` is the row of the one that's used, or none for the own cost.
+data Difference { row: Size, service: Size?, before: Amount, after: Amount }
+
+pub type Preview {
+  pub readonly before: Sheet,
+  pub readonly after: Sheet,
+  differences: List<Difference>,
+  left_out: List<Text>,
+}
+
+// Returns none if nothing would change.
+pub fn Preview.of(take before: Sheet, file: Spreadsheet) -> Preview? {
+  after = intake.merge(before, file)
+  differences = compare(before.departments, after.departments)
+  if differences.is_empty() and after.departments.size == before.departments.size { return none }
+
+  given = Set.of(file.rows.map(row => name_key(row.cells[0])))
+  names = before.departments.map(department => copy department.name)
+  Preview {
+    left_out: names.filter(name => not given.has(name_key(name))),
+    before,
+    after,
+    differences,
+  }
+}
+
+// A new row's figures are compared with zero.
+fn compare(before: [Department], after: [Department]) -> List<Difference> {
+  var differences = List<Difference>()
+  for row, department in after {
+    earlier = before.get(row)
+    cost = earlier?.cost else 0
+    if cost != department.cost {
+      differences.push(Difference { row, service: none, before: cost, after: department.cost })
+    }
+
+    for at, service in after {
+      (was, used) = (earlier?.use_of(service) else 0, department.use_of(service))
+      if was != used {
+        differences.push(Difference { row, service: at, before: was, after: used })
+      }
+    }
+  }
+
+  differences
+}
+
+// The changed figures come last, since there may be thousands.
+pub fn Preview.lines(self) -> List<Line> {
+  departments = @after.departments
+  (before, after) = (sheet.total_cost(@before.departments), sheet.total_cost(departments))
+  total = "Total cost: {amounts.money(before)} € before, and {amounts.money(after)} € after"
+  var lines: List<Line> = [Line { role: :total, text: total }]
+  if dead_ends.find(departments) is some(found) {
+    lines += section("No shares would be issued until this is fixed", found.sentences())
+  }
+
+  if not @left_out.is_empty() {
+    lines += section("Rows that the file leaves out, which stay as they are", [
+      @left_out.join(", "),
+    ])
+  }
+
+  lines += section("New rows", departments[@before.departments.size..].map(new_row))
+  lines + section("Changed figures", @differences.map(each => each.describe(departments)))
+}
+
+fn section(heading: Str, items: [Text]) -> List<Line> {
+  if items.is_empty() { return [] }
+  top: List<Line> = [Line { role: :item, text: "" }, Line { role: :heading, text: heading }]
+  top + items.map(text => Line { role: :item, text })
+}
+
+fn new_row(department: Department) -> Text {
+  match department.kind {
+    :workshop => "{department.name}, a workshop"
+    :service(unit) => "{department.name}, a department that serves in {unit}"
+  }
+}
+
+fn Difference.describe(self, departments: [Department]) -> Text {
+  name = departments[@row].name
+  (before, after) = (@before.units, @after.units)
+  service = departments[
+    @service else return "{name}, own cost: {amounts.money(before)} → {amounts.money(after)}"
+  ]
+  used = "{service.serves_in()} from {service.name}"
+  "{name}, {used}: {amounts.quantity(before)} → {amounts.quantity(after)}"
+}
