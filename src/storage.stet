@@ -3,6 +3,7 @@
 import io
 import json { Json }
 import system
+import ./preview { Preview }
 import ./sheet { Change, Department, Sheet }
 
 // The screen is frozen while a save waits for another one.
@@ -32,14 +33,32 @@ pub fn SheetFile.load(edit self) -> Sheet {
 // Makes the change to what the file holds now, so that a colleague's changes are kept, and returns
 // the result once it's saved.
 pub fn SheetFile.apply(edit self, shown: Sheet, change: Change) -> Sheet {
-  var changed = Sheet.empty()
-  io.update(copy @path, wait: longest_wait, contents => {
-    current = @sheet_in(contents)
+  @update(current => {
     if current.conflict(shown, change) is some(problem) {
       fail Refusal { message: problem.message(), latest: current }
     }
 
-    changed = current.changed(change) catch problem { fail Refusal { message: problem.message() } }
+    current.changed(change) catch problem { fail Refusal { message: problem.message() } }
+  })
+}
+
+// Saves all that was previewed as one change, if the file still holds the table that it was for.
+pub fn SheetFile.accept(edit self, previewed: Preview) -> Sheet {
+  @update(current => {
+    if current != previewed.before {
+      message = "Nothing was saved, because a colleague has changed the table since the preview."
+      fail Refusal { message, latest: current }
+    }
+
+    previewed.after
+  })
+}
+
+// No colleague can save between the reading and the writing.
+fn SheetFile.update(edit self, change: readonly fn(Sheet) -> Sheet fails Refusal) -> Sheet {
+  var changed = Sheet.empty()
+  io.update(copy @path, wait: longest_wait, contents => {
+    changed = change(@sheet_in(contents))
     encode(changed)
   }) catch io.Error(e) {
     if e.reason is :missing and @has_existed { fail @missing() }  // Its folder has gone too.

@@ -3,6 +3,7 @@ import system { FakeDisk, FakeLog }
 import tasks
 import ./amounts { Amount, TwoPlaces }
 import ./samples { Sketch, cooperative, example }
+import ./spreadsheet
 
 with Fs, Disk, FileInfo, FileControl = FakeDisk.new(), Log = FakeLog.new()
 
@@ -70,6 +71,49 @@ test "whatever fails, the file has the old figures or the new, and the new if th
   Disk.restart(Sim.below(9))
   found = saved_departments()
   expect found == after.departments or (found == before.departments and not is_accepted)
+}
+
+fn previewed(text: Str) -> Preview {
+  Preview.of(cooperative(), spreadsheet.read(text)) else panic("it changes something")
+}
+
+test "whatever fails, a spreadsheet is taken whole or not at all, and whole if it was accepted" {
+  offer = previewed("Name;Serves in;Own cost;Nurse\nNurse;visits;7;\nFoundry;;8;1\nCanteen;;9;2")
+  io.save("costs.json", encode(cooperative()))
+  is_accepted = simulate(() => sim.with_crashes(() => {
+    _ = costs().accept(offer) catch _ { return false }
+    true
+  }))
+
+  Disk.restart(Sim.below(9))
+  found = saved_departments()
+  expect found == offer.after.departments
+    or (found == cooperative().departments and not is_accepted)
+}
+
+test "spreadsheets and a figure that are saved at the same time don't undo each other" {
+  offers = [previewed("Name;Own cost\nCanteen;7\nFoundry;7"), previewed("Name;Own cost\nRepairs;7")]
+  io.save("costs.json", encode(cooperative()))
+  is_accepted = simulate(() => tasks.map([0, 1, 2], at => {
+    var file = costs()
+    _ = (if at < 2 {
+      file.accept(offers[at])
+    } else {
+      file.apply(cooperative(), :set_cost("Computers", 7))
+    }) catch _ {
+      return false
+    }
+
+    true
+  }))
+
+  is_saved = saved_departments().map(department => department.cost == 7)
+  for at in 0..3 {
+    if is_accepted[at] { expect is_saved[at] }
+  }
+
+  // Each was previewed without the other, and the first has two figures.
+  expect not (is_saved[0] and is_saved[1]) and is_saved[0] == is_saved[3]
 }
 
 test "a file that can't be read isn't taken for a missing one" {
