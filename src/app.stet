@@ -3,6 +3,7 @@ import ./export { Subject }
 import ./grid { Grid }
 import ./prompt { Prompt }
 import ./results { Results }
+import ./review { Review }
 import ./shares { Shares }
 import ./sheet { Change }
 import ./statement
@@ -16,12 +17,14 @@ pub type Dialog =
   | listing_dead_ends
   | out_of_date(reason: Text)
 
-// The table is hidden while there are `results`, so they can't outlast a change to it.
+// The table is hidden while there are `results` or a `review`, so they can't outlast a change to
+// it.
 pub data App {
   file: SheetFile,
   statements_file: Path,
   table: Grid,
   results: Results? = none,
+  review: Review? = none,
   dialog: Dialog? = none,
   notice: Text = "",
 }
@@ -59,6 +62,7 @@ pub fn App.submit(edit self, take question: Prompt) {
     :next(following) => @ask(following)
     :refused(message) => @ask_again(question, message)
     :change(change) => @save(change) catch refusal { @ask_again(question, refusal.message) }
+    :read(name) => @read_in(name) catch refusal { @ask_again(question, refusal.message) }
     :write(subject, name) => @write_out(subject, name) catch refusal {
       // The list of dead ends takes the question's place.
       if @dialog is none {
@@ -101,6 +105,31 @@ pub fn App.print_statements(edit self) {
 fn App.write_statements(edit self) {
   pages = statement.print_all(@issue())
   storage.save_statements(@statements_file, @file.path, pages)
+}
+
+fn App.read_in(edit self, name: Str) {
+  @table.update(@file.load())
+  @review = Review.of(@table.figures, Frozen.of(CsvFile(name).read()))
+  if @review is none {
+    @notice = "Nothing would change: the table has all that {name} gives."
+  }
+}
+
+pub fn App.accept_preview(edit self) {
+  shown = @review else return
+  saved = @file.accept(shown.preview?.value else return) catch refusal {
+    @table.update(refusal.latest else return @notice.add(refusal.message))
+    @review = shown.afresh(@table.figures, refusal.message)
+    if @review is none {
+      @dialog = :out_of_date("{refusal.message} Now nothing would change.")
+    }
+
+    return
+  }
+
+  @table.update(saved)
+  @review = none
+  @notice = "The file's changes are saved."
 }
 
 pub fn App.replace_file(edit self, subject: Subject, name: Str) {

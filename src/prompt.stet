@@ -14,6 +14,7 @@ type Question =
   | unit(name: Text)
   | cost(name: Text)
   | quantity(user: Text, service: Text)
+  | file_to_read
   | file_to_write(Subject)
 
 pub type Prompt {
@@ -26,6 +27,7 @@ pub type Prompt {
 
 pub type Answer =
   | change(Change)
+  | read(file_name: Text)
   | write(Subject, file_name: Text)
   | next(Prompt)
   | unchanged
@@ -37,6 +39,10 @@ pub fn Prompt.for_workshop() -> Prompt {
 
 pub fn Prompt.for_service() -> Prompt {
   Prompt { question: :new_service, title: "The name of a department that serves others" }
+}
+
+pub fn Prompt.for_reading() -> Prompt {
+  Prompt { question: :file_to_read, title: "The name of a CSV file to read figures from" }
 }
 
 pub fn Prompt.for_writing(subject: Subject) -> Prompt {
@@ -100,7 +106,8 @@ pub fn Prompt.answer(self, figures: Sheet) -> Answer {
     :unit(name) => :change(:set_unit(name, typed))
     :cost(name) => with_amount(typed, cost => :set_cost(name, cost))
     :quantity(user, service) => with_amount(typed, used => :set_use(user, service, used))
-    :file_to_write(_) if typed.is_empty() => :unchanged
+    :file_to_read | :file_to_write(_) if typed.is_empty() => :unchanged
+    :file_to_read => :read(typed)
     :file_to_write(subject) => :write(subject, typed)
   }
 }

@@ -120,7 +120,7 @@ fn Opened.show(edit self) {
   }
 }
 
-table line_style(role: Role) -> Style {
+pub table line_style(role: Role) -> Style {
   :heading  => Style { color: :cyan, bold: true }
   :item     => Style {}
   :route(_) => Style { dim: true }

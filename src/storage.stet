@@ -5,6 +5,7 @@ import json { Json }
 import system
 import ./preview { Preview }
 import ./sheet { Change, Department, Sheet }
+import ./spreadsheet { Spreadsheet }
 
 // The screen is frozen while a save waits for another one.
 const longest_wait = 3s
@@ -100,6 +101,22 @@ pub type CsvFile { path: Path }
 
 // The name comes from the keyboard, so like one on the command line, it may lead anywhere.
 pub fn CsvFile.new(name: Str) -> CsvFile { CsvFile { path: system.any_path(name) } }
+
+pub fn CsvFile.read(self) -> Spreadsheet {
+  {
+    @check_kind()
+    spreadsheet.read(io.read(@path))
+  } catch e {
+    message: Text = match e {
+      io.Error(problem) if problem.reason is :missing =>
+        "The CSV file {@path.display()} is missing."
+      io.Error(problem) => "Can't read {problem.unquoted()}"
+      spreadsheet.Unreadable(problem) => problem.message()
+    }
+
+    fail Refusal { message }
+  }
+}
 
 // Whether saving would replace a file. It's refused if that's one that can't be replaced.
 pub fn CsvFile.is_taken(self, table: SheetFile) -> Bool {

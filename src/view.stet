@@ -6,6 +6,7 @@ import ./export { Subject }
 import ./grid { Grid }
 import ./grid_view
 import ./prompt { Prompt }
+import ./review
 
 const page_rows = 10
 const warning = Style { color: :red }
@@ -38,12 +39,14 @@ pub fn show(edit state: App) {
 
       if ui.is_pressed(:char('p'), help: "print statements") { state.dialog = :printing }
       writing_key(edit state, :shares)
+    } else if state.review is not none {
+      review_screen(edit state)
     } else {
       table_screen(edit state)
     }
 
     if ui.is_pressed(:char('q'), help: "quit") { ui.quit() }
-    if state.results is none { other_characters(edit state) }
+    if state.results is none and state.review is none { other_characters(edit state) }
     if not state.notice.is_empty() { ui.text(state.notice, style: Style { color: :yellow }) }
     ui.key_help()
   })
@@ -61,7 +64,7 @@ pub fn show(edit state: App) {
 fn table_screen(edit state: App) {
   if state.table.figures.departments.is_empty() {
     ui.text(
-      "The table is empty. Press d to add a department that serves others, such as the canteen, or w to add a workshop that sells goods."
+      "The table is empty. Press d to add a department that serves others, such as the canteen, w to add a workshop that sells goods, or i to read a CSV file."
     )
     ui.spacer()
   } else {
@@ -75,7 +78,19 @@ fn table_screen(edit state: App) {
   if ui.is_pressed(:char('d'), help: "add department") { state.ask(Prompt.for_service()) }
   if ui.is_pressed(:char('w'), help: "add workshop") { state.ask(Prompt.for_workshop()) }
   if ui.is_pressed(:char('s'), help: "shares") { state.show_shares() }
+  if ui.is_pressed(:char('i'), help: "read CSV") { state.ask_for_file(Prompt.for_reading()) }
   writing_key(edit state, :table)
+}
+
+fn review_screen(edit state: App) {
+  shown = state.review else return
+  shown.show()
+  if shown.preview is not none and ui.is_pressed(:char('y'), help: "save") {
+    state.accept_preview()
+    review.scroll_to_top()
+  }
+
+  if ui.is_pressed(:escape, help: "cancel") { state.review = none }
 }
 
 fn writing_key(edit state: App, subject: Subject) {

@@ -107,7 +107,7 @@ test "a cell gets what all the typed keys mean, or is left alone" (is_cost: Bool
   keys = List.filled_by(95, at => Char(u8(at + 32))) + "€−–·¼５".char_list()
   var desk = Desk(cooperative())
   _ = desk.press(right.repeat(if is_cost { 2 } else { 4 }))
-  for first in keys.filter(key => not "<>xdwsqe".char_list().has(key)) {
+  for first in keys.filter(key => not "<>xdwsqei".char_list().has(key)) {
     (typed, before) = ("{first}{number}", copy desk.state.table.figures)
     _ = desk.press("{typed}\r{escape}")
     expect desk.state.table.figures == match amounts.parse(typed) {
@@ -776,4 +776,189 @@ test "a statement isn't made from old figures after writing out was called off" 
   _ = ane.press("s")
   _ = jon.press("{right}{right}50 000\r")
   expect ane.press("eshares.csv\r{escape}\r").contains("of the 710 950.75 €")
+}
+
+// Saves the text as a CSV file and reads it in.
+fn Desk.read_in(edit self, text: Str) -> Text {
+  io.save("in.csv", text)
+  @press("iin.csv\r")
+}
+
+// The saved table's final shares, by name.
+fn saved_shares() -> Text {
+  issued = samples.issued(saved_sheet())
+  List
+    .filled_by(
+      issued.totals.size,
+      at => "{issued.workshop(at).name} {amounts.money(issued.totals[at])}",
+    )
+    .join(", ")
+}
+
+fn saved_names() -> List<Text> {
+  saved_sheet().departments.map(department => copy department.name)
+}
+
+test "the table that was written out would change nothing, and makes the same table anew" {
+  var desk = Desk.with_example()
+  expect desk.press("etable.csv\ritable.csv\r").contains("Nothing would change")
+  _ = desk.press("spy")
+  pages = io.read_text("out.txt")
+
+  var fresh = Desk.open("new.json")
+  expect fresh.press("itable.csv\r").contains("New rows") and not io.exists("new.json")
+  io.remove("out.txt")
+  _ = fresh.press("yspy")
+  expect SheetFile("new.json").load() == saved_sheet() and io.read_text("out.txt") == pages
+}
+
+const canteen_file = """
+  name,CANTEEN
+  stoves,"1 250,5"
+  Foundry, 3100
+  ,
+  Bicycles,
+  """
+
+test "the canteen's column is previewed, dropped by Escape and saved by y" {
+  var desk = Desk.with_example()
+  names = saved_names()
+  screen = desk.read_in(canteen_file)
+  expect screen.contains("709 150.75 € before, and 709 150.75 € after")
+  expect screen.contains("stay as they are Canteen, Repairs, Computers, Building Changed figures")
+  expect screen.contains("Foundry, meals from Canteen: 3 300 → 3 100")
+  expect screen.contains("Bicycles, meals from Canteen: 2 640 → 0")
+  expect screen.contains("Stoves, meals from Canteen: 0 → 1 250.5") and screen.count("→") == 3
+  expect desk.press(escape + "y").contains("Serves in") and io.read("costs.json") == example
+
+  _ = desk.read_in(canteen_file)
+  io.save("in.csv", "Name,Canteen\nFoundry,1")
+  expect desk.press("y").contains("Stoves (workshop) 97 800.00 1 250.5") and saved_names() == names
+  expect saved_shares() == "Bicycles 233 538.09, Foundry 330 919.08, Stoves 144 693.58"
+}
+
+const nurse_file = """
+  Name;Serves in;Own cost;Nurse
+  Nurse;visits;12000;
+  "Moulds; Dies";(workshop);30000;30
+  Foundry;;212000;90
+  """
+
+test "a file adds a department and a workshop" {
+  var desk = Desk.with_example()
+  screen = desk.read_in(nurse_file)
+  expect screen.contains("709 150.75 € before, and 751 150.75 € after")
+  expect screen.contains("Nurse, a department that serves in visits Moulds; Dies, a workshop")
+  _ = desk.press("yetable.csv\rseshares.csv\r")
+  expect saved_names()[6..] == ["Stoves", "Nurse", "Moulds; Dies"]
+  expect saved_shares()
+    == "Bicycles 252 240.62, Foundry 333 624.75, Moulds; Dies 33 000.00, Stoves 132 285.38"
+  expect io.read_text(each("table.csv", "shares.csv")).contains("\r\n\"Moulds; Dies\";")
+}
+
+test "a dead end is named in the preview, and doesn't refuse the file" {
+  var desk = Desk.with_example()
+  screen = desk.read_in(nurse_file.replace(";30\n", ";\n").replace(";90", ";"))
+  expect screen.contains("Dead end: no other department uses Nurse.")
+  expect desk.press("ys").contains("No shares are issued") and saved_names().has("Nurse")
+}
+
+test "every problem is listed at once, and y saves nothing" {
+  var desk = Desk.with_example()
+  screen = desk.read_in("""
+    Name;Serves in;Own cost;Stoves
+    Canteen;meals;50000;
+    Repairs;days;91350,50;
+
+    Building;;1.000;
+    Fundry;;5;
+    canteen;;50000;
+    Computers;hours
+    """)
+  expect screen.contains("It has 6 problems.") and screen.count("Row ") == 6
+  expect screen.contains("Row 1, Stoves: This column is a workshop's")
+  expect screen.contains(`Row 3, Serves in: The table has "hours" for Repairs, and not "days".`)
+  expect screen.contains(`Row 5, Own cost: "1.000" isn't a figure`)
+  expect screen.contains("Row 6, Name: Fundry isn't in the table, and a new row needs Serves in")
+  expect screen.contains("Row 7, Name: canteen is given again, after row 2.")
+  expect screen.contains("Row 8: It has too few cells")
+  expect desk.press("y" + escape).contains("Canteen meals 48 200.00")
+  expect io.read("costs.json") == example
+}
+
+test "y shows the preview afresh if a colleague has changed the table" {
+  var ane = Desk.with_example(), jon = Desk.open()
+  _ = ane.read_in(canteen_file)
+  _ = jon.press("{down}{right}{right}90 000\r{down.repeat(3)}{right}3 000\r")
+  screen = ane.press("y")
+  expect screen.contains("Nothing was saved, because a colleague has changed the table")
+  expect screen.contains("Foundry, meals from Canteen: 3 000 → 3 100")
+  expect screen.contains("707 800.25 € after") and saved_sheet() == jon.state.table.figures
+
+  io.remove("in.csv")
+  expect ane.press("y").contains("Repairs hours 90 000.00")
+  expect saved_sheet()
+    == jon.state.table.figures
+      .changed(:set_use("Foundry", "Canteen", 3100))
+      .changed(:set_use("Bicycles", "Canteen", 0))
+      .changed(:set_use("Stoves", "Canteen", 1250.50))
+}
+
+test "after a colleague's change, the file may have problems, or nothing left to change" {
+  var ane = Desk.with_example(), jon = Desk.open()
+  _ = ane.read_in(canteen_file)
+  is_renamed = each(true, false)
+  _ = jon.press(if is_renamed { "\rs\r" } else { "iin.csv\ry" })
+  screen = ane.press("yy")
+  expect screen.contains("Nothing was saved") and saved_sheet() == jon.state.table.figures
+  expect screen.contains(
+    if is_renamed { "Row 1, CANTEEN: This column is unknown" } else { "nothing would change" }
+  )
+}
+
+test "nothing is read in or written out while the table's file is missing" {
+  var desk = Desk.with_example()
+  _ = desk.read_in(canteen_file)
+  io.rename("costs.json", "moved.json")
+  before = files_on_disk()
+  expect desk.press("y").contains("costs.json is missing")
+  for keys in ["i", "iin.csv\r", "e", "enew.csv\r", "ein.csv\r", "ecosts.json\r"] {
+    expect desk.press(escape + keys).contains("costs.json is missing")
+    expect desk.state.review is none and files_on_disk() == before
+  }
+
+  io.rename("moved.json", "costs.json")
+  io.save("in.csv", concat(["Name;Serves in\r\nBuilding;m", [0xb2]]))
+  expect desk.press("{escape}iin.csv\r").contains("The file is not UTF-8.")
+}
+
+test "a file that can't be read says why, and its name can be amended" {
+  var desk = Desk.with_example()
+  io.make_folders("books")
+  expect desk.press("ibooks\r").contains("Can't read books")
+  expect desk.press("/in.csv\r").contains("The CSV file books/in.csv is missing.")
+  for (text, reason) in [
+    ("", "is empty"),
+    ("Name\n\"", "Row 2 is badly quoted"),
+    ("A", "isn't Name"),
+  ] {
+    io.save("books/in.csv", text)
+    expect desk.press("\r").contains(reason)
+  }
+}
+
+test "a preview that can't be saved stays open, and can be tried again" {
+  var desk = Desk.with_example()
+  _ = desk.read_in(nurse_file)
+  Fs.free_bytes = 0
+  expect desk.press("y").contains("Can't save") and io.read("costs.json") == example
+  Fs.free_bytes = 1 << 20
+  expect desk.press("y").contains("Nurse visits 12 000.00")
+}
+
+test "the table's keys do nothing behind a preview" {
+  var desk = Desk.with_example()
+  _ = desk.press(right + right)
+  screen = desk.read_in(canteen_file)
+  expect desk.press("7\r>xwKilns\rsie") == screen and io.read("costs.json") == example
 }
