@@ -5,8 +5,10 @@ import json
 import system { FakeDisk, FakeLog }
 import ./amounts { Amount }
 import ./model { Fraction }
-import ./samples { NameLength, Tangle, cooperative, example, long_name, service, workshop }
-import ./sheet { Sheet }
+import ./samples {
+  NameLength, Sketch, Slot, Small, Tangle, cooperative, example, long_name, service, workshop,
+}
+import ./sheet { Change, Sheet }
 import ./storage { SheetFile }
 
 const up = "\x1b[A"
@@ -433,6 +435,7 @@ table Errand   | first_keys: Str   | last_key: Str {
   shares       | ""                | "s"
   statement    | "s\x1b[B"         | "\r"
   print        | "sp"              | "y"
+  read_in      | "iin.csv"         | "\r"
   write_shares | "senew.csv"       | "\r"
   write_table  | "enew.csv"        | "\r"
 }
@@ -446,6 +449,7 @@ test "each errand is done on what the file holds then, or is refused if that's m
 ) {
   file: Path = "books/costs.json"
   io.make_folders("books")
+  io.save("in.csv", "Name;Own cost\nCanteen;0,5")
   if not is_new { io.save(file, example) }
   var ane = Desk.open(file)
   if is_new {
@@ -547,13 +551,17 @@ fn joined(separators: [Separator]) -> Text { separators.map(each => copy each.te
 
 // The screen and the saved table after these keys.
 fn outcome_of(keys: Str) -> (Text, Sheet) {
+  Fs.files.clear()
   var desk = Desk(cooperative())
   (desk.press(keys), saved_sheet())
 }
 
 // Opens each question in turn, types in it, and moves back into what was typed.
 fn begin_answer(steps_back: u8) -> Text {
-  errand = each(Errand.add_workshop, :add_service, :rename, :set_unit, :set_cost, :set_use)
+  errand = each(
+    Errand.add_workshop, :add_service, :rename, :set_unit, :set_cost, :set_use, :read_in,
+    :write_table,
+  )
   opening = if errand is :add_service { each("d", errand.first_keys) } else { errand.first_keys }
   "{opening}12{left.repeat(steps_back % 3)}"
 }
@@ -961,4 +969,66 @@ test "the table's keys do nothing behind a preview" {
   _ = desk.press(right + right)
   screen = desk.read_in(canteen_file)
   expect desk.press("7\r>xwKilns\rsie") == screen and io.read("costs.json") == example
+}
+
+// The change that a row of the preview tells of, once its old figure has been checked.
+fn change_told(row: Str, figures: Sheet) -> Change? {
+  (name, rest) = row.trim().cut_text(", ")
+  told = try rest
+  if told == "a workshop" { return :add(name, :workshop) }
+  if told.strip_prefix("a department that serves in ") is some(unit) {
+    return :add(name, :service(unit))
+  }
+
+  (what, some(both)) = told.cut_text(": ") else return none
+  (was, some(now)) = both.cut_text(" → ") else panic("it has both figures")
+  expect was != now and figures.changed(figure_change(name, what, was)) == figures
+  figure_change(name, what, now)
+}
+
+fn figure_change(name: Str, what: Str, figure: Str) -> Change {
+  amount = amounts.parse(figure) else panic("it's a figure")
+  if what == "own cost" { return :set_cost(name, amount) }
+  :set_use(name, what.trim_prefix("hours from "), amount)
+}
+
+// A Sketch spells out some uses of zero, which the program doesn't store.
+fn without_zeros(figures: Sheet) -> Sheet {
+  var departments = figures.departments
+  for edit user in departments { user.usage.retain((_, used) => used > 0) }
+  Sheet.of(departments)
+}
+
+test "y makes just the changes that are on screen" (
+  sketch: Sketch,
+  links: [(Slot, Slot, Small); 24],
+  costs: [(Slot, u32); 3],
+  unknown: [Slot; 2],
+) {
+  var before = sketch.sheet(), wanted = Sketch { ..sketch, links }
+  for (at, cents) in costs { wanted.departments[at].1 = cents }
+  for at in Set.of(unknown) {
+    if at <= sketch.size { before = before.changed(:remove("D{at}")) }
+  }
+
+  var desk = Desk(without_zeros(before), (100, 120))
+  var told = saved_sheet()
+  _ = desk.read_in(export.table_text(wanted.sheet()))
+  for row in desk.frame().text().lines() {
+    if change_told(row, told) is some(change) { told = told.changed(change) }
+  }
+
+  _ = desk.press("y")
+  expect saved_sheet() == told
+  expect told.departments.sorted_by(each => copy each.name)
+    == without_zeros(wanted.sheet()).departments
+}
+
+test "a change can be read whole, however long its names and figures" (length: NameLength) {
+  (giver, user) = (long_name(length, "1"), long_name(length, "2"))
+  var desk =
+    Desk(Sheet.of([service(giver, 0, unit: giver), workshop(user, 0, [(giver, 1_234_567)])]))
+  screen = desk.read_in("Name;{giver}\n{user};92233720368547758,07")
+  expect screen.contains("{user}, {giver} from {giver}: 1 234 567 → 92 233 720 368 547 758.07")
+  expect not breaks_a_figure(desk.frame().text())
 }

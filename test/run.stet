@@ -43,6 +43,23 @@ fn tight_circle() -> Text {
   "\{\"departments\":[{departments.join(",")}]}"
 }
 
+// A hundred departments and twenty workshops, with every cell filled. Each one costs 1 000.01.
+fn large_spreadsheet() -> Text {
+  var text = "Name;Serves in;Own cost;{List.filled_by(100, at => "D{at}").join(";")}"
+  for at in 0..120 {
+    usage = List.filled_by(100, used => "{(at * 7919 + used * at * 31) % 997 + 1},5").join(";")
+    text.add("\r\nD{at};{if at < 100 { "hours" } else { "(workshop)" }};1000,01;{usage}")
+  }
+
+  text
+}
+
+fn wait_briefly_for(terminal: net.Conn, edit screen: tui.Pane, text: Str) {
+  start = Clock.monotonic()
+  wait_for(terminal, edit screen, text)
+  if Clock.monotonic() - start > 2s { panic("it took over two seconds to show {text}") }
+}
+
 // Starts the program on this table, and quits it after `work`.
 fn with_program<E>(table: Str, work: fn(net.Conn, edit tui.Pane) fails E) {
   io.save("costs.json", table)
@@ -86,6 +103,25 @@ fn main() {
     wait_for(terminal, edit screen, "Paste one cell at a time.")
     terminal.add("\r".bytes)
     wait_for(terminal, edit screen, "Kilns  (workshop)")
+  })
+
+  with_program(`{"departments":[]}`, (terminal, edit screen) => {
+    io.save("large.csv", large_spreadsheet())
+    io.remove("table.csv")
+    io.remove("shares.csv")
+    wait_for(terminal, edit screen, "The table is empty")
+    terminal.add("ilarge.csv\r".bytes)
+    wait_briefly_for(terminal, edit screen, "0.00 € before, and 120 001.20 € after")
+    terminal.add("\x1b[F".bytes)
+    wait_for(terminal, edit screen, "D119, hours from D99: 0 → 506.5")
+    terminal.add("y".bytes)
+    wait_briefly_for(terminal, edit screen, "The file's changes are saved.")
+    terminal.add("etable.csv\ritable.csv\r".bytes)
+    wait_for(terminal, edit screen, "Nothing would change")
+    terminal.add("seshares.csv\r".bytes)
+    wait_for(terminal, edit screen, "Wrote the shares to shares.csv.")
+    totals = "Total;20000,20;{"1000,01;".repeat(100)}120001,20\r\n"
+    if not io.read_text("shares.csv").ends_with(totals) { panic("the totals are wrong") }
   })
 
   with_program(tight_circle(), (terminal, edit screen) => {
