@@ -37,6 +37,8 @@ type Intake {
 }
 
 pub fn merge(figures: Sheet, file: Spreadsheet) -> Sheet {
+  claim if succeeds { sheet.keeps_rows(figures.departments, result.departments) }
+
   var intake = Intake {
     headings: file.headings,
     departments: figures.departments,

@@ -17,9 +17,64 @@ pub type Preview {
   differences: List<Difference>,
   left_out: List<Text>,
 }
+  // The table keeps its rows, and the differences are just the figures that change.
+  claim sheet.keeps_rows(@before.departments, @after.departments)
+  claim are_the_differences(@before.departments, @after.departments, @differences)
+
+spec fn cost_of(departments: [Department], row: Int) -> Int {
+  departments.get(row)?.cost.units else 0
+}
+
+spec fn use_of(departments: [Department], row: Int, service: Str) -> Int {
+  departments.get(row)?.usage.get(service)?.units else 0
+}
+
+spec fn Difference.is_true(self, before: [Department], after: [Department]) -> Bool {
+  @row < after.size and @before != @after and match @service {
+    none => @before.units == cost_of(before, @row) and @after.units == cost_of(after, @row)
+    some(at) => at < after.size
+      and @before.units == use_of(before, @row, after[at].name)
+      and @after.units == use_of(after, @row, after[at].name)
+  }
+}
+
+spec fn has_cost(before: [Department], after: [Department], found: [Difference], row: Int) -> Bool {
+  cost_of(before, row) == cost_of(after, row)
+    or any each in found { each.row == row and each.service is none }
+}
+
+spec fn has_use(
+  before: [Department],
+  after: [Department],
+  found: [Difference],
+  row: Int,
+  at: Int,
+) -> Bool {
+  service = after.get(at) else return true
+  use_of(before, row, service.name) == use_of(after, row, service.name) or any each in found {
+    each.row == row and each.service is some(used) and used == at
+  }
+}
+
+spec fn has_row(before: [Department], after: [Department], found: [Difference], row: Int) -> Bool {
+  has_cost(before, after, found, row)
+    and every at in 0..after.size { has_use(before, after, found, row, at) }
+}
+
+// Each one that was found is true, and no figure differs that wasn't found.
+spec fn are_the_differences(
+  before: [Department],
+  after: [Department],
+  found: [Difference],
+) -> Bool {
+  every each in found { each.is_true(before, after) }
+    and every row in 0..after.size { has_row(before, after, found, row) }
+}
 
 // Returns none if nothing would change.
 pub fn Preview.of(take before: Sheet, file: Spreadsheet) -> Preview? {
+  claim if succeeds and result is some(found) { identical(found.before, old before) }
+
   after = intake.merge(before, file)
   differences = compare(before.departments, after.departments)
   if differences.is_empty() and after.departments.size == before.departments.size { return none }
@@ -36,8 +91,13 @@ pub fn Preview.of(take before: Sheet, file: Spreadsheet) -> Preview? {
 
 // A new row's figures are compared with zero.
 fn compare(before: [Department], after: [Department]) -> List<Difference> {
+  claim are_the_differences(before, after, result)
+
   var differences = List<Difference>()
   for row, department in after {
+    invariant every each in differences { each.is_true(before, after) }
+    invariant every done in 0..row { has_row(before, after, differences, done) }
+
     earlier = before.get(row)
     cost = earlier?.cost else 0
     if cost != department.cost {
@@ -45,6 +105,11 @@ fn compare(before: [Department], after: [Department]) -> List<Difference> {
     }
 
     for at, service in after {
+      invariant every each in differences { each.is_true(before, after) }
+      invariant every done in 0..row { has_row(before, after, differences, done) }
+      invariant has_cost(before, after, differences, row)
+      invariant every done in 0..at { has_use(before, after, differences, row, done) }
+
       (was, used) = (earlier?.use_of(service) else 0, department.use_of(service))
       if was != used {
         differences.push(Difference { row, service: at, before: was, after: used })

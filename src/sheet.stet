@@ -86,6 +86,13 @@ pub spec fn lists_workshops(departments: [Department], positions: [Size]) -> Boo
     }
 }
 
+// Every row keeps its place, its name and its unit, and any new ones come after them.
+pub spec fn keeps_rows(before: [Department], after: [Department]) -> Bool {
+  before.size <= after.size and every at in 0..before.size {
+    after[at].name == before[at].name and after[at].kind == before[at].kind
+  }
+}
+
 pub type Change =
   | add(name: Text, kind: Kind)
   | remove(name: Text)
