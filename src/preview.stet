@@ -95,7 +95,6 @@ fn compare(before: [Department], after: [Department]) -> List<Difference> {
 
   var differences = List<Difference>()
   for row, department in after {
-    invariant every each in differences { each.is_true(before, after) }
     invariant every done in 0..row { has_row(before, after, differences, done) }
 
     earlier = before.get(row)
@@ -106,8 +105,6 @@ fn compare(before: [Department], after: [Department]) -> List<Difference> {
 
     for at, service in after {
       invariant every each in differences { each.is_true(before, after) }
-      invariant every done in 0..row { has_row(before, after, differences, done) }
-      invariant has_cost(before, after, differences, row)
       invariant every done in 0..at { has_use(before, after, differences, row, done) }
 
       (was, used) = (earlier?.use_of(service) else 0, department.use_of(service))

@@ -18,7 +18,6 @@ proof fn row_adds_up(issued: Shares, services: [Size], column: Size, parts: [i12
 
   sum_differs_at(issued.workshops, column, at => part_of(issued, at, column), _ => 0)
   sum_by_kind(issued.departments, issued.workshops, services, at => part_of(issued, at, column))
-  sums_match(parts, services, part => part, at => part_of(issued, at, column))
   sums_match(
     issued.parts,
     range_list(0, issued.departments.size),
@@ -45,13 +44,6 @@ proof fn costs_add_up(issued: Shares, services: [Size], costs: [i128]) {
   claim issued.workshops.sum(at => cost_of(issued, at)) + costs.sum() == issued.totals.sum()
 
   sum_by_kind(issued.departments, issued.workshops, services, at => cost_of(issued, at))
-  sums_match(costs, services, cost => cost, at => cost_of(issued, at))
-  sums_match(
-    issued.departments,
-    range_list(0, issued.departments.size),
-    each => each.cost.units,
-    at => cost_of(issued, at),
-  )
 }
 
 proof fn column_adds_up(issued: Shares, services: [Size], rows: [ShareRow], at: Size) {
@@ -109,10 +101,8 @@ proof fn sum_of_two_parts(
   claim outside.sum(at => f(at)) + inside.sum(at => f(at)) == range_list(0, end).sum(f)
 
   if end > 0 and passes(end - 1) {
-    prove inside.size > 0 and inside[inside.size - 1] == end - 1
     sum_of_two_parts(outside, inside[..inside.size - 1], end - 1, passes, f)
   } else if end > 0 {
-    prove outside.size > 0 and outside[outside.size - 1] == end - 1
     sum_of_two_parts(outside[..outside.size - 1], inside, end - 1, passes, f)
   }
 }
