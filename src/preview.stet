@@ -128,9 +128,8 @@ pub fn Preview.lines(self) -> List<Line> {
   }
 
   if not @left_out.is_empty() {
-    lines += section("Rows that the file leaves out, which stay as they are", [
-      @left_out.join(", "),
-    ])
+    names = @left_out.join(", ")
+    lines += section("Rows that the file leaves out, which stay as they are", [names])
   }
 
   lines += section("New rows", departments[@before.departments.size..].map(new_row))
@@ -153,9 +152,7 @@ fn new_row(department: Department) -> Text {
 fn Difference.describe(self, departments: [Department]) -> Text {
   name = departments[@row].name
   (before, after) = (@before.units, @after.units)
-  service = departments[
-    @service else return "{name}, own cost: {amounts.money(before)} → {amounts.money(after)}"
-  ]
-  used = "{service.serves_in()} from {service.name}"
+  at = @service else return "{name}, own cost: {amounts.money(before)} → {amounts.money(after)}"
+  used = "{departments[at].serves_in()} from {departments[at].name}"
   "{name}, {used}: {amounts.quantity(before)} → {amounts.quantity(after)}"
 }
