@@ -144,6 +144,13 @@ fn CsvFile.check_apart_from(self, table: SheetFile) {
   if io.is_same_file(@path, table.path) or io.is_within(@path, table.path) {
     fail Refusal { message: "That's the table's own file. Choose another name." }
   }
+
+  // But it doesn't follow a broken link, so it can't tell whether one of these leads to the other.
+  for path in [@path, table.path] {
+    if io.exists(path) and io.stat(path) is none {
+      fail Refusal { message: "{path.display()} is a link to a file that doesn't exist." }
+    }
+  }
 }
 
 // A pipe or a device could freeze the screen.

@@ -744,6 +744,15 @@ test "nothing is written where a new table's file will be" {
   expect not io.exists("costs.json")
 }
 
+test "nor does a broken link lead there" {
+  file_details.make_symlink("costs.json", "link")
+  is_table_linked = each(false, true)
+  var desk = Desk.open(if is_table_linked { "link" } else { "costs.json" })
+  screen = desk.press(if is_table_linked { "ecosts.json\ry" } else { "elink\ry" })
+  expect screen.contains("link is a link to a file that doesn't exist")
+    and not io.exists("costs.json")
+}
+
 test "a CSV file that can't be saved says so, and its name can be amended" {
   var desk = Desk.with_example()
   io.make_folders("books")
