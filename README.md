@@ -8,7 +8,7 @@ A cost-sharing table for the terminal. The canteen feeds the repair crew, the re
     cp examples/cooperative.json tmp/costs.json
     tmp/main tmp/costs.json
 
-Name a file that doesn't exist to start an empty table. Each change is saved as you make it, and the first one makes the file. If the file then goes missing, changes, shares and statements are refused until it's back. There's no need to restart. Only a file that's moved in the very instant of a save can still be made again.
+Name a file that doesn't exist to start an empty table. Each change is saved as you make it, and the first one makes the file. If the file then goes missing, changes, shares, statements and CSV files are refused until it's back. There's no need to restart. Only a file that's moved in the very instant of a save can still be made again.
 
 Colleagues on the same computer can have the file open together. **Work on one computer:** saving from two at once, as through a shared folder, can lose a change.
 
@@ -21,10 +21,12 @@ Each row is a department or a workshop. After its own cost, there's a column for
 | | `d`, `w` | add a department, or a workshop |
 | | `<`, `>`, `x` | move the row up or down, or remove it |
 | | `s` | show the shares, or else the dead ends that prevent them |
+| | `i`, `e` | read figures from a CSV file, or write the table to one |
 | Shares | Up, Down, Enter | open a workshop's statement |
 | | Tab | go to the rates, to scroll them |
 | Statement | Enter | follow a route that has `…` one stop further |
 | Both | `p` | write all the statements to statements.txt, or to the file given by `--statements FILE` |
+| | `e` | write the shares to a CSV file |
 | | Escape | go back |
 | All three | `q` | quit |
 
@@ -41,6 +43,22 @@ In the example, `s`, Down and Enter open the foundry's statement, which has thes
 A circle makes the routes endless, so `…` stands for every way onward from there.
 
 Shares for 30 departments that all use each other appear at once. For 100 they take about a second, and for 200 about 15 seconds, during which the screen waits, even for Ctrl-C.
+
+## Spreadsheets
+`i` reads a CSV file in UTF-8, with commas, semicolons or tabs between its cells. The headings are `Name`, then optionally `Serves in` and `Own cost`, and then any departments. Each later row is a department or a workshop:
+
+    Name;Serves in;Own cost;Nurse
+    Nurse;visits;12000;
+    "Moulds; Dies";(workshop);30000;30
+    Foundry;;212000;90
+
+Names and headings may be in any case. A new row needs `Serves in`, which is a unit or `(workshop)`. For a known row, leave that blank or give it just as the table has it. Figures are written as you'd type them, and **a blank one is zero.** Rows and columns that the file leaves out stay as they are, so the canteen can send just its own column.
+
+A file with any problem is refused whole, and all of its problems are listed. A good one gets a preview, with the total cost, any dead end, the rows that are left out, the new rows and each changed figure. Up, Down, Page Up, Page Down, Home and End scroll either list. Escape drops the preview, and `y` saves it as one change. If a colleague has changed the table meanwhile, `y` saves nothing and shows it afresh.
+
+`e` writes the table in the form that `i` reads. On the shares or a statement, it writes each workshop's own cost, its part of each department's cost and its final share. Both have semicolons and decimal commas. It asks before it replaces a file, and never replaces the table's own. Names are written as they are, so a spreadsheet may take one that begins with `=` for a formula.
+
+The preview and the saving of 100 departments and 20 workshops each take under a tenth of a second.
 
 ## What's proved
 These hold for every answer that the program gives. Some rest on the checks in the next section. That it always gives an answer is only tested.
@@ -72,6 +90,11 @@ These hold for every answer that the program gives. Some rest on the checks in t
 **Figures**
 - A cost or a quantity that's accepted is in the changed table. Saving that table is only tested.
 
+**Spreadsheets,** as far as the figures that are then put into words or cells
+- In the table that a preview offers, every row keeps its place, its name and its unit, and new rows come last.
+- The preview's changes are just the figures that differ between the two tables, each with its old and its new value.
+- The written shares have a row for each workshop and a column for each department, with the same parts and shares that the statements are made from. Every row adds up across, and every column adds up to its total.
+
 ## What's checked on every calculation
 The solver and the search that places the odd cents aren't proved. It's proved that no shares are issued unless they pass these checks:
 
@@ -79,12 +102,15 @@ The solver and the search that places the odd cents aren't proved. It's proved t
 - Each workshop's share, as it's issued, is less than a cent from exact.
 
 ## What's only tested
-- That a table with no dead end gets its shares and statements. Generated circles of up to 21 rows, with tiny, ordinary, huge and very uneven figures, are compared with an exact model. The built program is run on tables of 50 and 70 rows.
+- That a table with no dead end gets its shares and statements. Generated circles of up to 21 rows, with tiny, ordinary, huge and very uneven figures, are compared with an exact model. The built program is run on tables of 50, 70 and 120 rows.
 - Which workshop gets an odd cent.
 - Which routes a statement shows, and that Enter takes one further.
 - Reading the keys that are typed as a number, and writing numbers as digits. That includes a statement's headline, and the quantities, rates and costs within a line's words.
 - That pasting one cell is the same as typing it, and that a paste of several is refused.
 - The screens and the printed page. Tests read generated pages back, and compare their names and figures with the model.
 - That a change goes to the department that its author saw and leaves the other figures alone, even if their screen is out of date.
-- That shares and statements are worked out from what the file holds now, and that they and all changes are refused while it's missing.
-- Saving, with simulated crashes, power cuts, failing disks and colleagues who save at the same time.
+- That shares and statements are worked out from what the file holds now, and that they, CSV files and all changes are refused while it's missing.
+- Reading a CSV file, finding its problems, and that its cells go to the right figures. Generated files are compared with typing the same cells.
+- The preview's words, totals, dead ends and left-out rows, and the message that nothing would change. That `y` saves just what's on screen, or nothing if the table has changed.
+- Writing CSV files: their headings and digits, that a table reads back unchanged, and that the table's own file is never replaced.
+- Saving a change or a whole spreadsheet, with simulated crashes, power cuts, failing disks and colleagues who save at the same time.
