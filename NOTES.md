@@ -43,7 +43,7 @@
 - A change is refused if a colleague has since renamed or removed a department that it names, or changed the unit of its quantity. The table is then shown afresh. The file counts the names that were given up, so this holds even if another department has the name now, unless the file was edited by hand.
 
 ## Other rules for CSV files
-- A file's name is taken as it's typed, from the folder that the program was started in, and may lead anywhere. Nothing is added to it, and `~` isn't expanded. A folder, a pipe, a device or a broken link is refused. No name cancels the question.
+- A file's name is taken as it's typed, from the folder that the program was started in, and may lead anywhere. Nothing is added to it, and `~` isn't expanded. A folder, a pipe, a device or a broken link is refused. An empty name closes the question.
 - While the table's file is missing, the question for `i` or `e` says so as it opens, and refuses any answer.
 - The headings are the first row that isn't blank. Row numbers count blank rows, and not the line breaks in a quoted cell.
 - `Serves in` and `Own cost` are known by their places. Further right, those words are a department's name. A blank heading is refused.
