@@ -1,7 +1,7 @@
 # Notes
 
 ## Open questions
-- **Should a name or a unit that looks like a formula be marked when it's written out?** A spreadsheet may run a cell that begins with `=`, `+`, `-` or `@`. The usual guard is a `'` in front, which Excel then shows as part of the name. The ticket's format has no such mark, so they're written just as the table has them.
+None.
 
 ## Rules that always hold
 1. **No cent is lost or made up.** The workshops' shares add up to the original costs, and so do the parts of each single cost.
@@ -17,6 +17,8 @@
 11. **Writing the table out and reading it back changes nothing.**
 12. **The written shares agree with the statements to the cent,** and add up both across and down.
 13. **Nothing is ever written out over the table's own file.**
+14. **A change that's taken straight back leaves the same rows,** in the same order, with the same figures and statements as before.
+15. **A change is taken back whole or not at all,** even in a crash.
 
 ## Other rules
 - A workshop serves nobody. It has costs of its own and uses departments, but passes nothing on.
@@ -37,10 +39,20 @@
 - A statement follows each cost until it has six routes or more, or the open ones have come full circle. A route that rounds to nothing is left out.
 - The statements go into one text file, with a form feed between workshops. It stays as it was written until `p` replaces it. `p` works the shares out afresh, and returns to their list.
 - A change that can't be saved is refused. A file that isn't a valid table is never saved over.
-- Once the file has been read or saved, every change, the shares, the statements, reading in and writing out are refused while it's missing, by a message that names it. Nothing is written, and the table stays on screen.
+- Once the file has been read or saved, every change, taking one back, the shares, the statements, reading in and writing out are refused while it's missing, by a message that names it. Nothing is written, and the table stays on screen.
 - Enter on a share works the shares out afresh if the file has changed, and stays on their list if that workshop has gone. Shares or a statement that are already on screen stay as they were, also while routes are followed.
-- Colleagues' changes appear when you next save a change, ask for shares, open or write statements, or read in or write out a CSV file. If two people set the same cell, the later one wins.
+- Colleagues' changes appear when you next save a change, try to take one back, ask for shares, open or write statements, or read in or write out a CSV file. If two people set the same cell, the later one wins.
 - A change is refused if a colleague has since renamed or removed a department that it names, or changed the unit of its quantity. The table is then shown afresh. The file counts the names that were given up, so this holds even if another department has the name now, unless the file was edited by hand.
+
+## Other rules for taking a change back
+- The old value is the one that the file held when the change was saved, even if the screen was out of date. An answer that the file held already isn't a change.
+- Colleagues' later changes are kept. By rule 6, `u` is refused if a colleague has since changed a figure that it would set, or given a figure or another unit to a row that it would remove. That includes others' use of that row.
+- `u` is also refused if a colleague has renamed or removed a row that it needs, changed the unit of a quantity that it would set, or taken the name that it would bring back.
+- A unit isn't taken back if a colleague has changed it again, entered a quantity in it, or renamed a row that has one. A move isn't if its two rows no longer lie as it left them, relative to each other.
+- A figure that a colleague typed again as it was, or changed and changed back, counts as unchanged.
+- After a refusal, `u` can be tried again, until this window saves another change.
+- If colleagues have changed the list, a removed row returns below the row that was above it. Failing that, it goes above the row that was below it, or else as near to its old number as it can. The top row returns to the top.
+- Taking a change back doesn't undo the count of names that were given up. So a colleague's change to a row that went and came back is refused once, and their table is shown afresh.
 
 ## Other rules for CSV files
 - A file's name is taken as it's typed, from the folder that the program was started in, and may lead anywhere. Nothing is added to it, and `~` isn't expanded. A folder, a pipe, a device or a broken link is refused. An empty name closes the question.
