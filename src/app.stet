@@ -87,6 +87,16 @@ pub fn App.move_department(edit self, down: Int) {
   @save(:swap(moved.name, neighbor.name)) catch refusal { @notice = refusal.message }
 }
 
+pub fn App.undo(edit self) {
+  (restored, taken_back) = @file.take_back() catch refusal {
+    if refusal.latest is some(latest) { @table.update(latest) }
+    return @notice.add(refusal.message)
+  }
+
+  @table.update(restored)
+  @notice = "Undone: {taken_back}."
+}
+
 pub fn App.show_shares(edit self) {
   _ = @issue() catch refusal { return @notice.add(refusal.message) }
 }

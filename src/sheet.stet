@@ -175,6 +175,22 @@ fn Sheet.kind_of(self, name: Str) -> Kind? {
   @departments.first_where(department => department.name == name)?.kind
 }
 
+// A row that isn't in the table uses nothing.
+pub fn Sheet.use_of(self, user: Str, service: Str) -> Amount {
+  @departments.first_where(department => department.name == user)?.usage.get(service) else 0
+}
+
+// Has the other sheet's rows in place of its own. The names that go are counted as given up, and no
+// count goes back, or a colleague's change could reach a later department of the same name.
+pub fn Sheet.with_rows_of(self, other: Sheet) -> Sheet {
+  var times_freed = @times_freed
+  for department in @departments {
+    if other.kind_of(department.name) is none { times_freed.increment(department.name) }
+  }
+
+  Sheet { departments: other.departments, times_freed }
+}
+
 pub fn Sheet.changed(self, change: Change) -> Sheet {
   // A figure that's accepted is in the new sheet.
   claim if succeeds and change is :set_cost(name, cost) {

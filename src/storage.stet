@@ -6,6 +6,7 @@ import system
 import ./preview { Preview }
 import ./sheet { Change, Department, Sheet }
 import ./spreadsheet { Spreadsheet }
+import ./undo { Cause, Undo }
 
 // The screen is frozen while a save waits for another one.
 const longest_wait = 3s
@@ -18,7 +19,12 @@ pub data Refusal { message: Text, latest: Sheet? = none }
 
 // Until it has been read or saved, a missing file is an empty table. From then on it's refused,
 // since the table may live on elsewhere with figures that aren't on screen.
-pub type SheetFile { pub readonly path: Path, has_existed: Bool = false }
+pub type SheetFile {
+  pub readonly path: Path,
+  has_existed: Bool = false,
+  // The last one that was saved through this value. It's frozen, since that's copied at each key.
+  last_change: Frozen<Undo>? = none,
+}
 
 pub fn SheetFile.new(take path: Path) -> SheetFile { SheetFile { path } }
 
@@ -34,7 +40,7 @@ pub fn SheetFile.load(edit self) -> Sheet {
 // Makes the change to what the file holds now, so that a colleague's changes are kept, and returns
 // the result once it's saved.
 pub fn SheetFile.apply(edit self, shown: Sheet, change: Change) -> Sheet {
-  @update(current => {
+  @record(:typed(change), current => {
     if current.conflict(shown, change) is some(problem) {
       fail Refusal { message: problem.message(), latest: current }
     }
@@ -45,7 +51,7 @@ pub fn SheetFile.apply(edit self, shown: Sheet, change: Change) -> Sheet {
 
 // Saves all that was previewed as one change, if the file still holds the table that it was for.
 pub fn SheetFile.accept(edit self, previewed: Preview) -> Sheet {
-  @update(current => {
+  @record(:spreadsheet, current => {
     if current != previewed.before {
       message = "Nothing was saved, because a colleague has changed the table since the preview."
       fail Refusal { message, latest: current }
@@ -55,11 +61,39 @@ pub fn SheetFile.accept(edit self, previewed: Preview) -> Sheet {
   })
 }
 
-// No colleague can save between the reading and the writing.
-fn SheetFile.update(edit self, change: readonly fn(Sheet) -> Sheet fails Refusal) -> Sheet {
-  var changed = Sheet.empty()
+// Returns the table once it's saved without the last change, and what that was, in words. If it's
+// refused, it can be tried again.
+pub fn SheetFile.take_back(edit self) -> (Sheet, Text) {
+  last = @last_change else fail Refusal { message: "Nothing to undo." }
+  (_, restored) = @update(current => last.value.applied_to(current) catch obstacle {
+    message = "Can't undo {last.value.describe()}. {obstacle.message()}"
+    fail Refusal { message, latest: current }
+  })
+
+  @last_change = none
+  (restored, last.value.describe())
+}
+
+// Saves a change, and keeps what's needed to take it back.
+fn SheetFile.record(
+  edit self,
+  take cause: Cause,
+  change: readonly fn(Sheet) -> Sheet fails Refusal,
+) -> Sheet {
+  (before, after) = @update(change)
+  if Undo.of(cause, before, after) is some(made) { @last_change = Frozen.of(made) }
+  after
+}
+
+// Returns the table before and after. No colleague can save between the reading and the writing.
+fn SheetFile.update(
+  edit self,
+  change: readonly fn(Sheet) -> Sheet fails Refusal,
+) -> (Sheet, Sheet) {
+  var found = Sheet.empty(), changed = Sheet.empty()
   io.update(copy @path, wait: longest_wait, contents => {
-    changed = change(@sheet_in(contents))
+    found = @sheet_in(contents)
+    changed = change(found)
     encode(changed)
   }) catch io.Error(e) {
     if e.reason is :missing and @has_existed { fail @missing() }  // Its folder has gone too.
@@ -67,7 +101,7 @@ fn SheetFile.update(edit self, change: readonly fn(Sheet) -> Sheet fails Refusal
   }
 
   @has_existed = true
-  changed
+  (found, changed)
 }
 
 fn SheetFile.sheet_in(edit self, contents: [u8]?) -> Sheet {

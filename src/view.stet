@@ -75,6 +75,7 @@ fn table_screen(edit state: App) {
     editing_keys(edit state)
   }
 
+  if ui.is_pressed(:char('u'), help: "undo") { state.undo() }
   if ui.is_pressed(:char('d'), help: "add department") { state.ask(Prompt.for_service()) }
   if ui.is_pressed(:char('w'), help: "add workshop") { state.ask(Prompt.for_workshop()) }
   if ui.is_pressed(:char('s'), help: "shares") { state.show_shares() }

@@ -109,7 +109,7 @@ test "a cell gets what all the typed keys mean, or is left alone" (is_cost: Bool
   keys = List.filled_by(95, at => Char(u8(at + 32))) + "€−–·¼５".char_list()
   var desk = Desk(cooperative())
   _ = desk.press(right.repeat(if is_cost { 2 } else { 4 }))
-  for first in keys.filter(key => not "<>xdwsqei".char_list().has(key)) {
+  for first in keys.filter(key => not "<>xdwsqeiu".char_list().has(key)) {
     (typed, before) = ("{first}{number}", copy desk.state.table.figures)
     _ = desk.press("{typed}\r{escape}")
     expect desk.state.table.figures == match amounts.parse(typed) {
@@ -1040,4 +1040,147 @@ test "a change can be read whole, however long its names and figures" (length: N
   screen = desk.read_in("Name;{giver}\n{user};92233720368547758,07")
   expect screen.contains("{user}, {giver} from {giver}: 1 234 567 → 92 233 720 368 547 758.07")
   expect not breaks_a_figure(desk.frame().text())
+}
+
+// Presses u, and returns the line that says what was taken back.
+fn Desk.undo(edit self) -> Text {
+  _ = @press("u")
+  rows = @frame().text().lines().map(row => copy row.trim())
+  rows.first_where(row => row.starts_with("Undone:")) else panic("nothing was undone: {rows}")
+}
+
+// The example's file has no count of names, so only the rows are compared.
+fn Desk.has_example(self) -> Bool {
+  io.save("example.json", example)
+  rows = SheetFile("example.json").load().departments
+  saved_sheet().departments == rows and @state.table.figures.departments == rows
+}
+
+test "u takes back one change, and that's saved" {
+  var desk = Desk.with_example()
+  expect desk.press("u").contains("Nothing to undo.")
+  expect desk.press("{right}{right}50 000\r").contains("Total 710 950.75")
+  expect desk.undo() == "Undone: the change to the own cost of Canteen."
+  screen = desk.press("u")
+  expect screen.contains("Canteen meals 48 200.00") and screen.contains("Total 709 150.75")
+  expect screen.contains("Nothing to undo.")
+
+  var restarted = Desk.open()
+  expect restarted.press("").contains("Canteen meals 48 200.00")
+}
+
+test "u takes back only the last change" {
+  var desk = Desk.with_example()
+  _ = desk.press("{down.repeat(6)}{right.repeat(3)}500\r{up}{up}0\r")
+  expect desk.undo() == "Undone: the change to what Foundry got from Canteen."
+  screen = desk.press("u")
+  expect screen.contains("212 000.00 3 300") and screen.contains("97 800.00 500")
+  expect saved_shares() == "Bicycles 250 738.91, Foundry 322 740.73, Stoves 135 671.11"
+}
+
+test "a removed row returns to its place, with its figures and its column" {
+  var desk = Desk.with_example()
+  expect desk.press("ebefore.csv\r{down}xy").contains("Total 617 800.25")
+  expect desk.undo() == "Undone: removing Repairs."
+  expect desk.press("eafter.csv\r").contains("180 Repairs hours 91 350.50 880 · · 120")
+  expect io.read("after.csv") == io.read("before.csv")
+  expect io.read("after.csv") == as_written(example_table)
+  expect saved_shares() == "Bicycles 252 240.62, Foundry 324 624.75, Stoves 132 285.38"
+}
+
+test "a name, a unit, a move and a new row are each taken back" {
+  var desk = Desk.with_example()
+  (keys, told) = each(
+    ("\r{clear}Lunch club\r", "renaming Canteen to Lunch club"),
+    ("{down}{right}\r{clear}days\r", "the change to the unit of Repairs"),
+    ("{down.repeat(6)}<", "moving Stoves"),
+    ("dNurse\rvisits\r", "adding Nurse"),
+  )
+  expect desk.press(keys).contains("Dead end") == (told == "adding Nurse")
+  expect not desk.has_example()
+  expect desk.undo() == "Undone: {told}."
+  expect desk.has_example() and not desk.press("").contains("Dead end")
+}
+
+const moulds_file = """
+  Name;Serves in;Own cost;Nurse
+  Nurse;visits;12000;
+  Moulds;(workshop);30000;30
+  Foundry;;215000;90
+  """
+
+test "a spreadsheet is taken back as one change, even after the shares were shown" {
+  var desk = Desk.with_example()
+  _ = desk.read_in(moulds_file)
+  expect desk.press("y").contains("Total 754 150.75")
+  screen = desk.press("s")
+  expect desk.press("u") == screen
+  expect desk.press("py{escape}").contains("Total 754 150.75") and io.exists("out.txt")
+  expect desk.undo() == "Undone: all that the CSV file changed."
+  expect desk.has_example() and desk.press("").contains("Total 709 150.75")
+}
+
+test "an answer that's refused, cancelled or leaves the table as it was isn't a change" {
+  var desk = Desk.with_example()
+  expect desk.press("{right}{right}50 000\r50 000\r-5\r").contains("Type a number")
+  _ = desk.press(escape)
+  _ = desk.read_in(moulds_file)
+  _ = desk.press("{escape}{each("", "{home}\r\r", "{left}\r\r", "{right}0\r", "<", "x{escape}")}")
+  _ = desk.press(
+    each("", "etable.csv\ritable.csv\r", "seshares.csv\r{escape}", "wStoves\r{escape}")
+  )
+  expect desk.undo().contains("Canteen") and desk.has_example()
+}
+
+test "nor is clearing a zero that the file spells out" {
+  var desk = Desk(Sheet.of([service("S", 1), workshop("W", 0, [("S", 0)])]))
+  expect desk.press("{down}{end}0\ru").contains("Nothing to undo.")
+}
+
+test "u empties a new table, and works on an empty one" {
+  var desk = Desk.open()
+  expect desk.press("u").contains("Nothing to undo.") and not io.exists("costs.json")
+  expect desk.press("wFoundry\ru").contains("The table is empty")
+  expect io.exists("costs.json") and saved_sheet().departments.is_empty()
+  expect desk.press("wFoundry\r{right}{right}100\rxy").contains("The table is empty")
+  expect desk.press("u").contains("Foundry (workshop) 100.00")
+}
+
+test "u is refused while the file is missing, and works once it's back" {
+  var desk = Desk.with_example()
+  _ = desk.press("{right}{right}50 000\r")
+  io.rename("costs.json", "moved.json")
+  before = files_on_disk()
+  screen = desk.press("u")
+  expect screen.contains("costs.json is missing") and screen.contains("Canteen meals 50 000.00")
+  expect files_on_disk() == before
+  io.rename("moved.json", "costs.json")
+  expect desk.press("u").contains("Canteen meals 48 200.00")
+}
+
+test "u says so if it can't save, and a change that wasn't saved doesn't take its turn" {
+  var desk = Desk.with_example()
+  _ = desk.press("{right}{right}50 000\r")
+  Fs.free_bytes = 0
+  screen = desk.press(">u")
+  expect screen.contains("Can't save") and screen.contains("Canteen meals 50 000.00")
+  Fs.free_bytes = 1 << 20
+  expect desk.undo().contains("own cost") and desk.has_example()
+}
+
+test "u is listed with the table's keys, and works on any cell" {
+  var desk = Desk.open()
+  expect desk.press("").contains("u undo")
+  desk = Desk.with_example()
+  screen = desk.press(">{down.repeat(each(0, 5))}{right.repeat(each(0..7))}")
+  expect screen.contains("u undo") and screen.contains("e write CSV") and screen.contains("q quit")
+  expect desk.undo() == "Undone: moving Canteen." and desk.has_example()
+}
+
+test "u does nothing on the shares, a statement, a preview or a question of yes or no" {
+  var desk = Desk.with_example()
+  io.save("in.csv", moulds_file)
+  screen = desk.press(">" + each("s", "s\t", "s\r", "sp", "iin.csv\r", "x"))
+  before = files_on_disk()
+  expect desk.press("u") == screen and files_on_disk() == before
 }
