@@ -159,16 +159,29 @@ pub fn Sheet.of(
 
 // Says why a change that was made while looking at `shown` wouldn't mean the same in this sheet.
 pub fn Sheet.conflict(self, shown: Sheet, change: Change) -> Problem? {
-  for name in change.subjects() {
-    if @kind_of(name) is none { return :unknown(name) }
-    if @times_freed.get(name) != shown.times_freed.get(name) { return :replaced(name) }
+  {
+    for name in change.subjects() { _ = @position_since(shown, name) }
+    if change is :set_use(_, service, _) { @check_unit_since(shown, service) }
+    none
+  } catch problem {
+    problem
   }
+}
 
-  if change is :set_use(_, service, _) and @kind_of(service) != shown.kind_of(service) {
-    return :other_unit(service)
+pub fn Sheet.position_of(self, name: Str) -> Size { position(@departments, name) }
+
+// Finds the department that had this name in `shown`. It fails if that was renamed or removed.
+pub fn Sheet.position_since(self, shown: Sheet, name: Str) -> Size {
+  at = @position_of(name)
+  if @times_freed.get(name) != shown.times_freed.get(name) { fail Problem.replaced(name) }
+  at
+}
+
+// Fails unless that department is still there, and has the unit that it had in `shown`.
+pub fn Sheet.check_unit_since(self, shown: Sheet, name: Str) {
+  if @departments[@position_since(shown, name)].kind != shown.kind_of(name) {
+    fail Problem.other_unit(name)
   }
-
-  none
 }
 
 fn Sheet.kind_of(self, name: Str) -> Kind? {

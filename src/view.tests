@@ -1184,3 +1184,98 @@ test "u does nothing on the shares, a statement, a preview or a question of yes 
   before = files_on_disk()
   expect desk.press("u") == screen and files_on_disk() == before
 }
+
+// The example's changes, each of which is made from the first cell.
+table Slip | keys: Str {
+  set_cost | "\x1b[C\x1b[C7\r"
+  set_use  | "\x1b[B\x1b[C\x1b[C\x1b[C7\r"
+  rename   | "\rs\r"
+  set_unit | "\x1b[C\rs\r"
+  move_row | ">"
+  add      | "dNurse\rvisits\r"
+  remove   | "\x1b[Bxy"
+  read_in  | "iin.csv\ry"
+}
+
+// Ane makes the slip, and Jon then opens the file and types these keys.
+fn after_slip(slip: Slip, keys: Str) -> Desk {
+  var ane = Desk.with_example()
+  io.save("in.csv", moulds_file)
+  _ = ane.press(slip.keys)
+  var jon = Desk.open()
+  _ = jon.press(keys)
+  expect saved_sheet() != ane.state.table.figures
+  ane
+}
+
+test "u keeps a colleague's later changes, and shows them" {
+  var ane = after_slip(each(Slip.all), "wKilns\r{right}{right}9\r")
+  _ = ane.undo()
+  expect ane.press("").contains("650 Kilns (workshop) 9.00")
+  _ = ane.press("{page_down}xy")
+  expect ane.has_example()
+}
+
+test "u is refused, with its reason, where it would lose or alter what a colleague entered" {
+  (slip, keys, reason) = each(
+    (Slip.set_cost, "{right}{right}8\r", "The own cost of Canteen has been changed since."),
+    (:set_cost, "xywCanteen\r{right}{right}7\r", "Canteen was renamed or removed"),
+    (:set_use, "{down}{right.repeat(3)}0\r", "What Repairs got from Canteen has been changed"),
+    (:set_use, "{right}\rs\r", "The use of Canteen is now counted in another unit."),
+    (:rename, "wCANTEEN\r", "The name CANTEEN is taken."),
+    (:rename, "\rs\r", "Canteens isn't in the table."),
+    (:set_unit, "{right}\rs\r", "The use of Canteen is now counted in another unit."),
+    (:set_unit, "{right.repeat(3)}8\r", "its use of Canteen entered in the new unit."),
+    (:move_row, ">", "The rows around Canteen and Repairs have been changed since."),
+    (:add, "{page_down}{right}{right}8\r", "The own cost of Nurse has been changed since."),
+    (:add, "{page_down}{right.repeat(3)}8\r", "What Nurse got from Canteen has been changed"),
+    (:add, "{end}8\r", "What Canteen got from Nurse has been changed since."),
+    (:add, "{page_down}{right}\rs\r", "The use of Nurse is now counted in another unit."),
+    (:remove, "dRepairs\rhours\r", "The name Repairs is taken."),
+    (:remove, "{right}\rs\r", "The use of Canteen is now counted in another unit."),
+    (:remove, "{page_down}xywStoves\r", "Stoves was renamed or removed"),
+    (:read_in, "{down.repeat(4)}{right}{right}8\r", "The own cost of Foundry has been changed"),
+    (:read_in, "{end}8\r", "What Canteen got from Nurse has been changed since."),
+  )
+  var ane = after_slip(slip, keys)
+  before = files_on_disk()
+  screen = ane.press("u")
+  expect screen.contains("Can't undo") and screen.contains(reason)
+  expect files_on_disk() == before and ane.state.table.figures == saved_sheet()
+}
+
+test "each window takes back its own change, and a refused u can be tried again" {
+  var ane = Desk.with_example(), jon = Desk.open()
+  _ = ane.press("{right}{right}50 000\r")
+  expect jon.press("u").contains("Nothing to undo.")
+  _ = jon.press("{right}{right}60 000\r")
+  expect ane.press("u").contains("Can't undo")
+
+  // Jon never saw Ane's figure, but it's the one that he typed over.
+  expect jon.press("u").contains("Canteen meals 50 000.00")
+  expect ane.press("u").contains("Undone:") and ane.has_example()
+}
+
+test "a removed row returns beside its old neighbors, though a colleague has changed the list" {
+  var ane = Desk(Sheet.of(["A", "B", "C", "D", "E"].map(name => workshop(name, 1))))
+  _ = ane.press("{down}{down}xy")
+  var jon = Desk.open()
+  (keys, names) = each(
+    ("xy", "B C D E"),
+    ("{down}xy", "A C D E"),
+    ("{down}\r2\r{down}\r2\r", "A B2 C D2 E"),
+    ("xyxyxyxy", "C"),
+  )
+  _ = jon.press(keys)
+  _ = ane.undo()
+  expect saved_names().join(" ") == names
+}
+
+test "a colleague's change doesn't reach a later row that has the name of one that u took back" {
+  var ane = Desk.with_example()
+  _ = ane.press("wKilns\r")
+  var jon = Desk.open()
+  _ = ane.press("udKilns\rfirings\r")
+  expect jon.press("{page_down}{right}{right}7\r").contains("Your change wasn't made")
+  expect saved_sheet() == ane.state.table.figures
+}
