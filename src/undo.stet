@@ -78,7 +78,9 @@ fn Undo.with_old_figures(self, current: Sheet) -> List<Department> {
 
   var rows = current.departments
   for at, row in saved {
-    if row != earlier[at] {
+    is_touched = row.cost != earlier[at].cost
+      or saved.any(service => row.use_of(service) != earlier[at].use_of(service))
+    if is_touched {
       restore_figures(edit rows[current.position_since(@after, row.name)], earlier[at], row, saved)
     }
   }
@@ -160,7 +162,9 @@ fn Undo.with_old_unit(self, current: Sheet, name: Str) -> Sheet {
   current.check_unit_since(@after, name)
   service = @before.departments[@before.position_of(name)]
   for user in current.departments {
-    if service.serves(user) and user.use_of(service) != @after.use_of(user.name, name) {
+    if not service.serves(user) { continue }
+    _ = current.position_since(@after, user.name)
+    if user.use_of(service) != @after.use_of(user.name, name) {
       fail Obstacle.used_in_new_unit(user.name, name)
     }
   }

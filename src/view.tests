@@ -1226,6 +1226,7 @@ test "u is refused, with its reason, where it would lose or alter what a colleag
     (:rename, "\rs\r", "Canteens isn't in the table."),
     (:set_unit, "{right}\rs\r", "The use of Canteen is now counted in another unit."),
     (:set_unit, "{right.repeat(3)}8\r", "its use of Canteen entered in the new unit."),
+    (:set_unit, "{down}xywRepairs\r{right.repeat(3)}880\r", "Repairs was renamed or removed"),
     (:move_row, ">", "The rows around Canteen and Repairs have been changed since."),
     (:add, "{page_down}{right}{right}8\r", "The own cost of Nurse has been changed since."),
     (:add, "{page_down}{right.repeat(3)}8\r", "What Nurse got from Canteen has been changed"),
