@@ -115,6 +115,55 @@ test "spreadsheets and a figure that are saved at the same time don't undo each 
   expect not (is_saved[0] and is_saved[1]) and is_saved[0] == is_saved[3]
 }
 
+test "whatever fails, a change is taken back whole or not at all, and whole if that was said" {
+  io.save("costs.json", encode(cooperative()))
+  var file = costs()
+  changed = if each(true, false) {
+    file.apply(cooperative(), :remove("Repairs"))
+  } else {
+    file.accept(previewed("Name;Serves in;Own cost;Nurse\nNurse;visits;7;\nFoundry;;8;1"))
+  }
+
+  // After a real crash there's nothing to undo, but here it's tried again, which asks for more.
+  is_undone = simulate(() => sim.with_crashes(() => {
+    var window = copy file
+    _ = window.take_back() catch _ { return false }
+    true
+  }))
+
+  Disk.restart(Sim.below(9))
+  found = saved_departments()
+  expect found == cooperative().departments or (found == changed.departments and not is_undone)
+}
+
+test "changes that are taken back while a colleague saves don't lose that figure, or each other" {
+  io.save("costs.json", encode(cooperative()))
+  names: List<Text> = ["Canteen", "Repairs"]
+  windows = names.map(name => {
+    var file = costs()
+    _ = file.apply(cooperative(), :set_cost(name, 7))
+    file
+  })
+
+  is_accepted = simulate(() => tasks.map([0, 1, 2], at => {
+    var file = copy windows.get(at) else costs()
+    _ = (if at < 2 {
+      file.take_back().0
+    } else {
+      file.apply(cooperative(), :set_cost("Canteen", 9))
+    }) catch _ {
+      return false
+    }
+
+    true
+  }))
+
+  found = saved_departments()
+  if is_accepted[0] { expect found[0].cost != 7 }
+  if is_accepted[1] { expect found[1].cost == 1400 }
+  if is_accepted[2] { expect found[0].cost == 9 }
+}
+
 test "a file that can't be read isn't taken for a missing one" {
   io.make_folders("costs.json")
   expect costs().load() fails Refusal { .. }

@@ -122,6 +122,16 @@ fn main() {
     wait_for(terminal, edit screen, "Wrote the shares to shares.csv.")
     totals = "Total;20000,20;{"1000,01;".repeat(100)}120001,20\r\n"
     if not io.read_text("shares.csv").ends_with(totals) { panic("the totals are wrong") }
+
+    // A colleague has added a row, so the spreadsheet's figures are taken back one by one.
+    kilns = `"departments": [{"name":"Kilns","kind":"workshop"},`
+    io.save("costs.json", io.read_text("costs.json").replace(`"departments": [`, kilns))
+    terminal.add("\x1b".bytes)
+    wait_for(terminal, edit screen, "u undo")
+    terminal.add("u".bytes)
+    wait_briefly_for(terminal, edit screen, "Undone: all that the CSV file changed.")
+    saved = io.read_text("costs.json")
+    if saved.count(`"name"`) != 1 or not saved.contains("Kilns") { panic("the rows are wrong") }
   })
 
   with_program(tight_circle(), (terminal, edit screen) => {
