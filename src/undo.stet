@@ -3,6 +3,10 @@ import ./sheet { Change, Department, Sheet }
 
 pub type Cause = typed(Change) | spreadsheet
 
+spec fn Cause.is_entry(self) -> Bool {
+  self is :spreadsheet | :typed(:add(_, _) | :set_cost(_, _) | :set_use(_, _, _))
+}
+
 // The table as the file held it just before a change, and just after.
 pub type Undo { cause: Cause, before: Sheet, after: Sheet }
 
@@ -25,8 +29,39 @@ pub fn Obstacle.message(self) -> Text {
   }
 }
 
+// The row has the same cost as one of its name in `rows`. A row that isn't there has none.
+spec fn has_cost(rows: [Department], row: Department) -> Bool {
+  any each in rows { each.name == row.name and each.cost == row.cost }
+    or (row.cost == 0 and every each in rows { each.name != row.name })
+}
+
+spec fn has_use(rows: [Department], row: Department, service: Text) -> Bool {
+  any each in rows {
+    each.name == row.name and used(each, service) == used(row, service)
+  } or (used(row, service) == 0 and every each in rows { each.name != row.name })
+}
+
+spec fn used(row: Department, service: Text) -> Int { row.usage.get(service)?.units else 0 }
+
+// Each figure in `current` that isn't as it was in `saved` is the same in `restored`.
+spec fn keeps_later_figures(
+  saved: [Department],
+  current: [Department],
+  restored: [Department],
+) -> Bool {
+  every row in current {
+    (has_cost(saved, row) or has_cost(restored, row)) and every service: Text {
+      has_use(saved, row, service) or has_use(restored, row, service)
+    }
+  }
+}
+
 // Returns none if the table was left as it was.
 pub fn Undo.of(take cause: Cause, take before: Sheet, take after: Sheet) -> Undo? {
+  claim if result is some(made) {
+    identical(made.before, old before) and identical(made.after, old after)
+  }
+
   // A file that was edited by hand may spell out a use of zero, so that can't be left to `==`.
   is_same = match cause {
     :typed(:set_use(user, service, quantity)) => before.use_of(user, service) == quantity
@@ -38,6 +73,16 @@ pub fn Undo.of(take cause: Cause, take before: Sheet, take after: Sheet) -> Undo
 
 // Returns the table without the change, given what the file holds now.
 pub fn Undo.applied_to(self, current: Sheet) -> Sheet {
+  // A change can always be taken straight back, and that leaves the rows just as they were.
+  claim if current == @after {
+    succeeds and identical(result.departments, @before.departments)
+  }
+
+  // No figure that a colleague has entered since is lost.
+  claim if succeeds and @cause.is_entry() {
+    keeps_later_figures(@after.departments, current.departments, result.departments)
+  }
+
   if current == @after { return current.with_rows_of(@before) }
   merged = @merge(current) catch sheet.Problem(problem) { fail Obstacle.names(problem) }
   current.with_rows_of(merged)
@@ -65,8 +110,24 @@ fn Undo.merge(self, current: Sheet) -> Sheet {
   }
 }
 
+// Row for row, a figure differs from the one in `current` only if that was as in `saved`.
+spec fn are_restored(saved: [Department], current: [Department], rows: [Department]) -> Bool {
+  rows.size == current.size and every at in 0..rows.size {
+    rows[at].name == current[at].name
+      and (rows[at].cost == current[at].cost or has_cost(saved, current[at]))
+      and every service: Text {
+        used(rows[at], service) == used(current[at], service)
+          or has_use(saved, current[at], service)
+      }
+  }
+}
+
 // The change kept every row in its place, and put any new ones last. Their old figures are zero.
 fn Undo.with_old_figures(self, current: Sheet) -> List<Department> {
+  claim if succeeds {
+    are_restored(@after.departments, current.departments, result)
+  }
+
   saved = @after.departments
   earlier =
     @before.departments + @new_rows().map(row => Department { name: row.name, kind: row.kind })
@@ -78,6 +139,8 @@ fn Undo.with_old_figures(self, current: Sheet) -> List<Department> {
 
   var rows = current.departments
   for at, row in saved {
+    invariant are_restored(saved, current.departments, rows)
+
     is_touched = row.cost != earlier[at].cost
       or saved.any(service => row.use_of(service) != earlier[at].use_of(service))
     if is_touched {
@@ -94,12 +157,21 @@ fn restore_figures(
   saved: Department,
   services: [Department],
 ) {
+  claim row.name == old row.name and (row.cost == old row.cost or old row.cost == saved.cost)
+  claim every name: Text {
+    used(row, name) == used(old row, name) or used(old row, name) == used(saved, name)
+  }
+
   if earlier.cost != saved.cost {
     if row.cost != saved.cost { fail Obstacle.other_cost(row.name) }
     row.cost = earlier.cost
   }
 
   for service in services {
+    invariant every name: Text {
+      used(row, name) == used(old row, name) or used(old row, name) == used(saved, name)
+    }
+
     if earlier.use_of(service) == saved.use_of(service) { continue }
     if row.use_of(service) != saved.use_of(service) {
       fail Obstacle.other_use(row.name, service.name)
@@ -112,26 +184,61 @@ fn restore_figures(
 fn Undo.new_rows(self) -> [Department] { @after.departments[@before.departments.size..] }
 
 // The change's own figures are gone by now, so any that a new row has are a colleague's.
-fn Undo.without_new_rows(self, take rows: List<Department>) -> List<Department> {
-  names = Set.of(@new_rows().map(row => copy row.name))
-  for edit row in rows {
-    is_new = names.has(row.name)
-    if is_new and row.cost > 0 { fail Obstacle.other_cost(row.name) }
-    for service, used in row.usage {
-      if used > 0 and (is_new or names.has(service)) { fail Obstacle.other_use(row.name, service) }
+fn Undo.without_new_rows(self, rows: [Department]) -> List<Department> {
+  claim if succeeds {
+    every row in rows {
+      has_cost(result, row) and every service: Text { has_use(result, row, service) }
     }
-
-    row.usage.retain((service, _) => not names.has(service))
   }
 
-  rows.retain(row => not names.has(row.name))
-  rows
+  names = Set.of(@new_rows().map(row => copy row.name))
+  var kept = List<Department>()
+  for at, row in rows {
+    invariant every each in kept { not names.has(each.name) }
+    invariant every done in rows[..at] {
+      if names.has(done.name) {
+        is_blank(done)
+      } else {
+        any each in kept { is_like(each, done) }
+      }
+    }
+
+    is_new = names.has(row.name)
+    if is_new and row.cost > 0 { fail Obstacle.other_cost(row.name) }
+    for service, quantity in row.usage {
+      if quantity > 0 and (is_new or names.has(service)) {
+        fail Obstacle.other_use(row.name, service)
+      }
+    }
+
+    if not is_new { kept.push(without_zeros(row)) }
+  }
+
+  kept
+}
+
+spec fn is_blank(row: Department) -> Bool {
+  row.cost == 0 and every service: Text { used(row, service) == 0 }
+}
+
+spec fn is_like(row: Department, other: Department) -> Bool {
+  row.name == other.name
+    and row.cost == other.cost
+    and every service: Text { used(row, service) == used(other, service) }
+}
+
+// A file that was edited by hand may spell out a use of zero, whose service may be about to go.
+fn without_zeros(take row: Department) -> Department {
+  claim is_like(result, old row)
+
+  row.usage.retain((_, quantity) => quantity > 0)
+  row
 }
 
 fn Undo.with_row_back(self, current: Sheet, name: Str) -> List<Department> {
   at = @before.position_of(name)
-  var rows = current.departments, removed = @before.departments[at]
-  removed.usage.retain((_, used) => used > 0)
+  removed = without_zeros(@before.departments[at])
+  var rows = current.departments
   for other in @before.departments {
     if other.name == name { continue }
     if other.serves(removed) { current.check_unit_since(@after, other.name) }
