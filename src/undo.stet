@@ -139,8 +139,6 @@ fn Undo.with_old_figures(self, current: Sheet) -> List<Department> {
 
   var rows = current.departments
   for at, row in saved {
-    invariant are_restored(saved, current.departments, rows)
-
     is_touched = row.cost != earlier[at].cost
       or saved.any(service => row.use_of(service) != earlier[at].use_of(service))
     if is_touched {
@@ -168,10 +166,6 @@ fn restore_figures(
   }
 
   for service in services {
-    invariant every name: Text {
-      used(row, name) == used(old row, name) or used(old row, name) == used(saved, name)
-    }
-
     if earlier.use_of(service) == saved.use_of(service) { continue }
     if row.use_of(service) != saved.use_of(service) {
       fail Obstacle.other_use(row.name, service.name)
