@@ -3,6 +3,7 @@ import ./sheet { Change, Department, Sheet }
 
 pub type Cause = typed(Change) | spreadsheet
 
+// A figure, a new row or a spreadsheet, whose taking back overwrites or removes figures.
 spec fn Cause.is_entry(self) -> Bool {
   self is :spreadsheet | :typed(:add(_, _) | :set_cost(_, _) | :set_use(_, _, _))
 }
@@ -78,7 +79,7 @@ pub fn Undo.applied_to(self, current: Sheet) -> Sheet {
     succeeds and identical(result.departments, @before.departments)
   }
 
-  // No figure that a colleague has entered since is lost.
+  // Taking an entry back loses no figure that a colleague has entered since.
   claim if succeeds and @cause.is_entry() {
     keeps_later_figures(@after.departments, current.departments, result.departments)
   }

@@ -1197,6 +1197,18 @@ table Slip | keys: Str {
   read_in  | "iin.csv\ry"
 }
 
+test "the statements are the same after a change is taken straight back" {
+  var desk = Desk.with_example()
+  io.save("in.csv", moulds_file)
+  _ = desk.press("spy{escape}")
+  pages = io.read_text("out.txt")
+  io.remove("out.txt")
+  _ = desk.press(each(Slip.all).keys)
+  _ = desk.undo()
+  _ = desk.press("spy")
+  expect io.read_text("out.txt") == pages and desk.has_example()
+}
+
 // Ane makes the slip, and Jon then opens the file and types these keys.
 fn after_slip(slip: Slip, keys: Str) -> Desk {
   var ane = Desk.with_example()
