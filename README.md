@@ -8,7 +8,7 @@ A cost-sharing table for the terminal. The canteen feeds the repair crew, the re
     cp examples/cooperative.json tmp/costs.json
     tmp/main tmp/costs.json
 
-Name a file that doesn't exist to start an empty table. Each change is saved as you make it, and the first one makes the file. If the file then goes missing, changes, shares, statements and CSV files are refused until it's back. There's no need to restart. Only a file that's moved in the very instant of a save can still be made again.
+Name a file that doesn't exist to start an empty table. Each change is saved as you make it, and the first one makes the file. If the file then goes missing, changes, `u`, shares, statements and CSV files are refused until it's back. There's no need to restart. Only a file that's moved in the very instant of a save can still be made again.
 
 Colleagues on the same computer can have the file open together. **Work on one computer:** saving from two at once, as through a shared folder, can lose a change.
 
@@ -20,6 +20,7 @@ Each row is a department or a workshop. After its own cost, there's a column for
 | | a number, or Enter | edit the cell. Type `1250.75` or `1250,75` |
 | | `d`, `w` | add a department, or a workshop |
 | | `<`, `>`, `x` | move the row up or down, or remove it |
+| | `u` | take back the last change that was saved from this window |
 | | `s` | show the shares, or else the dead ends that prevent them |
 | | `i`, `e` | read figures from a CSV file, or write the table to one |
 | Shares | Up, Down, Enter | open a workshop's statement |
@@ -43,6 +44,13 @@ In the example, `s`, Down and Enter open the foundry's statement, which has thes
 A circle makes the routes endless, so `…` stands for every way onward from there.
 
 Shares for 30 departments that all use each other appear at once. For 100 they take about a second, and for 200 about 15 seconds, during which the screen waits, even for Ctrl-C.
+
+## Taking back a slip
+`u` takes back the last change that was saved from this window, without asking, and saves that at once. A figure, a name or a unit gets its old value, a moved row goes back and an added row goes. A removed row returns with all of its figures, and others' use of it. A spreadsheet counts as one change.
+
+There's one step, which is forgotten when you quit. An answer that's refused, cancelled or leaves the table as it was doesn't count, and nor does looking at the shares or writing anything out.
+
+What colleagues have saved since is kept. If that clashes with taking your change back, as when one has typed over your figure or entered one in your new row, `u` says why and changes nothing.
 
 ## Spreadsheets
 `i` reads a CSV file in UTF-8, with commas, semicolons or tabs between its cells. The headings are `Name`, then optionally `Serves in` and `Own cost`, and then any departments. Each later row is a department or a workshop:
@@ -90,6 +98,10 @@ These hold for every answer that the program gives. Some rest on the checks in t
 **Figures**
 - A cost or a quantity that's accepted is in the changed table. Saving that table is only tested.
 
+**Taking a change back,** as far as the table that's then saved
+- If the table is still as the change left it, taking it back isn't refused, and gives just the rows from before, in the same order and with the same figures.
+- Taking back a cost, a quantity, an added row or a spreadsheet leaves alone every figure that a colleague has changed since. For a name, a unit, a move or a removal, that's only tested.
+
 **Spreadsheets,** as far as the figures that are then put into words or cells
 - In the table that a preview offers, every row keeps its place, its name and its unit, and new rows come last.
 - The preview's changes are just the figures that differ between the two tables, each with its old and its new value.
@@ -113,4 +125,5 @@ The solver and the search that places the odd cents aren't proved. It's proved t
 - Reading a CSV file, finding its problems, and that its cells go to the right figures. Generated files are compared with typing the same cells.
 - The preview's words, totals, dead ends and left-out rows, and the message that nothing would change. That `y` saves just what's on screen, or nothing if the table has changed.
 - Writing CSV files: their headings and digits, that a table reads back unchanged, and that the table's own file is never replaced.
-- Saving a change or a whole spreadsheet, with simulated crashes, power cuts, failing disks and colleagues who save at the same time.
+- Which change `u` takes back, its words, and that the statements are then as before. After colleagues' changes: that the old values return, where a removed row goes, and when `u` is refused. Generated changes are compared with a model.
+- Saving a change or a whole spreadsheet, or taking one back, with simulated crashes, power cuts, failing disks and colleagues who save at the same time.
