@@ -69,7 +69,7 @@ A file with any problem is refused whole, and all of its problems are listed. A 
 The preview and the saving of 100 departments and 20 workshops each take under a tenth of a second.
 
 ## What's proved
-These hold for every answer that the program gives. Some rest on the checks in the next section. That it always gives an answer is only tested.
+These hold for every answer that the program works out. Some rest on the checks in the next section. That it always gives an answer is only tested. The proofs also leave out reading what you enter, saving it, and putting the answers on the screen or in a file.
 
 *Exact* means by this rule: a workshop keeps its own cost, and a service's cost ends where its users' costs do, in proportion to the use that was entered. It's proved that a table with no dead end can't have two such answers.
 
@@ -81,28 +81,28 @@ These hold for every answer that the program gives. Some rest on the checks in t
 
 **Dead ends**
 - The calculation refuses shares exactly when some group of departments serves only itself.
-- The groups that are named are just the smallest of those, and the departments that are listed as held up are just the other members of any. That holds for a refusal, and for the warnings that are kept with the table.
-- Each named group gets a sentence that has all of its names. The other words, and drawing them, are only tested.
+- The groups that are named are exactly those that serve only themselves and have no smaller such group inside them. The other departments whose costs never reach a workshop are listed as held up. That holds for a refusal, and for the warnings below the table.
+- Each named group gets a sentence that has all of its names. Its other words are only tested.
 
-**Statements,** as far as the lines that the screen and the printed page share, however far their routes are followed
-- In each half, the items add up to the last line, which is the workshop's share. The routes below an item add up to it.
+**Statements,** however far their routes are followed
+- A statement has two halves: what the workshop used, and who first spent the money. In each, the items add up to the last line, which is the workshop's share. The routes below an item add up to it.
 - The first half has the workshop's own cost, and a line that names each service that it used. That line's amount is the use times the exact rate, to the nearest cent. The rates cover just each service's own cost and what it's charged.
-- Rounding is less than a cent, plus half a cent for each charge.
+- The line called Rounding is under a limit: one cent, plus half a cent for each service that was used.
 - The second half names each department whose cost the workshop bears part of, with that part.
 - A route's line names its stops. It begins where the money was spent, each stop used the one before, and it leads to this workshop. Its amount is less than a cent from exact.
 
-**Rates,** as far as the digits that are then written out
-- A rate that isn't zero is never rounded to zero. It's given as too small to show just when it's above zero and below 0.000000000001.
+**Rates**
+- A rate that isn't zero is never rounded to zero. It's marked as too small to show if it's below 0.000000000001, and only then.
 - Any other is the exact rate, rounded half up to between four and twelve decimals. Unless it's zero, it has at least five significant digits, or else all twelve decimals. That it has no more decimals than those need is only tested.
 
 **Figures**
-- A cost or a quantity that's accepted is in the changed table. Saving that table is only tested.
+- A cost or a quantity that's accepted is in the changed table.
 
-**Taking a change back,** as far as the table that's then saved
-- If the table is still as the change left it, taking it back isn't refused, and gives just the rows from before, in the same order and with the same figures.
-- Taking back a cost, a quantity, an added row or a spreadsheet leaves alone every figure that a colleague has changed since. For a name, a unit, a move or a removal, that's only tested.
+**Taking a change back**
+- If nobody has changed the table since, taking a change back gives just the rows from before, in the same order and with the same figures. It can still be refused if the file can't be read or saved. A colleague's renaming or removal counts as a change even if they took it back, and can block `u` for good.
+- What colleagues have saved since is kept, but only part of that is proved: taking back a cost, a quantity, an added row or a spreadsheet keeps every cost and quantity that they changed.
 
-**Spreadsheets,** as far as the figures that are then put into words or cells
+**Spreadsheets**
 - In the table that a preview offers, every row keeps its place, its name and its unit, and new rows come last.
 - The preview's changes are just the figures that differ between the two tables, each with its old and its new value.
 - The written shares have a row for each workshop and a column for each department, with the same parts and shares that the statements are made from. Every row adds up across, and every column adds up to its total.
@@ -125,5 +125,6 @@ The solver and the search that places the odd cents aren't proved. It's proved t
 - Reading a CSV file, finding its problems, and that its cells go to the right figures. Generated files are compared with typing the same cells.
 - The preview's words, totals, dead ends and left-out rows, and the message that nothing would change. That `y` saves just what's on screen, or nothing if the table has changed.
 - Writing CSV files: their headings and digits, that a table reads back unchanged, and that the table's own file is never replaced.
-- Which change `u` takes back, its words, and that the statements are then as before. After colleagues' changes: that the old values return, where a removed row goes, and when `u` is refused. Generated changes are compared with a model.
-- Saving a change or a whole spreadsheet, or taking one back, with simulated crashes, power cuts, failing disks and colleagues who save at the same time.
+- Which change `u` takes back, its words, and that the statements are then as before.
+- The rest of what `u` does after colleagues' changes: that the old values return, where a removed row goes, and when it's refused. That it keeps their names, units, moves, new rows and removals, and the figures that nobody changed. That it keeps their figures when it takes back a name, a unit, a move or a removal. Generated changes are compared with a model.
+- Saving a change or a whole spreadsheet, or taking one back, with simulated crashes, power cuts, failing disks and colleagues who save at the same time. If the disk fails at the very end of a save, the change may be in the file though the program says that it can't save (see REVIEWS.md).
