@@ -15,7 +15,9 @@ const up = "\x1b[A"
 const down = "\x1b[B"
 const right = "\x1b[C"
 const left = "\x1b[D"
+const page_up = "\x1b[5~"
 const page_down = "\x1b[6~"
+const back_tab = "\x1b[Z"
 const escape = "\x1b"
 const clear = "\x15"
 const home = "\x1b[H"
@@ -1291,4 +1293,37 @@ test "a colleague's change doesn't reach a later row that has the name of one th
   _ = ane.press("udKilns\rfirings\r")
   expect jon.press("{page_down}{right}{right}7\r").contains("Your change wasn't made")
   expect saved_sheet() == ane.state.table.figures
+}
+
+fn Desk.cursor(self) -> (Int, Int) { (@state.table.row, @state.table.column) }
+
+// The saved table's own costs, from the top.
+fn saved_costs() -> List<Amount> { saved_sheet().departments.map(department => department.cost) }
+
+test "Down ends a figure, and the next one goes to the row below" {
+  var desk = Desk.with_example()
+  expect desk.press("{right}{right}500{down}600\r").contains("Total 570 700.25")
+  expect saved_costs()[..2] == [500, 600]
+}
+
+test "Tab, Right and Up end a figure too" {
+  var desk = Desk.with_example()
+  screen = desk.press("{page_down}{right.repeat(3)}500\t400{right}200{up}")
+  expect screen.contains("Stoves (workshop) 97 800.00 500 400 200 650")
+  expect screen.contains("The hours that Bicycles got from Computers")
+}
+
+test "after Enter, Left moves within the answer, and a refused answer moves nothing" {
+  var desk = Desk.with_example()
+  expect desk.press("{right}{right}\r500{left}7{down}").contains("Canteen meals 5 070.00")
+  expect desk.cursor() == (1, 2)
+  expect desk.press("-5{each(down, up, left, "\t")}").contains("Type a number")
+  expect desk.cursor() == (1, 2) and saved_costs()[1] == 91_350.50
+  expect desk.press("{clear}5{down}").contains("Repairs hours 5.00") and desk.cursor() == (2, 2)
+}
+
+test "the questions for a new row or a file's name aren't ended by a cursor key" {
+  opening = each("w", "d", "dNurse\r", "i", "e")
+  keys = each(up, down, right, end, page_up, page_down, "\t", back_tab)
+  expect outcome_of("{opening}a{keys}b\r") == outcome_of("{opening}ab\r")
 }
