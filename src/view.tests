@@ -1327,3 +1327,68 @@ test "the questions for a new row or a file's name aren't ended by a cursor key"
   keys = each(up, down, right, end, page_up, page_down, "\t", back_tab)
   expect outcome_of("{opening}a{keys}b\r") == outcome_of("{opening}ab\r")
 }
+
+// Each key that moves the cursor, and how far. Nine columns are more than the cooperative has.
+table Stride | keys: Str | rows: Int | columns: Int {
+  up         | "\x1b[A"  | -1        | 0
+  down       | "\x1b[B"  | 1         | 0
+  left       | "\x1b[D"  | 0         | -1
+  right      | "\x1b[C"  | 0         | 1
+  tab        | "\t"      | 0         | 1
+  back_tab   | "\x1b[Z"  | 0         | -1
+  page_up    | "\x1b[5~" | -10       | 0
+  page_down  | "\x1b[6~" | 10        | 0
+  home       | "\x1b[H"  | 0         | -9
+  end        | "\x1b[F"  | 0         | 9
+}
+
+fn Stride.is_for_text(self) -> Bool { self is :left | :right | :home | :end }
+
+// A figure, the key that leaves its cell, and whether Enter comes before or after it.
+data Entry { figure: u16, stride: Stride, is_opened: Bool, is_entered: Bool }
+
+fn Entry.keys(self) -> Text {
+  opening = if @is_opened { "\r" } else { "" }
+  closing = if @is_entered or (@is_opened and @stride.is_for_text()) { "\r" } else { "" }
+  "{opening}{@figure}{closing}{@stride.keys}"
+}
+
+// A model of someone who fills in the cooperative's table. The first two columns are passed over.
+data Typist { wanted: Sheet, row: Int = 0, column: Int = 2 }
+
+// Returns the keys that they press.
+fn Typist.make(edit self, entry: Entry) -> Text {
+  names = @wanted.departments.map(department => copy department.name)
+  figure = amounts.TwoPlaces.units(Int(entry.figure) * 100)
+  keys: Text = if @column < 2 { entry.stride.keys } else { entry.keys() }
+  if @column == 2 { @wanted = @wanted.changed(:set_cost(names[@row], figure)) }
+  if @column > 2 {
+    @wanted = @wanted.changed(:set_use(names[@row], names[@column - 3], figure))
+  }
+
+  @row = (@row + entry.stride.rows).clamp(0, 4)
+  @column = (@column + entry.stride.columns).clamp(0, 5)
+  keys
+}
+
+test "each figure goes to its own cell, whichever keys lead from one to the next" (
+  entries: [Entry; 10],
+) {
+  run_as_written()  // This expects each figure to be saved.
+  var desk = Desk(cooperative()), typist = Typist { wanted: cooperative() }
+  _ = desk.press(right + right)
+  for entry in entries {
+    _ = desk.press(typist.make(entry))
+    expect saved_sheet() == typist.wanted and desk.cursor() == (typist.row, typist.column)
+  }
+}
+
+test "in any cell's question, a cursor key does what Enter and then that key do" {
+  stride = each(Stride.all)
+  answer = "{down}{right.repeat(each(0..4))}\r7"
+  if stride.is_for_text() {
+    expect outcome_of(answer + stride.keys) == outcome_of(answer)
+  } else {
+    expect outcome_of(answer + stride.keys) == outcome_of("{answer}\r{stride.keys}")
+  }
+}
