@@ -19,6 +19,7 @@ None.
 13. **Nothing is ever written out over the table's own file.**
 14. **A change that's taken straight back leaves the same rows,** in the same order, with the same figures and statements as before.
 15. **A change is taken back whole or not at all,** even in a crash.
+16. **Two valid figures that were typed for different cells never become one.**
 
 ## Other rules
 - A workshop serves nobody. It has costs of its own and uses departments, but passes nothing on.

@@ -16,7 +16,7 @@ Each row is a department or a workshop. After its own cost, there's a column for
 
 | Where | Key | What it does |
 |-|-|-|
-| Table | arrows, Home, End, Page Up, Page Down | move the cursor |
+| Table | arrows, Tab, Shift-Tab, Home, End, Page Up, Page Down | move the cursor |
 | | a number, or Enter | edit the cell. Type `1250.75` or `1250,75` |
 | | `d`, `w` | add a department, or a workshop |
 | | `<`, `>`, `x` | move the row up or down, or remove it |
@@ -30,6 +30,8 @@ Each row is a department or a workshop. After its own cost, there's a column for
 | | `e` | write the shares to a CSV file |
 | | Escape | go back |
 | All three | `q` | quit |
+
+In a cell's question, a key that moves the cursor accepts the answer as Enter does, and then moves. A refused answer moves nothing. If you opened the question with Enter, then Left, Right, Home and End move within its text instead.
 
 Paste one cell at a time, into an open question. Line breaks and tabs at either end of a paste are dropped, and a paste that has one inside is refused. A terminal that sends a paste as ordinary keys can't be told from typing, so there two cells may still be joined, and a line break may act as Enter.
 
@@ -118,6 +120,7 @@ The solver and the search that places the odd cents aren't proved. It's proved t
 - Which workshop gets an odd cent.
 - Which routes a statement shows, and that Enter takes one further.
 - Reading the keys that are typed as a number, and writing numbers as digits. That includes a statement's headline, and the quantities, rates and costs within a line's words.
+- That each figure goes to its own cell, whichever keys lead from one to the next. Generated runs of typing are compared with a model.
 - That pasting one cell is the same as typing it, and that a paste of several is refused.
 - The screens and the printed page. Tests read generated pages back, and compare their names and figures with the model.
 - That a change goes to the department that its author saw and leaves the other figures alone, even if their screen is out of date.

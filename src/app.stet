@@ -49,9 +49,7 @@ pub fn App.edit_cell(edit self) { @ask(Prompt.for_cell(@table) else return) }
 // "-5" and ",5" would be saved as 5.
 pub fn App.begin_number(edit self, first: Char) {
   if @table.columns[@table.column].holds_words() { return }
-  var question = Prompt.for_cell(@table) else return
-  _ = question.handle_event(:key(:char(first), :plain))
-  @ask(question)
+  @ask(Prompt.typed_over(@table, first) else return)
 }
 
 // The question stays open if it can be answered again.

@@ -22,6 +22,8 @@ pub type Prompt {
   pub readonly title: Text,
   pub readonly hint: Text = "",
   pub readonly typed: Editor = Editor.new([]),
+  // Whether it was opened by typing on its cell, and not by Enter.
+  pub readonly is_typed_over: Bool = false,
   pub problem: Text = "",
 }
 
@@ -67,6 +69,19 @@ pub fn Prompt.for_cell(table: Grid) -> Prompt? {
       hint: now,
     }
   }
+}
+
+// The cell's question, with a new answer that begins with this character.
+pub fn Prompt.typed_over(table: Grid, first: Char) -> Prompt? {
+  Prompt {
+    ..try Prompt.for_cell(table),
+    typed: Editor.with_text("{first}", []),
+    is_typed_over: true,
+  }
+}
+
+pub fn Prompt.is_for_cell(self) -> Bool {
+  @question is :new_name(_) | :unit(_) | :cost(_) | :quantity(_, _)
 }
 
 // Edits the answer, and returns false if the event isn't for it.

@@ -9,7 +9,28 @@ import ./prompt { Prompt }
 import ./review
 
 const page_rows = 10
+const to_edge = Size.largest()
 const warning = Style { color: :red }
+
+// The keys that move the table's cursor, and how far. Some can move within an answer instead.
+table CursorKey | key: tui.Key | mods: tui.Mods | rows: Int  | columns: Int | moves_in_text: Bool {
+  up            | :up          | :plain         | -1         | 0            | false
+  down          | :down        | :plain         | 1          | 0            | false
+  page_up       | :page_up     | :plain         | -page_rows | 0            | false
+  page_down     | :page_down   | :plain         | page_rows  | 0            | false
+  back_tab      | :tab         | :shift         | 0          | -1           | false
+  tab           | :tab         | :plain         | 0          | 1            | false
+  left          | :left        | :plain         | 0          | -1           | true
+  right         | :right       | :plain         | 0          | 1            | true
+  home          | :home        | :plain         | 0          | -to_edge     | true
+  end           | :end         | :plain         | 0          | to_edge      | true
+}
+
+fn CursorKey.is_pressed(self) -> Bool { ui.is_pressed(@key, mods: @mods) }
+
+fn CursorKey.accepts(self, question: Prompt) -> Bool {
+  question.is_for_cell() and (question.is_typed_over or not @moves_in_text)
+}
 
 pub fn show(edit state: App) {
   // A notice stays until the next key.
@@ -106,14 +127,9 @@ fn dead_end_list(table: Grid) {
 }
 
 fn cursor_keys(edit table: Grid) {
-  if ui.is_pressed(:up) { table.move(-1, 0) }
-  if ui.is_pressed(:down) { table.move(1, 0) }
-  if ui.is_pressed(:left) { table.move(0, -1) }
-  if ui.is_pressed(:right) { table.move(0, 1) }
-  if ui.is_pressed(:page_up) { table.move(-page_rows, 0) }
-  if ui.is_pressed(:page_down) { table.move(page_rows, 0) }
-  if ui.is_pressed(:home) { table.move(0, -table.columns.size) }
-  if ui.is_pressed(:end) { table.move(0, table.columns.size) }
+  for key in CursorKey.all {
+    if key.is_pressed() { table.move(key.rows, key.columns) }
+  }
 }
 
 fn editing_keys(edit state: App) {
@@ -135,17 +151,28 @@ fn other_characters(edit state: App) {
 fn question_dialog(edit state: App, take question: Prompt) {
   ui.dialog("ask {question.title}", "", width: :fixed(60), () => {
     ui.text(question.title, style: Style { bold: true })
-    answer_input(edit question)
+    leaving = answer_input(edit question)
     state.ask(question)
     ui.text(question.problem, style: warning)
     if ui.is_pressed(:enter) { state.submit(question) }
+    if leaving is some(key) {
+      state.submit(question)
+      if state.dialog is none { state.table.move(key.rows, key.columns) }
+    }
+
     cancel_key(edit state)
   })
 }
 
-// `ui.text_input` hides its cursor, so a paste couldn't be trimmed and then put there.
-fn answer_input(edit question: Prompt) {
+// Returns the cursor key that accepts the answer, if one was pressed. `ui.text_input` hides its
+// cursor, so a paste couldn't be trimmed and then put there.
+fn answer_input(edit question: Prompt) -> CursorKey? {
+  var leaving: CursorKey? = none
   ui.control("answer", _ => {
+    for key in CursorKey.all {
+      if key.accepts(question) and key.is_pressed() { leaving = key }
+    }
+
     ui.on_event(event => question.handle_event(event))
     ui.canvas(height: :fixed(1), (edit frame) => {
       (text, cursor) = (question.typed.text(), tui.display_width(question.typed.before_cursor))
@@ -155,6 +182,8 @@ fn answer_input(edit question: Prompt) {
       frame.cursor = (cursor - scrolled, 0)
     })
   })
+
+  leaving
 }
 
 fn removal_dialog(edit state: App, name: Str) {
