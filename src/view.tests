@@ -1392,3 +1392,32 @@ test "in any cell's question, a cursor key does what Enter and then that key do"
     expect outcome_of(answer + stride.keys) == outcome_of("{answer}\r{stride.keys}")
   }
 }
+
+test "a name or a unit is typed over, and no figure is lost" {
+  var desk = Desk.with_example()
+  _ = desk.press("{right}{right}50 000\r{home}Lunch club\r{down.repeat(3)}Oxygen\r")
+  screen = desk.press("{up}{up}{right}man-days\r")
+  expect screen.contains("Lunch club meals 50 000.00") and screen.contains("Total 710 950.75")
+  expect screen.contains("Repairs man-days 91 350.50") and screen.contains("Oxygen m² 37 500.00")
+  expect saved_names().size == 7
+}
+
+test "a word that begins with u or x changes nothing" {
+  var desk = Desk.with_example()
+  _ = desk.press("{right}{right}50 000\r")
+  before = files_on_disk()
+  expect desk.press("{down}{left}utility").contains("The name of a CSV file to read")
+  _ = desk.press("{escape}{down}{down}{home}xa")
+  expect desk.state.dialog is none
+  _ = desk.press(escape)
+  expect files_on_disk() == before
+  expect desk.press("uy").contains("Canteen meals 48 200.00")
+}
+
+test "u asks first, and names the change" {
+  var desk = Desk.with_example()
+  expect desk.press("u").contains("Nothing to undo.") and desk.state.dialog is none
+  expect desk.press("{right}{right}500{down}600\ru").contains("the own cost of Repairs?")
+  expect saved_costs()[..2] == [500, 600]
+  expect desk.press("y").contains("Total 661 450.75") and saved_costs()[..2] == [500, 91_350.50]
+}
