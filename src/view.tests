@@ -1421,3 +1421,55 @@ test "u asks first, and names the change" {
   expect saved_costs()[..2] == [500, 600]
   expect desk.press("y").contains("Total 661 450.75") and saved_costs()[..2] == [500, 91_350.50]
 }
+
+// The table's shortcuts, and characters that aren't.
+const shortcuts = "<>xdwsqeiu"
+const other_chars = "yYUXhO7.ñ工"
+
+fn char_among(chars: Str, choice: u8) -> Char { chars.char_list()[choice % chars.char_count()] }
+
+test "a word that doesn't begin with a shortcut goes to its own cell, and does nothing else" (
+  first: u8,
+  rest: [u8; 8],
+  row: u8,
+  column: u8,
+  stride: Stride?,
+) {
+  run_as_written()  // This expects the word to be saved.
+  var word = "{char_among(other_chars, first)}"
+  for choice in rest { word.push_char(char_among("{shortcuts}yyy", choice)) }
+  var desk = Desk(cooperative())
+  _ = desk.press("{right}{right}7\r{home}{down.repeat(row % 5)}{right.repeat(column % 6)}")
+  before = saved_sheet()
+  department = before.departments[row % 5]
+  _ = desk.press("{word}{stride?.keys else "\r"}")
+
+  // It's no figure, and a workshop has no unit.
+  expect saved_sheet() == match column % 6 {
+    0 => before.changed(:rename(department.name, word))
+    1 if not department.is_workshop() => before.changed(:set_unit(department.name, word))
+    else => before
+  }
+}
+
+// What a terminal can send, but for Ctrl-C.
+fn other_inputs() -> List<Text> {
+  var inputs = Stride.all.map(stride => copy stride.keys)
+  inputs.extend(["\r", "\n", "\x7f", clear, "\x1a", "\x1b[3~", "\x1bOP", "\x1b[1;5C", paste("y")])
+  for char in "{shortcuts}p{other_chars}".chars { inputs.push("{char}") }
+  inputs
+}
+
+test "after u or x, y goes ahead, Ctrl-C quits, and any other key only cancels" {
+  var desk = Desk(cooperative())
+  screen = desk.press("{right}{right}7\r{down}")
+  (before, question) = (files_on_disk(), each("u", "x"))
+  for keys in other_inputs().filter(keys => keys != "y") + [escape] {
+    expect desk.press(question) != screen
+    expect desk.press(keys) == screen and files_on_disk() == before and not desk.session.has_quit()
+  }
+
+  last = each("y", "\x03")
+  _ = desk.press(question + last)
+  expect (files_on_disk() != before) == (last == "y") and desk.session.has_quit() == (last != "y")
+}
