@@ -28,7 +28,8 @@ None.
 - Names go by character code, so `Zura` is before `altzairua` and `Área`, in the list of shares and in a tie over a cent.
 - Amounts are in euros. Costs and quantities have at most two decimals, and go up to 92 233 720 368 547 758.07.
 - A point and a comma are both decimal marks, and only spaces may separate thousands. So `1.000` is refused, as are `,5` and `-5`.
-- On a cost or a use, any character that isn't a shortcut begins a new figure. A paste counts only once its question is open.
+- A paste counts only once its question is open. After `u` or `x`, it cancels, as a key would.
+- A workshop has no unit. Enter on that cell does nothing, and a word that's typed there opens a question that refuses it, so that its letters can't act as shortcuts.
 - A paste's line breaks are all of Unicode's: LF, CR, VT, FF, NEL, and the line and paragraph separators. A refused paste leaves the question's text and cursor as they were.
 - A department counts its service in one unit. It may use itself, which changes no share or rate.
 - No two names may differ only by case. To turn a department into a workshop, or back, remove it and add it again.

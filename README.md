@@ -17,7 +17,8 @@ Each row is a department or a workshop. After its own cost, there's a column for
 | Where | Key | What it does |
 |-|-|-|
 | Table | arrows, Tab, Shift-Tab, Home, End, Page Up, Page Down | move the cursor |
-| | a number, or Enter | edit the cell. Type `1250.75` or `1250,75` |
+| | any character that isn't a shortcut | begin a new answer in the cell. For a figure, type `1250.75` or `1250,75` |
+| | Enter | open the cell's question, with a name or a unit there to be amended |
 | | `d`, `w` | add a department, or a workshop |
 | | `<`, `>`, `x` | move the row up or down, or remove it |
 | | `u` | take back the last change that was saved from this window |
@@ -30,6 +31,8 @@ Each row is a department or a workshop. After its own cost, there's a column for
 | | `e` | write the shares to a CSV file |
 | | Escape | go back |
 | All three | `q` | quit |
+
+**A word that begins with a shortcut needs Enter first,** as `days` and `units` do. The shortcuts are `<`, `>` and the small letters `d`, `e`, `i`, `q`, `s`, `u`, `w` and `x`. Both `u` and `x` ask first: `y` goes ahead, Ctrl-C quits, and any other key only cancels.
 
 In a cell's question, a key that moves the cursor accepts the answer as Enter does, and then moves. A refused answer moves nothing. If you opened the question with Enter, then Left, Right, Home and End move within its text instead.
 
@@ -48,7 +51,7 @@ A circle makes the routes endless, so `…` stands for every way onward from the
 Shares for 30 departments that all use each other appear at once. For 100 they take about a second, and for 200 about 15 seconds, during which the screen waits, even for Ctrl-C.
 
 ## Taking back a slip
-`u` takes back the last change that was saved from this window, without asking, and saves that at once. A figure, a name or a unit gets its old value, a moved row goes back and an added row goes. A removed row returns with all of its figures, and others' use of it. A spreadsheet counts as one change.
+`u` names the last change that was saved from this window, and `y` takes it back and saves that at once. A figure, a name or a unit gets its old value, a moved row goes back and an added row goes. A removed row returns with all of its figures, and others' use of it. A spreadsheet counts as one change.
 
 There's one step, which is forgotten when you quit. An answer that's refused, cancelled or leaves the table as it was doesn't count, and nor does looking at the shares or writing anything out.
 
@@ -121,6 +124,7 @@ The solver and the search that places the odd cents aren't proved. It's proved t
 - Which routes a statement shows, and that Enter takes one further.
 - Reading the keys that are typed as a number, and writing numbers as digits. That includes a statement's headline, and the quantities, rates and costs within a line's words.
 - That each figure goes to its own cell, whichever keys lead from one to the next. Generated runs of typing are compared with a model.
+- That a word which doesn't begin with a shortcut changes only its own cell, and that only `y` answers `u` or `x`.
 - That pasting one cell is the same as typing it, and that a paste of several is refused.
 - The screens and the printed page. Tests read generated pages back, and compare their names and figures with the model.
 - That a change goes to the department that its author saw and leaves the other figures alone, even if their screen is out of date.

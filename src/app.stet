@@ -12,6 +12,7 @@ import ./storage { CsvFile, Refusal, SheetFile }
 pub type Dialog =
   | asking(Prompt)
   | removing(name: Text)
+  | undoing(change: Text)
   | printing
   | replacing(Subject, file_name: Text)
   | listing_dead_ends
@@ -45,12 +46,9 @@ pub fn App.ask_for_file(edit self, take question: Prompt) {
 
 pub fn App.edit_cell(edit self) { @ask(Prompt.for_cell(@table) else return) }
 
-// As in a spreadsheet, typing begins a new number in the cell. That goes for any character, or else
-// "-5" and ",5" would be saved as 5.
-pub fn App.begin_number(edit self, first: Char) {
-  if @table.columns[@table.column].holds_words() { return }
-  @ask(Prompt.typed_over(@table, first) else return)
-}
+// As in a spreadsheet, typing begins a new answer in the cell. That goes for any character, or else
+// "-5" would be saved as 5, and a word's later letters would act as shortcuts.
+pub fn App.type_over(edit self, first: Char) { @ask(Prompt.for_cell(@table, first) else return) }
 
 // The question stays open if it can be answered again.
 pub fn App.submit(edit self, take question: Prompt) {
@@ -85,7 +83,13 @@ pub fn App.move_department(edit self, down: Int) {
   @save(:swap(moved.name, neighbor.name)) catch refusal { @notice = refusal.message }
 }
 
+pub fn App.ask_to_undo(edit self) {
+  change = @file.describe_last_change() catch refusal { return @notice.add(refusal.message) }
+  @dialog = :undoing(change)
+}
+
 pub fn App.undo(edit self) {
+  @dialog = none
   (restored, taken_back) = @file.take_back() catch refusal {
     if refusal.latest is some(latest) { @table.update(latest) }
     return @notice.add(refusal.message)

@@ -52,32 +52,24 @@ pub fn Prompt.for_writing(subject: Subject) -> Prompt {
   Prompt { question: :file_to_write(subject), title }
 }
 
-// Returns none if the cursor isn't on something that can be edited. Words are there to be amended,
-// while a number is typed afresh.
-pub fn Prompt.for_cell(table: Grid) -> Prompt? {
+// `first` begins a new answer. Without it, words are there to be amended, while a number is typed
+// afresh. Returns none if there's nothing to ask.
+pub fn Prompt.for_cell(table: Grid, first: Char? = none) -> Prompt? {
   department = try table.selected()
-  column = table.columns[table.column]
-  (name, title, now) = (department.name, table.caption(), table.cell(table.row, column))
-  match column {
-    :department => Prompt { question: :new_name(name), title, typed: Editor.with_text(now, []) }
-    :unit if department.is_workshop() => none
-    :unit => Prompt { question: :unit(name), title, typed: Editor.with_text(now, []) }
-    :cost => Prompt { question: :cost(name), title, hint: now }
-    :use_of(row) => Prompt {
-      question: :quantity(name, table.figures.departments[row].name),
-      title,
-      hint: now,
-    }
+  (name, column) = (department.name, table.columns[table.column])
+  question: Question = match column {
+    :department => :new_name(name)
+    // A word that's typed there will be refused, but its letters mustn't act as shortcuts.
+    :unit if department.is_workshop() and first is none => return none
+    :unit => :unit(name)
+    :cost => :cost(name)
+    :use_of(row) => :quantity(name, table.figures.departments[row].name)
   }
-}
 
-// The cell's question, with a new answer that begins with this character.
-pub fn Prompt.typed_over(table: Grid, first: Char) -> Prompt? {
-  Prompt {
-    ..try Prompt.for_cell(table),
-    typed: Editor.with_text("{first}", []),
-    is_typed_over: true,
-  }
+  now = table.cell(table.row, column)
+  (amended, hint): (Text, Text) = if column.holds_words() { (now, "") } else { ("", now) }
+  typed = Editor.with_text(if first is some(char) { "{char}" } else { amended }, [])
+  Prompt { question, title: table.caption(), hint, typed, is_typed_over: first is not none }
 }
 
 pub fn Prompt.is_for_cell(self) -> Bool {

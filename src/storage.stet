@@ -61,10 +61,13 @@ pub fn SheetFile.accept(edit self, previewed: Preview) -> Sheet {
   })
 }
 
+// What `take_back` would take back, in words.
+pub fn SheetFile.describe_last_change(self) -> Text { @last().value.describe() }
+
 // Returns the table once it's saved without the last change, and what that was, in words. If it's
 // refused, it can be tried again.
 pub fn SheetFile.take_back(edit self) -> (Sheet, Text) {
-  last = @last_change else fail Refusal { message: "Nothing to undo." }
+  last = @last()
   (_, restored) = @update(current => last.value.applied_to(current) catch obstacle {
     message = "Can't undo {last.value.describe()}. {obstacle.message()}"
     fail Refusal { message, latest: current }
@@ -72,6 +75,10 @@ pub fn SheetFile.take_back(edit self) -> (Sheet, Text) {
 
   @last_change = none
   (restored, last.value.describe())
+}
+
+fn SheetFile.last(self) -> Frozen<Undo> {
+  @last_change else fail Refusal { message: "Nothing to undo." }
 }
 
 // Saves a change, and keeps what's needed to take it back.

@@ -75,6 +75,7 @@ pub fn show(edit state: App) {
   match state.dialog else return {
     :asking(question) => question_dialog(edit state, question)
     :removing(name) => removal_dialog(edit state, name)
+    :undoing(change) => undo_dialog(edit state, change)
     :printing => printing_dialog(edit state)
     :replacing(subject, name) => replacing_dialog(edit state, subject, name)
     :listing_dead_ends => dead_end_dialog(edit state)
@@ -96,7 +97,7 @@ fn table_screen(edit state: App) {
     editing_keys(edit state)
   }
 
-  if ui.is_pressed(:char('u'), help: "undo") { state.undo() }
+  if ui.is_pressed(:char('u'), help: "undo") { state.ask_to_undo() }
   if ui.is_pressed(:char('d'), help: "add department") { state.ask(Prompt.for_service()) }
   if ui.is_pressed(:char('w'), help: "add workshop") { state.ask(Prompt.for_workshop()) }
   if ui.is_pressed(:char('s'), help: "shares") { state.show_shares() }
@@ -143,7 +144,7 @@ fn editing_keys(edit state: App) {
 fn other_characters(edit state: App) {
   ui.on_event(event => {
     :key(:char(typed), :plain) = event else return false
-    state.begin_number(typed)
+    state.type_over(typed)
     true
   })
 }
@@ -190,7 +191,15 @@ fn removal_dialog(edit state: App, name: Str) {
   ui.dialog("remove", "", () => {
     ui.text("Remove {name}, with its cost and all of its figures?")
     if ui.is_pressed(:char('y'), help: "remove") { state.remove(name) }
-    cancel_key(edit state)
+    cancel_at_any_key(edit state)
+  })
+}
+
+fn undo_dialog(edit state: App, change: Str) {
+  ui.dialog("undo", "", width: :fixed(60), () => {
+    ui.text("Undo {change}?")
+    if ui.is_pressed(:char('y'), help: "undo") { state.undo() }
+    cancel_at_any_key(edit state)
   })
 }
 
@@ -233,4 +242,21 @@ fn out_of_date_dialog(edit state: App, reason: Str) {
 fn cancel_key(edit state: App) {
   if ui.is_pressed(:escape, help: "cancel") { state.dialog = none }
   ui.key_help()
+}
+
+// The question may have been asked by a word's first letter, and a later y mustn't answer it.
+fn cancel_at_any_key(edit state: App) {
+  cancel_key(edit state)
+  if takes_other_key() { state.dialog = none }
+}
+
+// Takes any key or paste that nothing has taken yet, but leaves Ctrl-C to quit.
+fn takes_other_key() -> Bool {
+  var is_taken = false
+  ui.on_event(event => {
+    is_taken = event is not :key(:char('c'), :ctrl)
+    is_taken
+  })
+
+  is_taken
 }

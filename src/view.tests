@@ -850,6 +850,7 @@ test "the canteen's column is previewed, dropped by Escape and saved by y" {
   expect screen.contains("Stoves, meals from Canteen: 0 → 1 250.5") and screen.count("→") == 3
   expect desk.press(escape + "y").contains("Serves in") and io.read("costs.json") == example
 
+  _ = desk.press(escape)  // That y began a new name.
   _ = desk.read_in(canteen_file)
   io.save("in.csv", "Name,Canteen\nFoundry,1")
   expect desk.press("y").contains("Stoves (workshop) 97 800.00 1 250.5") and saved_names() == names
@@ -1044,9 +1045,9 @@ test "a change can be read whole, however long its names and figures" (length: N
   expect not breaks_a_figure(desk.frame().text())
 }
 
-// Presses u, and returns the line that says what was taken back.
+// Presses u and y, and returns the line that says what was taken back.
 fn Desk.undo(edit self) -> Text {
-  _ = @press("u")
+  _ = @press("uy")
   rows = @frame().text().lines().map(row => copy row.trim())
   rows.first_where(row => row.starts_with("Undone:")) else panic("nothing was undone: {rows}")
 }
@@ -1142,10 +1143,10 @@ test "nor is clearing a zero that the file spells out" {
 test "u empties a new table, and works on an empty one" {
   var desk = Desk.open()
   expect desk.press("u").contains("Nothing to undo.") and not io.exists("costs.json")
-  expect desk.press("wFoundry\ru").contains("The table is empty")
+  expect desk.press("wFoundry\ruy").contains("The table is empty")
   expect io.exists("costs.json") and saved_sheet().departments.is_empty()
   expect desk.press("wFoundry\r{right}{right}100\rxy").contains("The table is empty")
-  expect desk.press("u").contains("Foundry (workshop) 100.00")
+  expect desk.press("uy").contains("Foundry (workshop) 100.00")
 }
 
 test "u is refused while the file is missing, and works once it's back" {
@@ -1153,18 +1154,18 @@ test "u is refused while the file is missing, and works once it's back" {
   _ = desk.press("{right}{right}50 000\r")
   io.rename("costs.json", "moved.json")
   before = files_on_disk()
-  screen = desk.press("u")
+  screen = desk.press("uy")
   expect screen.contains("costs.json is missing") and screen.contains("Canteen meals 50 000.00")
   expect files_on_disk() == before
   io.rename("moved.json", "costs.json")
-  expect desk.press("u").contains("Canteen meals 48 200.00")
+  expect desk.press("uy").contains("Canteen meals 48 200.00")
 }
 
 test "u says so if it can't save, and a change that wasn't saved doesn't take its turn" {
   var desk = Desk.with_example()
   _ = desk.press("{right}{right}50 000\r")
   Fs.free_bytes = 0
-  screen = desk.press(">u")
+  screen = desk.press(">uy")
   expect screen.contains("Can't save") and screen.contains("Canteen meals 50 000.00")
   Fs.free_bytes = 1 << 20
   expect desk.undo().contains("own cost") and desk.has_example()
@@ -1179,10 +1180,10 @@ test "u is listed with the table's keys, and works on any cell" {
   expect desk.undo() == "Undone: moving Canteen." and desk.has_example()
 }
 
-test "u does nothing on the shares, a statement, a preview or a question of yes or no" {
+test "u does nothing on the shares, a statement, a preview or the question about printing" {
   var desk = Desk.with_example()
   io.save("in.csv", moulds_file)
-  screen = desk.press(">" + each("s", "s\t", "s\r", "sp", "iin.csv\r", "x"))
+  screen = desk.press(">" + each("s", "s\t", "s\r", "sp", "iin.csv\r"))
   before = files_on_disk()
   expect desk.press("u") == screen and files_on_disk() == before
 }
@@ -1254,7 +1255,7 @@ test "u is refused, with its reason, where it would lose or alter what a colleag
   )
   var ane = after_slip(slip, keys)
   before = files_on_disk()
-  screen = ane.press("u")
+  screen = ane.press("uy")
   expect screen.contains("Can't undo") and screen.contains(reason)
   expect files_on_disk() == before and ane.state.table.figures == saved_sheet()
 }
@@ -1264,11 +1265,11 @@ test "each window takes back its own change, and a refused u can be tried again"
   _ = ane.press("{right}{right}50 000\r")
   expect jon.press("u").contains("Nothing to undo.")
   _ = jon.press("{right}{right}60 000\r")
-  expect ane.press("u").contains("Can't undo")
+  expect ane.press("uy").contains("Can't undo")
 
   // Jon never saw Ane's figure, but it's the one that he typed over.
-  expect jon.press("u").contains("Canteen meals 50 000.00")
-  expect ane.press("u").contains("Undone:") and ane.has_example()
+  expect jon.press("uy").contains("Canteen meals 50 000.00")
+  expect ane.press("uy").contains("Undone:") and ane.has_example()
 }
 
 test "a removed row returns beside its old neighbors, though a colleague has changed the list" {
@@ -1290,7 +1291,7 @@ test "a colleague's change doesn't reach a later row that has the name of one th
   var ane = Desk.with_example()
   _ = ane.press("wKilns\r")
   var jon = Desk.open()
-  _ = ane.press("udKilns\rfirings\r")
+  _ = ane.press("uydKilns\rfirings\r")
   expect jon.press("{page_down}{right}{right}7\r").contains("Your change wasn't made")
   expect saved_sheet() == ane.state.table.figures
 }

@@ -128,7 +128,7 @@ fn main() {
     io.save("costs.json", io.read_text("costs.json").replace(`"departments": [`, kilns))
     terminal.add("\x1b".bytes)
     wait_for(terminal, edit screen, "u undo")
-    terminal.add("u".bytes)
+    terminal.add("uy".bytes)
     wait_briefly_for(terminal, edit screen, "Undone: all that the CSV file changed.")
     saved = io.read_text("costs.json")
     if saved.count(`"name"`) != 1 or not saved.contains("Kilns") { panic("the rows are wrong") }
