@@ -3,6 +3,7 @@ import file_details
 import io
 import json
 import system { FakeDisk, FakeLog }
+import tasks
 import ./amounts { Amount }
 import ./model { Fraction }
 import ./samples {
@@ -1473,4 +1474,37 @@ test "after u or x, y goes ahead, Ctrl-C quits, and any other key only cancels" 
   last = each("y", "\x03")
   _ = desk.press(question + last)
   expect (files_on_disk() != before) == (last == "y") and desk.session.has_quit() == (last != "y")
+}
+
+test "figures that are typed while a colleague's save is slow are each saved, or else none is" {
+  var desk = Desk.with_example()
+  _ = desk.press("{down}{right}{right}")
+  keys = each("70\r{down}80\r{down}90\r", "70{down}80{down}90\r")
+  (screen, _) = simulate(
+    replay: "slow(Disk.sync_yielding, 1, 4500ms)",
+    () => tasks.all(
+      () => {
+        _ = tasks.sleep(100ms)
+        desk.press(keys)
+      },
+      () => {
+        var colleague = Desk.open()
+        colleague.press("{right}{right}5\r")
+      },
+    ),
+  )
+  expect screen.contains("Can't save costs.json: it's busy")
+  expect saved_costs()[..4] == [5, 91_350.50, 63_900, 37_500]
+}
+
+test "a figure that was refused for a missing file isn't joined to the next, once that's back" {
+  var desk = Desk.with_example()
+  io.rename("costs.json", "moved.json")
+  expect desk.press("{down}{right}{right}70\r").contains("costs.json is missing")
+  io.rename("moved.json", "costs.json")
+  expect desk.press("{down}80\r").contains("costs.json is missing")
+  expect io.read("costs.json") == example
+  _ = desk.press(escape)
+  expect desk.cursor() == (1, 2) and ui.highlighted_text(desk.frame()).trim() == "91 350.50"
+  expect desk.press("70\r").contains("Repairs hours 70.00") and saved_costs()[1] == 70
 }
