@@ -1508,3 +1508,105 @@ test "a figure that was refused for a missing file isn't joined to the next, onc
   expect desk.cursor() == (1, 2) and ui.highlighted_text(desk.frame()).trim() == "91 350.50"
   expect desk.press("70\r").contains("Repairs hours 70.00") and saved_costs()[1] == 70
 }
+
+// Each way to save the table, from Repairs' name, once its cost has been set. The last key saves.
+table Save     | first_keys: Str        | last_key: Str {
+  cost         | "\x1b[C\x1b[C70"       | "\r"
+  cost_by_down | "\x1b[C\x1b[C70"       | "\x1b[B"
+  use_by_tab   | "\x1b[C\x1b[C\x1b[C70" | "\t"
+  rename       | "Kilns"                | "\r"
+  set_unit     | "\x1b[Cman-days"       | "\r"
+  add_workshop | "wKilns"               | "\r"
+  add_service  | "dKilns\rfirings"      | "\r"
+  move_row     | ""                     | ">"
+  remove       | "x"                    | "y"
+  undo         | "u"                    | "y"
+  read_in      | "iin.csv\r"            | "y"
+}
+
+// Has the example, and a change to take back. The cursor is on Repairs' name.
+fn Desk.about_to_save() -> Desk {
+  var desk = Desk.with_example()
+  io.save("in.csv", moulds_file)
+  _ = desk.press("{down}{right}{right}9\r{home}")
+  desk
+}
+
+type Trouble = missing | invalid | full | failing | colleague
+
+// Presses the key while there's this trouble. Only a colleague's change outlasts it.
+fn Desk.press_despite(edit self, key: Str, trouble: Trouble) -> Text {
+  contents = io.read("costs.json")
+  match trouble {
+    :missing => io.remove("costs.json")
+    :invalid => io.save("costs.json", "shopping list")
+    :full => Fs.free_bytes = 0
+    :failing => Fs.failing_syncs = 1
+    :colleague => _ = SheetFile("costs.json").apply(saved_sheet(), :rename("Repairs", "Kilns"))
+  }
+
+  screen = @press(key)
+  Fs.free_bytes = 1 << 20
+  if trouble is :missing | :invalid { io.save("costs.json", contents) }
+  screen
+}
+
+// Presses every key but Escape, Ctrl-C and `except`, and expects none to do anything.
+fn Desk.expect_to_be_held(edit self, except: Str = "") {
+  (screen, before, cursor) = (@press(""), files_on_disk(), @cursor())
+  for keys in other_inputs().filter(keys => keys != except) {
+    expect @press(keys) == screen and files_on_disk() == before and @cursor() == cursor
+  }
+
+  expect not @session.has_quit()
+}
+
+test "whatever keeps a change from being saved, its message stays until Escape drops it" {
+  set_time_limit(120s)
+  (save, trouble) = (each(Save.all), each(Trouble.all))
+
+  // There a colleague's change gets a fresh preview.
+  if save is :read_in and trouble is :colleague { return }
+  var desk = Desk.about_to_save()
+  _ = desk.press(save.first_keys)
+  cursor = desk.cursor()
+  screen = desk.press_despite(save.last_key, trouble)
+  expect screen.contains(match trouble {
+    :missing => "costs.json is missing"
+    :invalid => "isn't a valid table"
+    :full | :failing => "Can't save costs.json"
+    :colleague => "Your change wasn't made"
+  })
+
+  desk.expect_to_be_held(except: if save is :read_in { "y" } else { "" })
+
+  expect desk.press(escape).contains("x remove") and desk.cursor() == cursor
+  expect desk.state.table.figures == saved_sheet()
+  before = saved_sheet()
+  _ = desk.press("{up}{home}{right}{right}80\r")
+  expect saved_sheet() == before.changed(:set_cost("Canteen", 80))
+}
+
+test "so does the message that the disk failed to take a CSV file or the statements" {
+  var desk = Desk.with_example()
+  io.save("old.csv", "last year's")
+  _ = desk.press(each("enew.csv", "senew.csv", "eold.csv\r", "sp"))
+  key = if desk.state.dialog is some(:asking(_)) { "\r" } else { "y" }
+  expect desk.press_despite(key, each(Trouble.full, :failing)).contains("Can't save")
+  desk.expect_to_be_held()
+  expect desk.press(escape).contains("e write CSV")
+}
+
+test "Ctrl-C quits while such a message stays" {
+  var desk = Desk.about_to_save()
+  _ = desk.press_despite("{right}{right}70\r", each(Trouble.all))
+  _ = desk.press("\x03")
+  expect desk.session.has_quit()
+}
+
+test "a name that was already taken on screen can be corrected in place" {
+  var desk = Desk.with_example()
+  expect desk.press("{each("", "w")}Stoves\r").contains("The name Stoves is taken.")
+  _ = desk.press(" 2\r")
+  expect saved_names().has("Stoves 2")
+}
