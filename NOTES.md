@@ -40,7 +40,9 @@ None.
 - A charge is worked out from the exact rate, and not the decimals that are shown. If the rounded charges miss the share, the statement has a line for the difference, called Rounding.
 - A statement follows each cost until it has six routes or more, or the open ones have come full circle. A route that rounds to nothing is left out.
 - The statements go into one text file, with a form feed between workshops. It stays as it was written until `p` replaces it. `p` works the shares out afresh, and returns to their list.
-- A change that can't be saved is refused. A file that isn't a valid table is never saved over.
+- A change that can't be saved is refused, by a message that stays until Escape. That goes for a move, a removal and `u` as well as for an answer. A file that isn't a valid table is never saved over.
+- A name that's taken on screen is badly written, and can be corrected. One that a colleague has taken since is a colleague's change.
+- If `p` or `e` meets a full, busy or failing disk, that message stays until Escape too. A file's name that leads nowhere, or that may not be written, is only badly written.
 - Once the file has been read or saved, every change, taking one back, the shares, the statements, reading in and writing out are refused while it's missing, by a message that names it. Nothing is written, and the table stays on screen.
 - Enter on a share works the shares out afresh if the file has changed, and stays on their list if that workshop has gone. Shares or a statement that are already on screen stay as they were, also while routes are followed.
 - Colleagues' changes appear when you next save a change, try to take one back, ask for shares, open or write statements, or read in or write out a CSV file. If two people set the same cell, the later one wins.
@@ -65,5 +67,5 @@ None.
 - In a row that has too many or too few cells, the figures aren't checked, since they may be in the wrong columns.
 - Problems go by row. The preview's changes go by the table's order, and a new row's figures are changes from zero.
 - Any difference in the table since the preview stops `y`, even in a row that the file leaves out. The fresh preview comes from the CSV file as it was first read.
-- If `y` can't save, the preview stays open, to be tried again.
+- If `y` can't save, the preview stays open behind the message. `y` tries again, and Escape drops both.
 - `e` on a statement writes the shares of all the workshops, and returns to their list. A part that's zero is written `0,00`.

@@ -36,6 +36,8 @@ Each row is a department or a workshop. After its own cost, there's a column for
 
 In a cell's question, a key that moves the cursor accepts the answer as Enter does, and then moves. A refused answer moves nothing. If you opened the question with Enter, then Left, Right, Home and End move within its text instead.
 
+If a change can't be saved, because of a busy or missing file, a failing disk or a colleague's change, the message stays until Escape drops that change. Until then every other key but Ctrl-C does nothing, even one that you typed while the save was waiting. An answer that's only badly written can be corrected in place, and `y` on a preview can be tried again.
+
 Paste one cell at a time, into an open question. Line breaks and tabs at either end of a paste are dropped, and a paste that has one inside is refused. A terminal that sends a paste as ordinary keys can't be told from typing, so there two cells may still be joined, and a line break may act as Enter.
 
 In the example, `s`, Down and Enter open the foundry's statement, which has these lines:
@@ -125,6 +127,7 @@ The solver and the search that places the odd cents aren't proved. It's proved t
 - Reading the keys that are typed as a number, and writing numbers as digits. That includes a statement's headline, and the quantities, rates and costs within a line's words.
 - That each figure goes to its own cell, whichever keys lead from one to the next. Generated runs of typing are compared with a model.
 - That a word which doesn't begin with a shortcut changes only its own cell, and that only `y` answers `u` or `x`.
+- That the message of a failed save stays until Escape, and that other keys do nothing meanwhile.
 - That pasting one cell is the same as typing it, and that a paste of several is refused.
 - The screens and the printed page. Tests read generated pages back, and compare their names and figures with the model.
 - That a change goes to the department that its author saw and leaves the other figures alone, even if their screen is out of date.

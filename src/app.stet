@@ -17,6 +17,7 @@ pub type Dialog =
   | replacing(Subject, file_name: Text)
   | listing_dead_ends
   | out_of_date(reason: Text)
+  | unsaved(reason: Text)
 
 // The table is hidden while there are `results` or a `review`, so they can't outlast a change to
 // it.
@@ -50,7 +51,7 @@ pub fn App.edit_cell(edit self) { @ask(Prompt.for_cell(@table) else return) }
 // "-5" would be saved as 5, and a word's later letters would act as shortcuts.
 pub fn App.type_over(edit self, first: Char) { @ask(Prompt.for_cell(@table, first) else return) }
 
-// The question stays open if it can be answered again.
+// The question stays open if its answer can be corrected.
 pub fn App.submit(edit self, take question: Prompt) {
   @dialog = none
   match question.answer(@table.figures) {
@@ -90,11 +91,7 @@ pub fn App.ask_to_undo(edit self) {
 
 pub fn App.undo(edit self) {
   @dialog = none
-  (restored, taken_back) = @file.take_back() catch refusal {
-    if refusal.latest is some(latest) { @table.update(latest) }
-    return @notice.add(refusal.message)
-  }
-
+  (restored, taken_back) = @file.take_back() catch refusal { return @alert(refusal) }
   @table.update(restored)
   @notice = "Undone: {taken_back}."
 }
@@ -110,13 +107,16 @@ pub fn App.open_statement(edit self, workshop: Str) {
 
 pub fn App.print_statements(edit self) {
   @dialog = none
-  @write_statements() catch refusal { return @notice.add(refusal.message) }
-  @notice = "The statements are in {@statements_file.display()}."
+  @write_statements() catch refusal { @notice.add(refusal.message) }
 }
 
 fn App.write_statements(edit self) {
   pages = statement.print_all(@issue())
-  storage.save_statements(@statements_file, @file.path, pages)
+  storage.save_statements(@statements_file, @file.path, pages) catch refusal {
+    return @alert_or_fail(refusal)
+  }
+
+  @notice = "The statements are in {@statements_file.display()}."
 }
 
 fn App.read_in(edit self, name: Str) {
@@ -128,9 +128,10 @@ fn App.read_in(edit self, name: Str) {
 }
 
 pub fn App.accept_preview(edit self) {
+  @dialog = none
   shown = @review else return
   saved = @file.accept(shown.preview?.value else return) catch refusal {
-    @table.update(refusal.latest else return @notice.add(refusal.message))
+    @table.update(refusal.latest else return @alert(refusal))
     @review = shown.afresh(@table.figures, refusal.message)
     if @review is none {
       @dialog = :out_of_date("{refusal.message} Now nothing would change.")
@@ -156,7 +157,7 @@ fn App.write_out(edit self, subject: Subject, name: Str, may_replace: Bool = fal
   }
 
   target = CsvFile(name)
-  if not may_replace and target.is_taken(@file) {
+  if not may_replace and (target.is_taken(@file) catch refusal { return @alert_or_fail(refusal) }) {
     @dialog = :replacing(subject, name)
     return
   }
@@ -169,7 +170,7 @@ fn App.write_out(edit self, subject: Subject, name: Str, may_replace: Bool = fal
     :shares => export.shares_text(@issue())
   }
 
-  target.save(@file, text, may_replace)
+  target.save(@file, text, may_replace) catch refusal { return @alert_or_fail(refusal) }
   @notice = "Wrote the {subject.name} to {name}."
 }
 
@@ -201,15 +202,25 @@ fn App.ask_again(edit self, take question: Prompt, problem: Str) {
   @ask(question)
 }
 
-// If the screen was out of date, the change is dropped, since its names may now mean something
-// else.
 fn App.save(edit self, change: Change) {
-  saved = @file.apply(@table.figures, change) catch refusal {
-    @table.update(refusal.latest else fail refusal)
-    @dialog = :out_of_date(refusal.message)
-    return
-  }
-
+  saved = @file.apply(@table.figures, change) catch refusal { return @alert_or_fail(refusal) }
   @table.update(saved)
   if change is :add(name, _) | :rename(_, name) { @table.select(name) }
+}
+
+// Drops what couldn't be saved, since the keys that follow may have been typed for other cells, and
+// its names may now mean something else.
+fn App.alert(edit self, refusal: Refusal) {
+  if refusal.latest is some(latest) {
+    @table.update(latest)
+    @dialog = :out_of_date(refusal.message)
+  } else {
+    @dialog = :unsaved(refusal.message)
+  }
+}
+
+// Passes the refusal on if the user can correct what they wrote.
+fn App.alert_or_fail(edit self, refusal: Refusal) {
+  if refusal.is_badly_written { fail refusal }
+  @alert(refusal)
 }

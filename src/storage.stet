@@ -14,8 +14,15 @@ const longest_wait = 3s
 data Saved { departments: List<Department>, times_freed: Map<Text, Int> = Map() }
 Saved is Json { is_saved = true }
 
-// `latest` is what the file holds, if the change was refused because the screen was out of date.
-pub data Refusal { message: Text, latest: Sheet? = none }
+pub data Refusal {
+  message: Text,
+  // What the file holds, if the change was refused because the screen was out of date.
+  latest: Sheet? = none,
+  // Whether the fault is in the answer, or in the name of the file to write.
+  is_badly_written: Bool = false,
+}
+
+fn badly_written(take message: Text) -> Refusal { Refusal { message, is_badly_written: true } }
 
 // Until it has been read or saved, a missing file is an empty table. From then on it's refused,
 // since the table may live on elsewhere with figures that aren't on screen.
@@ -45,7 +52,11 @@ pub fn SheetFile.apply(edit self, shown: Sheet, change: Change) -> Sheet {
       fail Refusal { message: problem.message(), latest: current }
     }
 
-    current.changed(change) catch problem { fail Refusal { message: problem.message() } }
+    current.changed(change) catch problem {
+      // If it would have done for the table on screen, a colleague's change is in its way.
+      _ = shown.changed(change) catch _ { fail badly_written(problem.message()) }
+      fail Refusal { message: problem.message(), latest: current }
+    }
   })
 }
 
@@ -128,13 +139,19 @@ fn SheetFile.missing(self) -> Refusal {
 pub fn save_statements(path: Path, sheet_path: Path, pages: Str) {
   {
     if io.is_same_file(path, sheet_path) {
-      fail Refusal { message: "The statements can't be saved over the table." }
+      fail badly_written("The statements can't be saved over the table.")
     }
 
     io.save(path, pages)
   } catch io.Error(e) {
-    fail Refusal { message: "Can't save {e.unquoted()}" }
+    fail not_written_out(e)
   }
+}
+
+fn not_written_out(error: io.Error) -> Refusal {
+  is_badly_written = error.reason is :missing | :exists | :denied | :read_only | :invalid
+    | :not_folder | :is_folder | :not_file
+  Refusal { message: "Can't save {error.unquoted()}", is_badly_written }
 }
 
 // A CSV file that the user has named.
@@ -165,7 +182,7 @@ pub fn CsvFile.is_taken(self, table: SheetFile) -> Bool {
     @check_apart_from(table)
     io.exists(@path)
   } catch io.Error(e) {
-    fail Refusal { message: "Can't save {e.unquoted()}" }
+    fail not_written_out(e)
   }
 }
 
@@ -174,7 +191,7 @@ pub fn CsvFile.save(self, table: SheetFile, text: Str, may_replace: Bool) {
     @check_apart_from(table)
     if may_replace { io.save(@path, text) } else { io.save_new(@path, text, wait: longest_wait) }
   } catch io.Error(e) {
-    fail Refusal { message: "Can't save {e.unquoted()}" }
+    fail not_written_out(e)
   }
 }
 
@@ -183,13 +200,13 @@ fn CsvFile.check_apart_from(self, table: SheetFile) {
 
   // `is_within` also knows the table's place before its first change has made the file.
   if io.is_same_file(@path, table.path) or io.is_within(@path, table.path) {
-    fail Refusal { message: "That's the table's own file. Choose another name." }
+    fail badly_written("That's the table's own file. Choose another name.")
   }
 
   // But it doesn't follow a broken link, so it can't tell whether one of these leads to the other.
   for path in [@path, table.path] {
     if io.exists(path) and io.stat(path) is none {
-      fail Refusal { message: "{path.display()} is a link to a file that doesn't exist." }
+      fail badly_written("{path.display()} is a link to a file that doesn't exist.")
     }
   }
 }

@@ -80,6 +80,7 @@ pub fn show(edit state: App) {
     :replacing(subject, name) => replacing_dialog(edit state, subject, name)
     :listing_dead_ends => dead_end_dialog(edit state)
     :out_of_date(reason) => out_of_date_dialog(edit state, reason)
+    :unsaved(reason) => unsaved_dialog(edit state, reason)
   }
 }
 
@@ -109,11 +110,15 @@ fn review_screen(edit state: App) {
   shown = state.review else return
   shown.show()
   if shown.preview is not none and ui.is_pressed(:char('y'), help: "save") {
-    state.accept_preview()
-    review.scroll_to_top()
+    accept_preview(edit state)
   }
 
   if ui.is_pressed(:escape, help: "cancel") { state.review = none }
+}
+
+fn accept_preview(edit state: App) {
+  state.accept_preview()
+  review.scroll_to_top()
 }
 
 fn writing_key(edit state: App, subject: Subject) {
@@ -230,13 +235,30 @@ fn dead_end_dialog(edit state: App) {
   })
 }
 
-// A notice would be gone at the next key, and missed by someone who's typing a run of figures.
 fn out_of_date_dialog(edit state: App, reason: Str) {
   ui.dialog("out of date", "Your change wasn't made", width: :fixed(60), () => {
     ui.text(reason, style: warning)
     ui.text("The table had changed since you saw it, and is now shown as it stands.")
-    cancel_key(edit state)
+    wait_for_escape(edit state)
   })
+}
+
+fn unsaved_dialog(edit state: App, reason: Str) {
+  ui.dialog("unsaved", "", width: :fixed(60), () => {
+    ui.text(reason, style: warning)
+    if state.review is not none and ui.is_pressed(:char('y'), help: "try again") {
+      accept_preview(edit state)
+    }
+
+    wait_for_escape(edit state)
+  })
+}
+
+// A notice would be gone at the next key, and missed by someone who's typing a run of figures.
+fn wait_for_escape(edit state: App) {
+  if ui.is_pressed(:escape, help: "close") { (state.dialog, state.review) = (none, none) }
+  _ = takes_other_key()
+  ui.key_help()
 }
 
 fn cancel_key(edit state: App) {

@@ -52,6 +52,12 @@ fn Desk.press(edit self, keys: Str) -> Text {
   @frame().text().words().list().join(" ")
 }
 
+// The words between the dialog's borders, with one space between them.
+fn Desk.dialog_words(edit self) -> Text {
+  rows = @frame().text().lines().filter_map(row => copy row.split_text("│").get(1))
+  rows.join(" ").words().list().join(" ")
+}
+
 fn saved_sheet() -> Sheet { SheetFile("costs.json").load() }
 
 test "the table shows costs, use and totals, and says what the cursor is on" {
@@ -143,7 +149,7 @@ test "a figure that can't be saved isn't shown as entered, and can be tried agai
   expect desk.press("{right}{right}77\r").contains("Can't save")
   expect desk.state.table.figures == cooperative()
   Fs.free_bytes = 1 << 20
-  expect desk.press("\r").contains("Canteen meals 77.00")
+  expect desk.press("{escape}77\r").contains("Canteen meals 77.00")
 }
 
 test "colleagues see each other's figures when they next save" {
@@ -1159,16 +1165,17 @@ test "u is refused while the file is missing, and works once it's back" {
   expect screen.contains("costs.json is missing") and screen.contains("Canteen meals 50 000.00")
   expect files_on_disk() == before
   io.rename("moved.json", "costs.json")
-  expect desk.press("uy").contains("Canteen meals 48 200.00")
+  expect desk.press("{escape}uy").contains("Canteen meals 48 200.00")
 }
 
 test "u says so if it can't save, and a change that wasn't saved doesn't take its turn" {
   var desk = Desk.with_example()
   _ = desk.press("{right}{right}50 000\r")
   Fs.free_bytes = 0
-  screen = desk.press(">uy")
+  screen = desk.press(">{escape}uy")
   expect screen.contains("Can't save") and screen.contains("Canteen meals 50 000.00")
   Fs.free_bytes = 1 << 20
+  _ = desk.press(escape)
   expect desk.undo().contains("own cost") and desk.has_example()
 }
 
@@ -1256,8 +1263,9 @@ test "u is refused, with its reason, where it would lose or alter what a colleag
   )
   var ane = after_slip(slip, keys)
   before = files_on_disk()
-  screen = ane.press("uy")
-  expect screen.contains("Can't undo") and screen.contains(reason)
+  _ = ane.press("uy")
+  message = ane.dialog_words()
+  expect message.contains("Can't undo") and message.contains(reason)
   expect files_on_disk() == before and ane.state.table.figures == saved_sheet()
 }
 
@@ -1270,7 +1278,7 @@ test "each window takes back its own change, and a refused u can be tried again"
 
   // Jon never saw Ane's figure, but it's the one that he typed over.
   expect jon.press("uy").contains("Canteen meals 50 000.00")
-  expect ane.press("uy").contains("Undone:") and ane.has_example()
+  expect ane.press("{escape}uy").contains("Undone:") and ane.has_example()
 }
 
 test "a removed row returns beside its old neighbors, though a colleague has changed the list" {
