@@ -1618,3 +1618,38 @@ test "a name that was already taken on screen can be corrected in place" {
   _ = desk.press(" 2\r")
   expect saved_names().has("Stoves 2")
 }
+
+const written_anyway = "was written, but the disk reported an error."
+
+// Presses the keys on a disk whose sync fails once the file has been replaced.
+fn Desk.press_with_late_error(edit self, keys: Str) -> Text {
+  Fs.syncs_before_failure = 1
+  screen = @press(keys)
+  Fs.syncs_before_failure = none
+  screen
+}
+
+test "a removal that the disk fails at the very end of is said to be written, and is taken back" {
+  var desk = Desk.with_example()
+  expect desk.press_with_late_error("{down}xy").contains("costs.json {written_anyway}")
+  screen = desk.press(escape)
+  expect not screen.contains("Repairs") and screen.contains("Total 617 800.25")
+  expect desk.press("uy").contains("Total 709 150.75") and desk.has_example()
+}
+
+test "so is a spreadsheet, whose preview closes, and no colleague is blamed" {
+  var desk = Desk.with_example()
+  _ = desk.read_in(moulds_file)
+  screen = desk.press_with_late_error("y")
+  expect screen.contains(written_anyway) and not screen.contains("Nothing is saved yet")
+  expect desk.press("y") == screen and not screen.contains("colleague")
+  expect desk.press(escape).contains("Total 754 150.75")
+  expect desk.undo() == "Undone: all that the CSV file changed." and desk.has_example()
+}
+
+test "the first change makes the file, though the disk fails at the very end" {
+  var desk = Desk.open()
+  expect desk.press_with_late_error("wKilns\r").contains(written_anyway)
+  io.remove("costs.json")
+  expect desk.press("{escape}wLamps\r").contains("costs.json is missing")
+}
