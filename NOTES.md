@@ -9,7 +9,7 @@ None.
 3. **No shares are issued while there's a dead end,** and each dead end is named. A table that has none always gets its shares.
 4. **No workshop pays for another.** Its share, and its part of each cost, is less than a cent from the exact answer. So it pays nothing toward a cost that never reaches it.
 5. **A statement adds up.** Its routes follow real use, and add up to the workshop's share.
-6. **A figure that was accepted isn't lost,** to a crash or to a colleague who has the same file open.
+6. **A figure that was accepted isn't lost,** to a crash or to a colleague who has the same file open. If the disk reported an error in writing it, the message warns that a power cut could lose it.
 7. **Shares and statements are worked out only from what the file holds at that moment.**
 8. **One paste of several cells never becomes one figure or one name.**
 9. **A rate that isn't zero is never shown as zero.**
@@ -20,6 +20,7 @@ None.
 14. **A change that's taken straight back leaves the same rows,** in the same order, with the same figures and statements as before.
 15. **A change is taken back whole or not at all,** even in a crash.
 16. **Two valid figures that were typed for different cells never become one.**
+17. **A change that's reported as not saved isn't in the file.**
 
 ## Other rules
 - A workshop serves nobody. It has costs of its own and uses departments, but passes nothing on.
@@ -43,6 +44,7 @@ None.
 - A change that can't be saved is refused, by a message that stays until Escape. That goes for a move, a removal and `u` as well as for an answer. A file that isn't a valid table is never saved over.
 - A name that's taken on screen is badly written, and can be corrected. One that a colleague has taken since is a colleague's change.
 - If `p` or `e` meets a full, busy or failing disk, that message stays until Escape too. A file's name that leads nowhere, or that may not be written, is only badly written.
+- An answer that's written despite a disk error moves the cursor as usual. If there's no telling whether it was written, the cursor stays, a preview closes, and `u` offers that change, but is refused if the file doesn't have it.
 - Once the file has been read or saved, every change, taking one back, the shares, the statements, reading in and writing out are refused while it's missing, by a message that names it. Nothing is written, and the table stays on screen.
 - Enter on a share works the shares out afresh if the file has changed, and stays on their list if that workshop has gone. Shares or a statement that are already on screen stay as they were, also while routes are followed.
 - Colleagues' changes appear when you next save a change, try to take one back, ask for shares, open or write statements, or read in or write out a CSV file. If two people set the same cell, the later one wins.

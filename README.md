@@ -38,6 +38,8 @@ In a cell's question, a key that moves the cursor accepts the answer as Enter do
 
 If a change can't be saved, because of a busy or missing file, a failing disk or a colleague's change, the message stays until Escape drops that change. Until then every other key but Ctrl-C does nothing, even one that you typed while the save was waiting. An answer that's only badly written can be corrected in place, and `y` on a preview can be tried again.
 
+If the disk reports an error once a file has its new contents, the message says that the file was written, and stays until Escape too. That save counts like any other, and `u` takes it back, but it might not outlast a power cut. If the file can't be read back, or a colleague has already altered that change, the message says that there's no telling whether it was written.
+
 Paste one cell at a time, into an open question. Line breaks and tabs at either end of a paste are dropped, and a paste that has one inside is refused. A terminal that sends a paste as ordinary keys can't be told from typing, so there two cells may still be joined, and a line break may act as Enter.
 
 In the example, `s`, Down and Enter open the foundry's statement, which has these lines:
@@ -137,4 +139,5 @@ The solver and the search that places the odd cents aren't proved. It's proved t
 - Writing CSV files: their headings and digits, that a table reads back unchanged, and that the table's own file is never replaced.
 - Which change `u` takes back, its words, and that the statements are then as before.
 - The rest of what `u` does after colleagues' changes: that the old values return, where a removed row goes, and when it's refused. That it keeps their names, units, moves, new rows and removals, and the figures that nobody changed. That it keeps their figures when it takes back a name, a unit, a move or a removal. Generated changes are compared with a model.
-- Saving a change or a whole spreadsheet, or taking one back, with simulated crashes, power cuts, failing disks and colleagues who save at the same time. If the disk fails at the very end of a save, the change may be in the file though the program says that it can't save (see REVIEWS.md).
+- Saving a change or a whole spreadsheet, or taking one back, with simulated crashes, power cuts, failing disks and colleagues who save at the same time.
+- That a change which is reported as not saved isn't in the file, and likewise for `p` and `e`. Each file call of each kind of save is made to fail in turn.

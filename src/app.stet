@@ -7,7 +7,7 @@ import ./review { Review }
 import ./shares { Shares }
 import ./sheet { Change }
 import ./statement
-import ./storage { CsvFile, Refusal, SheetFile }
+import ./storage { CsvFile, DiskError, Refusal, SheetFile }
 
 pub type Dialog =
   | asking(Prompt)
@@ -18,6 +18,7 @@ pub type Dialog =
   | listing_dead_ends
   | out_of_date(reason: Text)
   | unsaved(reason: Text)
+  | disk_error(message: Text)
 
 // The table is hidden while there are `results` or a `review`, so they can't outlast a change to
 // it.
@@ -51,14 +52,17 @@ pub fn App.edit_cell(edit self) { @ask(Prompt.for_cell(@table) else return) }
 // "-5" would be saved as 5, and a word's later letters would act as shortcuts.
 pub fn App.type_over(edit self, first: Char) { @ask(Prompt.for_cell(@table, first) else return) }
 
-// The question stays open if its answer can be corrected.
-pub fn App.submit(edit self, take question: Prompt) {
+// Returns true if the table has the answer. The question stays open if that can be corrected.
+pub fn App.submit(edit self, take question: Prompt) -> Bool {
   @dialog = none
   match question.answer(@table.figures) {
-    :unchanged => {}
+    :unchanged => return true
     :next(following) => @ask(following)
     :refused(message) => @ask_again(question, message)
-    :change(change) => @save(change) catch refusal { @ask_again(question, refusal.message) }
+    :change(change) => return @save(change) catch refusal {
+      @ask_again(question, refusal.message)
+      false
+    }
     :read(name) => @read_in(name) catch refusal { @ask_again(question, refusal.message) }
     :write(subject, name) => @write_out(subject, name) catch refusal {
       // The list of dead ends takes the question's place.
@@ -69,19 +73,21 @@ pub fn App.submit(edit self, take question: Prompt) {
       }
     }
   }
+
+  false
 }
 
 pub fn App.ask_to_remove(edit self) { @dialog = :removing(@table.selected()?.name else return) }
 
 pub fn App.remove(edit self, name: Str) {
   @dialog = none
-  @save(:remove(name)) catch refusal { @notice = refusal.message }
+  _ = @save(:remove(name)) catch refusal { @notice = refusal.message }
 }
 
 pub fn App.move_department(edit self, down: Int) {
   moved = @table.selected() else return
   neighbor = @table.figures.departments.get(@table.row + down) else return
-  @save(:swap(moved.name, neighbor.name)) catch refusal { @notice = refusal.message }
+  _ = @save(:swap(moved.name, neighbor.name)) catch refusal { @notice = refusal.message }
 }
 
 pub fn App.ask_to_undo(edit self) {
@@ -91,7 +97,13 @@ pub fn App.ask_to_undo(edit self) {
 
 pub fn App.undo(edit self) {
   @dialog = none
-  (restored, taken_back) = @file.take_back() catch refusal { return @alert(refusal) }
+  (restored, taken_back) = @file.take_back() catch e {
+    return match e {
+      Refusal(refusal) => @alert(refusal)
+      DiskError(error) => @warn(error)
+    }
+  }
+
   @table.update(restored)
   @notice = "Undone: {taken_back}."
 }
@@ -112,8 +124,11 @@ pub fn App.print_statements(edit self) {
 
 fn App.write_statements(edit self) {
   pages = statement.print_all(@issue())
-  storage.save_statements(@statements_file, @file.path, pages) catch refusal {
-    return @alert_or_fail(refusal)
+  storage.save_statements(@statements_file, @file.path, pages) catch e {
+    return match e {
+      Refusal(refusal) => @alert_or_fail(refusal)
+      DiskError(error) => @warn(error)
+    }
   }
 
   @notice = "The statements are in {@statements_file.display()}."
@@ -130,19 +145,24 @@ fn App.read_in(edit self, name: Str) {
 pub fn App.accept_preview(edit self) {
   @dialog = none
   shown = @review else return
-  saved = @file.accept(shown.preview?.value else return) catch refusal {
-    @table.update(refusal.latest else return @alert(refusal))
-    @review = shown.afresh(@table.figures, refusal.message)
-    if @review is none {
-      @dialog = :out_of_date("{refusal.message} Now nothing would change.")
+  saved = @file.accept(shown.preview?.value else return) catch e {
+    return match e {
+      Refusal(refusal) => @preview_again(shown, refusal)
+      DiskError(error) => @warn(error)
     }
-
-    return
   }
 
   @table.update(saved)
   @review = none
   @notice = "The file's changes are saved."
+}
+
+fn App.preview_again(edit self, shown: Review, refusal: Refusal) {
+  @table.update(refusal.latest else return @alert(refusal))
+  @review = shown.afresh(@table.figures, refusal.message)
+  if @review is none {
+    @dialog = :out_of_date("{refusal.message} Now nothing would change.")
+  }
 }
 
 pub fn App.replace_file(edit self, subject: Subject, name: Str) {
@@ -170,7 +190,13 @@ fn App.write_out(edit self, subject: Subject, name: Str, may_replace: Bool = fal
     :shares => export.shares_text(@issue())
   }
 
-  target.save(@file, text, may_replace) catch refusal { return @alert_or_fail(refusal) }
+  target.save(@file, text, may_replace) catch e {
+    return match e {
+      Refusal(refusal) => @alert_or_fail(refusal)
+      DiskError(error) => @warn(error)
+    }
+  }
+
   @notice = "Wrote the {subject.name} to {name}."
 }
 
@@ -202,10 +228,26 @@ fn App.ask_again(edit self, take question: Prompt, problem: Str) {
   @ask(question)
 }
 
-fn App.save(edit self, change: Change) {
-  saved = @file.apply(@table.figures, change) catch refusal { return @alert_or_fail(refusal) }
-  @table.update(saved)
+// Returns true if the change was written.
+fn App.save(edit self, change: Change) -> Bool {
+  @table.update(@file.apply(@table.figures, change)) catch e {
+    match e {
+      Refusal(refusal) => @alert_or_fail(refusal)
+      DiskError(error) => @warn(error)
+    }
+
+    if e is not DiskError { is_written: true, .. } { return false }
+  }
+
   if change is :add(name, _) | :rename(_, name) { @table.select(name) }
+  true
+}
+
+// A preview closes, since it says that nothing is saved yet.
+fn App.warn(edit self, error: DiskError) {
+  if error.latest is some(latest) { @table.update(latest) }
+  @review = none
+  @dialog = :disk_error(error.message())
 }
 
 // Drops what couldn't be saved, since the keys that follow may have been typed for other cells, and

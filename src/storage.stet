@@ -14,6 +14,7 @@ const longest_wait = 3s
 data Saved { departments: List<Department>, times_freed: Map<Text, Int> = Map() }
 Saved is Json { is_saved = true }
 
+// Nothing was written.
 pub data Refusal {
   message: Text,
   // What the file holds, if the change was refused because the screen was out of date.
@@ -23,6 +24,23 @@ pub data Refusal {
 }
 
 fn badly_written(take message: Text) -> Refusal { Refusal { message, is_badly_written: true } }
+
+// The disk reported an error in a save, but the file got its new contents, or may have.
+pub data DiskError {
+  file_name: Text,
+  // If this is false, there's no telling.
+  is_written: Bool,
+  // What the table's file holds now, if that was being saved and can be read.
+  latest: Sheet? = none,
+}
+
+pub fn DiskError.message(self) -> Text {
+  if @is_written {
+    "{@file_name} was written, but the disk reported an error."
+  } else {
+    "The disk reported an error in saving {@file_name}.\nThe program can't tell whether it was written."
+  }
+}
 
 // Until it has been read or saved, a missing file is an empty table. From then on it's refused,
 // since the table may live on elsewhere with figures that aren't on screen.
@@ -35,14 +53,7 @@ pub type SheetFile {
 
 pub fn SheetFile.new(take path: Path) -> SheetFile { SheetFile { path } }
 
-pub fn SheetFile.load(edit self) -> Sheet {
-  contents = io.read(@path) catch e {
-    if e.reason is :missing { return @sheet_in(none) }
-    fail Refusal { message: "Can't read {e.unquoted()}" }
-  }
-
-  @sheet_in(contents)
-}
+pub fn SheetFile.load(edit self) -> Sheet { @sheet_in(@contents()) }
 
 // Makes the change to what the file holds now, so that a colleague's changes are kept, and returns
 // the result once it's saved.
@@ -79,13 +90,15 @@ pub fn SheetFile.describe_last_change(self) -> Text { @last().value.describe() }
 // refused, it can be tried again.
 pub fn SheetFile.take_back(edit self) -> (Sheet, Text) {
   last = @last()
-  (_, restored) = @update(current => last.value.applied_to(current) catch obstacle {
+  made = @update(current => last.value.applied_to(current) catch obstacle {
     message = "Can't undo {last.value.describe()}. {obstacle.message()}"
     fail Refusal { message, latest: current }
   })
 
-  @last_change = none
-  (restored, last.value.describe())
+  // If there's no telling, another try is safe, since it's refused once the change has gone.
+  if made.error?.is_written else true { @last_change = none }
+  if made.error is some(error) { fail error }
+  (made.after, last.value.describe())
 }
 
 fn SheetFile.last(self) -> Frozen<Undo> {
@@ -98,28 +111,56 @@ fn SheetFile.record(
   take cause: Cause,
   change: readonly fn(Sheet) -> Sheet fails Refusal,
 ) -> Sheet {
-  (before, after) = @update(change)
-  if Undo.of(cause, before, after) is some(made) { @last_change = Frozen.of(made) }
-  after
+  made = @update(change)
+  if Undo.of(cause, made.before, made.after) is some(step) { @last_change = Frozen.of(step) }
+  if made.error is some(error) { fail error }
+  made.after
 }
 
-// Returns the table before and after. No colleague can save between the reading and the writing.
-fn SheetFile.update(
-  edit self,
-  change: readonly fn(Sheet) -> Sheet fails Refusal,
-) -> (Sheet, Sheet) {
-  var found = Sheet.empty(), changed = Sheet.empty()
+// A save that wasn't refused.
+data Update { before: Sheet, after: Sheet, error: DiskError? = none }
+
+// No colleague can save between the reading and the writing.
+fn SheetFile.update(edit self, change: readonly fn(Sheet) -> Sheet fails Refusal) -> Update {
+  var found: List<u8>? = none, attempt: Update? = none
   io.update(copy @path, wait: longest_wait, contents => {
-    found = @sheet_in(contents)
-    changed = change(found)
-    encode(changed)
+    before = @sheet_in(contents)
+    after = change(before)
+    (found, attempt) = (copy contents, Update { before, after })
+    encode(after)
   }) catch io.Error(e) {
     if e.reason is :missing and @has_existed { fail @missing() }  // Its folder has gone too.
+    if attempt is some(made) and @look_back(found, made) is some(error) {
+      return Update { ..made, error }
+    }
+
     fail Refusal { message: "Can't save {e.unquoted()}" }
   }
 
   @has_existed = true
-  (found, changed)
+  attempt else panic("the change was made")
+}
+
+// An error doesn't say whether it came before the file was replaced. Returns none if it did, since
+// the file is as it was `found`. Colleagues may have saved since, as the last sync holds no lock.
+fn SheetFile.look_back(edit self, found: [u8]?, made: Update) -> DiskError? {
+  file_name = "{@path.display()}"
+  {
+    contents = @contents()
+    if contents == found { return none }
+    latest = @sheet_in(contents)
+    DiskError { file_name, is_written: latest.has_change(made.before, made.after), latest }
+  } catch _ {
+    DiskError { file_name, is_written: false }
+  }
+}
+
+// Returns none if the file is missing.
+fn SheetFile.contents(self) -> List<u8>? {
+  io.read(@path) catch e {
+    if e.reason is :missing { return none }
+    fail Refusal { message: "Can't read {e.unquoted()}" }
+  }
 }
 
 fn SheetFile.sheet_in(edit self, contents: [u8]?) -> Sheet {
@@ -142,10 +183,33 @@ pub fn save_statements(path: Path, sheet_path: Path, pages: Str) {
       fail badly_written("The statements can't be saved over the table.")
     }
 
-    io.save(path, pages)
+    write_out(path, pages, may_replace: true)
   } catch io.Error(e) {
     fail not_written_out(e)
   }
+}
+
+// Fails with an io.Error only if the file didn't get this text.
+fn write_out(path: Path, text: Str, may_replace: Bool) {
+  earlier = io.stat(path)
+  {
+    if may_replace { io.save(path, text) } else { io.save_new(path, text, wait: longest_wait) }
+  } catch e {
+    if not_written_out(e).is_badly_written { fail e }
+    file_name = "{path.display()}"
+    is_written = was_replaced(path, earlier, text) catch _ {
+      fail DiskError { file_name, is_written: false }
+    }
+
+    if is_written { fail DiskError { file_name, is_written } }
+    fail e
+  }
+}
+
+// The earlier file may have had the same text, so that alone wouldn't tell.
+fn was_replaced(path: Path, earlier: io.Stat?, text: Str) -> Bool {
+  now = io.stat(path) else return false
+  not (earlier is some(was) and was.is_same_file(now)) and io.read(path) == text.bytes
 }
 
 fn not_written_out(error: io.Error) -> Refusal {
@@ -189,7 +253,7 @@ pub fn CsvFile.is_taken(self, table: SheetFile) -> Bool {
 pub fn CsvFile.save(self, table: SheetFile, text: Str, may_replace: Bool) {
   {
     @check_apart_from(table)
-    if may_replace { io.save(@path, text) } else { io.save_new(@path, text, wait: longest_wait) }
+    write_out(@path, text, may_replace)
   } catch io.Error(e) {
     fail not_written_out(e)
   }

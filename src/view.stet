@@ -81,6 +81,7 @@ pub fn show(edit state: App) {
     :listing_dead_ends => dead_end_dialog(edit state)
     :out_of_date(reason) => out_of_date_dialog(edit state, reason)
     :unsaved(reason) => unsaved_dialog(edit state, reason)
+    :disk_error(message) => disk_error_dialog(edit state, message)
   }
 }
 
@@ -160,12 +161,8 @@ fn question_dialog(edit state: App, take question: Prompt) {
     leaving = answer_input(edit question)
     state.ask(question)
     ui.text(question.problem, style: warning)
-    if ui.is_pressed(:enter) { state.submit(question) }
-    if leaving is some(key) {
-      state.submit(question)
-      if state.dialog is none { state.table.move(key.rows, key.columns) }
-    }
-
+    if ui.is_pressed(:enter) { _ = state.submit(question) }
+    if leaving is some(key) and state.submit(question) { state.table.move(key.rows, key.columns) }
     cancel_key(edit state)
   })
 }
@@ -250,6 +247,14 @@ fn unsaved_dialog(edit state: App, reason: Str) {
       accept_preview(edit state)
     }
 
+    wait_for_escape(edit state)
+  })
+}
+
+fn disk_error_dialog(edit state: App, message: Str) {
+  ui.dialog("disk error", "", width: :fixed(60), () => {
+    ui.text(message, style: warning)
+    ui.text("What was written might not outlast a power cut.")
     wait_for_escape(edit state)
   })
 }
