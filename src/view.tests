@@ -1790,3 +1790,30 @@ test "whatever fails while colleagues save together, a figure is in the file unl
     }
   }
 }
+
+test "(workshop) is refused as a unit, with the way to add a workshop" {
+  var desk = Desk.with_example()
+  _ = desk.press(each("{down.repeat(3)}{right}", "dNurse\r") + each("(workshop)\r", "(Workshop)\r"))
+  expect desk.dialog_words().contains("To add a workshop, press Escape and then w.")
+  expect io.read("costs.json") == example
+  expect desk.press("{clear}workshop hours\r").contains("workshop hours")
+  expect saved_sheet().departments.any(row => row.kind == :service("workshop hours"))
+}
+
+test "in a CSV file, (WORKSHOP) means a workshop" {
+  var desk = Desk.with_example()
+  _ = desk.read_in("Name;Serves in;Own cost\nMoulds;(WORKSHOP);30000")
+  expect desk.press("y").contains("Total 739 150.75")
+  expect saved_sheet().departments[7] == workshop("Moulds", 30_000)
+}
+
+test "a table that has that unit already can be opened, changed, read back and mended" {
+  unit = each("(workshop)", "(Workshop)")
+  var desk = Desk(Sheet.of([service("S", 1, unit: unit), workshop("W", 0, [("S", 1)])]))
+  expect desk.press("{right}{right}7\r").contains("S {unit} 7.00")
+  expect desk.press("etable.csv\ritable.csv\r").contains("Nothing would change")
+  expect desk.press("{left}m²\r").contains("S m² 7.00")
+  var colleague = Desk.open()
+  _ = colleague.press(each("", "wKilns\r"))
+  expect desk.press("uy").contains("S {unit} 7.00")
+}
