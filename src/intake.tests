@@ -1,5 +1,6 @@
 import ./export
 import ./samples { Sketch, Slot, Small, Tangle, cooperative, service, workshop }
+import ./sheet { Change }
 
 fn merged(text: Str, figures: Sheet = cooperative()) -> Sheet {
   merge(figures, spreadsheet.read(text))
@@ -120,6 +121,43 @@ test "any name and unit that are accepted read back the same" (label: Text) {
   }
 
   expect merged(export.table_text(figures), figures) == figures
+}
+
+// The mark of a workshop, with a capital wherever there's a flag.
+fn capitalized_mark(capitals: [Bool; 10]) -> Text {
+  var mark = ""
+  for at, char in "(workshop)".char_list() {
+    mark.add(if capitals[at] { "{char}".upper_ascii() } else { "{char}" })
+  }
+
+  mark
+}
+
+test "no unit that can be entered reads as a workshop, and an empty table takes each one back" (
+  capitals: [Bool; 10],
+  other: Text,
+) {
+  mark = capitalized_mark(capitals)
+  unit = copy unicode.trim(each(mark, other, "{mark}{other}", "{other}{mark}"))
+  change: Change = each(Change.add("Nurse", :service(unit)), :set_unit("Canteen", unit))
+  figures = cooperative().changed(change) catch _ {
+    expect unit.lower_ascii() == "(workshop)" or not is_label(unit)
+    return
+  }
+
+  for row in figures.departments {
+    expect (row.serves_in().lower_ascii() == "(workshop)") == row.is_workshop()
+  }
+
+  expect merged(export.table_text(figures), Sheet.empty()).departments == figures.departments
+}
+
+test "a workshop's mark means the same however it's capitalized" (capitals: [Bool; 10]) {
+  mark = capitalized_mark(capitals)
+  expect merged("Name;Serves in\nKilns;{mark}\nFoundry;{mark}")
+    == cooperative().changed(:add("Kilns", :workshop))
+  expect problems_in("Name;Serves in\nRepairs;{mark}")
+    == [(2, "Serves in", :other_kind("Repairs", "hours", mark))]
 }
 
 // The model makes the changes one at a time, as someone would who retyped the file. The file's rows
