@@ -1,7 +1,8 @@
 # Notes
 
 ## Open questions
-None.
+1. An older table may have a department whose unit is `(workshop)`. It still reads as a workshop until that unit is changed, and an empty table refuses the file that `e` writes of it. Should the program warn of that unit?
+2. A word that begins with `xy`, or with `uy`, still removes the row or takes back a change if it's typed without Enter first. Should `x` and `u` need another key than `y`?
 
 ## Rules that always hold
 1. **No cent is lost or made up.** The workshops' shares add up to the original costs, and so do the parts of each single cost.
@@ -33,6 +34,7 @@ None.
 - A workshop has no unit. Enter on that cell does nothing, and a word that's typed there opens a question that refuses it, so that its letters can't act as shortcuts.
 - A paste's line breaks are all of Unicode's: LF, CR, VT, FF, NEL, and the line and paragraph separators. A refused paste leaves the question's text and cursor as they were.
 - A department counts its service in one unit. It may use itself, which changes no share or rate.
+- `(workshop)` is refused as a unit, in any case. A table that has that unit already opens and can be changed, and `u` can bring the unit back.
 - No two names may differ only by case. To turn a department into a workshop, or back, remove it and add it again.
 - The table cuts a long name or unit short, and the question for a cell has it in full. The shares, rates and statements wrap it. A figure is never broken across rows, and ends in `…` if the window is too narrow for it.
 - The dead ends that are named are the smallest groups that serve only themselves. Departments whose costs all end in those are listed as held up.
@@ -65,7 +67,7 @@ None.
 - While the table's file is missing, the question for `i` or `e` says so as it opens, and refuses any answer.
 - The headings are the first row that isn't blank. Row numbers count blank rows, and not the line breaks in a quoted cell.
 - `Serves in` and `Own cost` are known by their places. Further right, those words are a department's name. A blank heading is refused.
-- `(workshop)` has to be spelled just so. Any other word there is a unit, as the preview shows.
+- Under `Serves in`, any word but `(workshop)`, in any case, is a unit, as the preview shows. By rule 11, a known department that has that very unit may give it just as the table has it, and stays a department.
 - In a row that has too many or too few cells, the figures aren't checked, since they may be in the wrong columns.
 - Problems go by row. The preview's changes go by the table's order, and a new row's figures are changes from zero.
 - Any difference in the table since the preview stops `y`, even in a row that the file leaves out. The fresh preview comes from the CSV file as it was first read.

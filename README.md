@@ -12,7 +12,7 @@ Name a file that doesn't exist to start an empty table. Each change is saved as 
 
 Colleagues on the same computer can have the file open together. **Work on one computer:** saving from two at once, as through a shared folder, can lose a change.
 
-Each row is a department or a workshop. After its own cost, there's a column for its use of each department.
+Each row is a department or a workshop. After its own cost, there's a column for its use of each department. A workshop is added with `w`, and shows `(workshop)` in place of a unit, so no department can be given that unit.
 
 | Where | Key | What it does |
 |-|-|-|
@@ -69,7 +69,7 @@ What colleagues have saved since is kept. If that clashes with taking your chang
     "Moulds; Dies";(workshop);30000;30
     Foundry;;212000;90
 
-Names and headings may be in any case. A new row needs `Serves in`, which is a unit or `(workshop)`. For a known row, leave that blank or give it just as the table has it. Figures are written as you'd type them, and **a blank one is zero.** Rows and columns that the file leaves out stay as they are, so the canteen can send just its own column.
+Names, headings and `(workshop)` may be in any case. A new row needs `Serves in`, which is a unit or `(workshop)`. For a known row, leave that blank or give it just as the table has it. Figures are written as you'd type them, and **a blank one is zero.** Rows and columns that the file leaves out stay as they are, so the canteen can send just its own column.
 
 A file with any problem is refused whole, and all of its problems are listed. A good one gets a preview, with the total cost, any dead end, the rows that are left out, the new rows and each changed figure. Up, Down, Page Up, Page Down, Home and End scroll either list. Escape drops the preview, and `y` saves it as one change. If a colleague has changed the table meanwhile, `y` saves nothing and shows it afresh.
 
@@ -134,6 +134,7 @@ The solver and the search that places the odd cents aren't proved. It's proved t
 - The screens and the printed page. Tests read generated pages back, and compare their names and figures with the model.
 - That a change goes to the department that its author saw and leaves the other figures alone, even if their screen is out of date.
 - That shares and statements are worked out from what the file holds now, and that they, CSV files and all changes are refused while it's missing.
+- That `(workshop)` is refused as a unit.
 - Reading a CSV file, finding its problems, and that its cells go to the right figures. Generated files are compared with typing the same cells.
 - The preview's words, totals, dead ends and left-out rows, and the message that nothing would change. That `y` saves just what's on screen, or nothing if the table has changed.
 - Writing CSV files: their headings and digits, that a table reads back unchanged, and that the table's own file is never replaced.

@@ -1,7 +1,7 @@
 // Works out the table that a spreadsheet would make, or else all that's wrong with it.
 import unicode { name_key }
 import ./amounts
-import ./sheet { Department, Kind, Sheet, is_label, workshop_mark }
+import ./sheet { Department, Kind, Sheet, is_label, is_workshop_mark, workshop_mark }
 import ./spreadsheet { Row, Spreadsheet, cost_heading, is_heading, unit_heading }
 
 pub type Fault =
@@ -75,7 +75,9 @@ fn Intake.admit(edit self, row: Row, known: Size) {
   serves_in: Str = if @has_units() { row.cells.get(1) else "" } else { "" }
   if @positions.get(key) is some(at) and at < known {
     in_table = @departments[at].serves_in()
-    if not serves_in.is_empty() and serves_in != unicode.trim(in_table) {
+    is_same = serves_in == unicode.trim(in_table)
+      or (@departments[at].is_workshop() and is_workshop_mark(serves_in))
+    if not serves_in.is_empty() and not is_same {
       @note(row, 1, :other_kind(@departments[at].name, in_table, serves_in))
     }
   } else if serves_in.is_empty() {
@@ -83,7 +85,7 @@ fn Intake.admit(edit self, row: Row, known: Size) {
   } else {
     if not is_label(serves_in) { @note(row, 1, :bad_unit) }
     if is_first {
-      kind: Kind = if serves_in == workshop_mark { :workshop } else { :service(serves_in) }
+      kind: Kind = if is_workshop_mark(serves_in) { :workshop } else { :service(serves_in) }
       @positions[key] = @departments.size
       @departments.push(Department { name, kind })
     }

@@ -16,6 +16,8 @@ pub fn Department.is_workshop(self) -> Bool { @kind is :workshop }
 // What a workshop has in place of a unit.
 pub const workshop_mark = "(workshop)"
 
+pub fn is_workshop_mark(text: Str) -> Bool { unicode.name_key(text) == workshop_mark }
+
 pub fn Department.serves_in(self) -> Text {
   if @kind is :service(unit) { unit } else { workshop_mark }
 }
@@ -114,6 +116,7 @@ fn Change.subjects(self) -> List<Text> {
 pub type Problem =
   | bad_name
   | bad_unit
+  | mark_as_unit
   | name_taken(Text)
   | unknown(Text)
   | not_a_service(Text)
@@ -124,6 +127,7 @@ pub fn Problem.message(self) -> Text {
   match self {
     :bad_name => "A name can't be blank, or hold control characters."
     :bad_unit => "A unit can't be blank, or hold control characters."
+    :mark_as_unit => "{workshop_mark} can't be a unit. To add a workshop, press Escape and then w."
     :name_taken(name) => "The name {name} is taken."
     :unknown(name) => "{name} isn't in the table."
     :not_a_service(name) => "{name} is a workshop, so it serves nobody."
@@ -243,6 +247,11 @@ pub fn Sheet.changed(self, change: Change) -> Sheet {
       and any taker in result.departments {
         taker.name == user and (taker.usage.get(service) else 0) == quantity
       }
+  }
+
+  // This isn't left to `Sheet.of`, since an older file may have that unit.
+  if change is :add(_, :service(unit)) | :set_unit(_, unit) and is_workshop_mark(unit) {
+    fail Problem.mark_as_unit
   }
 
   var departments = @departments, times_freed = @times_freed

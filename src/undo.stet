@@ -271,7 +271,10 @@ fn Undo.with_old_unit(self, current: Sheet, name: Str) -> Sheet {
     }
   }
 
-  current.changed(:set_unit(name, service.serves_in()))
+  // In an older file, the unit may be one that `changed` would refuse.
+  var rows = current.departments
+  rows[current.position_of(name)].kind = service.kind
+  Sheet.of(rows)
 }
 
 // What the change was, in words.
