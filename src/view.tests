@@ -571,7 +571,13 @@ fn begin_answer(steps_back: u8) -> Text {
     Errand.add_workshop, :add_service, :rename, :set_unit, :set_cost, :set_use, :read_in,
     :write_table,
   )
-  opening = if errand is :add_service { each("d", errand.first_keys) } else { errand.first_keys }
+  opening: Text = match errand {
+    :add_service => each("d", errand.first_keys)
+    // Left moves within a figure only if Enter opened its question.
+    :set_cost | :set_use if steps_back % 3 > 0 => errand.first_keys.replace("7", "\r7")
+    else => errand.first_keys
+  }
+
   "{opening}12{left.repeat(steps_back % 3)}"
 }
 
