@@ -94,6 +94,14 @@ fn main() {
     wait_for(terminal, edit screen, "The statements are in statements.txt.")
     if io.read_text("statements.txt").count(" bears ") != 10 { panic("a statement is missing") }
     if not io.read_text("costs.json").contains("Archive") { panic("the change wasn't saved") }
+
+    // These are typed ahead, on the last workshop, and then on Archive.
+    terminal.add("\x1b".bytes)
+    wait_for(terminal, edit screen, "u undo")
+    terminal.add("\x1b[H\t\t2000,01\x1b[B199,30\x1b[Zfolders\x1b[DVault\r".bytes)
+    wait_briefly_for(terminal, edit screen, "The name of Vault")
+    wait_for(terminal, edit screen, "71 200.00")
+    if not io.read_text("costs.json").contains("folders") { panic("the unit wasn't saved") }
   })
 
   // By default, the library would split this paste, and its last piece would be one cell.
