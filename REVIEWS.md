@@ -1,5 +1,7 @@
 # Reviews
 
+Both bugs below have since been fixed. So have the second review's point 1, and the first review's points 1 and 5. The other points stand.
+
 ## 2027-01-08, second review, at 0761069
 
 One new bug, which needs a slow save. No wrong share was found. The first review, below, is of the same code, so its bug and its questions still stand. Unless they say otherwise, the cases start from a copy of the example, and all were seen in the built program.
