@@ -1,9 +1,5 @@
 # Notes
 
-## Open questions
-1. An older table may have a department whose unit is `(workshop)`. It still reads as a workshop until that unit is changed, and an empty table refuses the file that `e` writes of it. Should the program warn of that unit?
-2. A word that begins with `xy`, or with `uy`, still removes the row or takes back a change if it's typed without Enter first. Should `x` and `u` need another key than `y`?
-
 ## Rules that always hold
 1. **No cent is lost or made up.** The workshops' shares add up to the original costs, and so do the parts of each single cost.
 2. **The order of the list changes nothing,** not even who bears an odd cent.
@@ -30,11 +26,12 @@
 - Names go by character code, so `Zura` is before `altzairua` and `Área`, in the list of shares and in a tie over a cent.
 - Amounts are in euros. Costs and quantities have at most two decimals, and go up to 92 233 720 368 547 758.07.
 - A point and a comma are both decimal marks, and only spaces may separate thousands. So `1.000` is refused, as are `,5` and `-5`.
+- `y` answers `u` and `x`, even as the second letter of a word that was typed without Enter first.
 - A paste counts only once its question is open. After `u` or `x`, it cancels, as a key would.
 - A workshop has no unit. Enter on that cell does nothing, and a word that's typed there opens a question that refuses it, so that its letters can't act as shortcuts.
 - A paste's line breaks are all of Unicode's: LF, CR, VT, FF, NEL, and the line and paragraph separators. A refused paste leaves the question's text and cursor as they were.
 - A department counts its service in one unit. It may use itself, which changes no share or rate.
-- `(workshop)` is refused as a unit, in any case. A table that has that unit already opens and can be changed, and `u` can bring the unit back.
+- `(workshop)` is refused as a unit, in any case. A table that has that unit already opens with no warning and can be changed, and `u` can bring the unit back.
 - No two names may differ only by case. To turn a department into a workshop, or back, remove it and add it again.
 - The table cuts a long name or unit short, and the question for a cell has it in full. The shares, rates and statements wrap it. A figure is never broken across rows, and ends in `…` if the window is too narrow for it.
 - The dead ends that are named are the smallest groups that serve only themselves. Departments whose costs all end in those are listed as held up.
