@@ -2,6 +2,7 @@
 import sockets { FakeSignals }
 import system { FakeDisk, FakeEnv, FakeLog, FakeStdin, FakeStdout }
 import unix { FakeTerminal }
+import ./samples
 
 with Env = FakeEnv { vars: Map(), arguments: ["costs.json"] },
   Fs, Disk, FileInfo, FileControl = FakeDisk.new(),
@@ -51,4 +52,17 @@ test "what was entered before a signal is there at the next start" {
 
   Stdin.after(1s, "spyq")
   expect main() == 0 and io.read_text("statements.txt").starts_with("Foundry bears 4 321.00 €")
+}
+
+test "--statements names the file that p writes"
+    with Env = FakeEnv {
+      vars: Map(),
+      arguments: ["costs.json", "--statements", "out/members.txt"],
+    } {
+  run_as_written()  // If a key were lost, the program would rightly keep running.
+  io.save("costs.json", samples.example)
+  io.make_folders("out")
+  Stdin.after(1s, "spyq")
+  expect main() == 0 and not io.exists("statements.txt")
+  expect io.read_text("out/members.txt").starts_with("Bicycles bears 252 240.62 €")
 }

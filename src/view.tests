@@ -1823,3 +1823,94 @@ test "a table that has that unit already can be opened, changed, read back and m
   _ = colleague.press(each("", "wKilns\r"))
   expect desk.press("uy").contains("S {unit} 7.00")
 }
+
+test "on a new table, s has nothing to share, an empty name closes i and e, and no file is made" {
+  var desk = Desk.open()
+  empty = desk.press("")
+  expect desk.press("s").contains("There's nothing to share yet.")
+  expect desk.press(down) == empty
+  for key in ["i", "e"] {
+    expect desk.press(key).contains("The name of a CSV file")
+    expect desk.press("\r") == empty
+  }
+
+  expect files_on_disk().is_empty()
+}
+
+test "p says until the next key that a folder is missing, and works once that's made" {
+  var desk = Desk.with_example()
+  desk.state.statements_file = "out/members.txt"
+  shares = desk.press("s")
+  expect desk.press("p").contains("out/members.txt")
+  expect desk.press("y").contains("Can't save out/members.txt") and desk.state.dialog is none
+  expect desk.press(up) == shares
+
+  io.make_folders("out")
+  expect desk.press("py").contains("The statements are in out/members.txt.")
+  expect io.read_text("out/members.txt").starts_with("Bicycles bears 252 240.62 €")
+}
+
+test "y replaces no CSV file while the table's file is missing, and does once that's back" {
+  var desk = Desk.with_example()
+  io.save("old.csv", "last year's")
+  expect desk.press("eold.csv\r").contains("Replace it?")
+  io.rename("costs.json", "moved.json")
+  expect desk.press("y").contains("costs.json is missing") and desk.state.dialog is none
+  expect io.read_text("old.csv") == "last year's"
+
+  io.rename("moved.json", "costs.json")
+  expect desk.press("eold.csv\ry").contains("Wrote the table to old.csv.")
+  expect io.read("old.csv") == as_written(example_table)
+}
+
+test "on a workshop's unit, Enter opens nothing, and a word is refused in its question" {
+  var desk = Desk.with_example()
+  screen = desk.press(down.repeat(4) + right)
+  expect desk.press("\r") == screen
+  refused = desk.press("tons\r")
+  expect refused.contains("│ tons │")
+  expect refused.contains("Foundry is a workshop, so it serves nobody.")
+  expect io.read("costs.json") == example
+  expect desk.press("{escape}u").contains("Nothing to undo.")
+}
+
+test "a new department isn't added if a colleague takes its name while its unit is asked for" {
+  var ane = Desk.with_example(), jon = Desk.open()
+  _ = ane.press("dNurse\r")
+  _ = jon.press("wNURSE\r")
+  screen = ane.press("visits\r")
+  expect screen.contains("Your change wasn't made") and screen.contains("The name Nurse is taken.")
+  expect ane.press("7\r") == screen
+  expect ane.press(escape).contains("650 NURSE (workshop)")
+  expect ane.state.table.figures.departments[7..] == [workshop("NURSE", 0)]
+  expect ane.press("u").contains("Nothing to undo.")
+}
+
+test "names go by character code, in the list of shares and in a tie over a cent" {
+  var desk = Desk.open()
+  _ = desk.read_in("""
+    Name;Serves in;Own cost;Vans
+    Vans;km;100;
+    Área;(workshop);;1
+    altzairua;(workshop);;1
+    Zura;(workshop);;1
+    """)
+  expect desk.press("ys")
+    .replace("■", "")
+    .contains("Zura 0.00 33.34 33.34  altzairua 0.00 33.33 33.33  Área 0.00 33.33 33.33")
+}
+
+test "Tab goes to the rates, which scroll while the shares stay in view" {
+  services = List.filled_by(30, at => {
+    service("D{(at + 1).zero_pad(2)}", amounts.TwoPlaces.units((at + 1) * 100))
+  })
+
+  foundry =
+    workshop("Foundry", 0, services.map(used => (copy used.name, amounts.TwoPlaces.units(100))))
+  var desk = Desk(Sheet.of(services + [foundry]), (80, 24))
+  screen = desk.press("s")
+  expect screen.contains("Foundry 0.00 465.00 465.00") and not screen.contains("D30")
+  scrolled = desk.press("\t{end}")
+  expect scrolled.contains("D30 hours 30.0000 € each")
+  expect scrolled.contains("Foundry 0.00 465.00 465.00")
+}
