@@ -1,13 +1,14 @@
 // The state of the interface, and what the user can do to it.
 import ./export { Subject }
 import ./grid { Grid }
+import ./outcome { Alert, Message }
 import ./prompt { Prompt }
 import ./results { Results }
 import ./review { Review }
 import ./shares { Shares }
-import ./sheet { Change }
+import ./sheet { Change, Sheet }
 import ./statement
-import ./storage { CsvFile, DiskError, Refusal, SheetFile }
+import ./storage { CsvFile, SheetFile }
 
 pub type Dialog =
   | asking(Prompt)
@@ -16,9 +17,7 @@ pub type Dialog =
   | printing
   | replacing(Subject, file_name: Text)
   | listing_dead_ends
-  | out_of_date(reason: Text)
-  | unsaved(reason: Text)
-  | disk_error(message: Text)
+  | alerting(Alert, Text)
 
 // The table is hidden while there are `results` or a `review`, so they can't outlast a change to
 // it.
@@ -42,8 +41,8 @@ pub fn App.ask(edit self, take question: Prompt) { @dialog = :asking(question) }
 
 // If the table's file is missing, the user hears of it before typing a name.
 pub fn App.ask_for_file(edit self, take question: Prompt) {
-  _ = @file.load() catch refusal { question.problem = refusal.message }
   @ask(question)
+  _ = @file.load() catch error { @tell(:objection(error.message)) }
 }
 
 pub fn App.edit_cell(edit self) { @ask(Prompt.for_cell(@table) else return) }
@@ -54,24 +53,18 @@ pub fn App.type_over(edit self, first: Char) { @ask(Prompt.for_cell(@table, firs
 
 // Returns true if the table has the answer. The question stays open if that can be corrected.
 pub fn App.submit(edit self, take question: Prompt) -> Bool {
-  @dialog = none
-  match question.answer(@table.figures) {
-    :unchanged => return true
+  answer = question.answer(@table.figures)
+  @ask(question)
+  match answer {
+    :unchanged => {
+      @dialog = none
+      return true
+    }
+    :change(change) => return @save(change)
     :next(following) => @ask(following)
-    :refused(message) => @ask_again(question, message)
-    :change(change) => return @save(change) catch refusal {
-      @ask_again(question, refusal.message)
-      false
-    }
-    :read(name) => @read_in(name) catch refusal { @ask_again(question, refusal.message) }
-    :write(subject, name) => @write_out(subject, name) catch refusal {
-      // The list of dead ends takes the question's place.
-      if @dialog is none {
-        @ask_again(question, refusal.message)
-      } else {
-        @notice = refusal.message
-      }
-    }
+    :refused(reason) => @tell(:objection(reason))
+    :read(name) => @read_in(name)
+    :write(subject, name) => @write_out(subject, name)
   }
 
   false
@@ -79,107 +72,95 @@ pub fn App.submit(edit self, take question: Prompt) -> Bool {
 
 pub fn App.ask_to_remove(edit self) { @dialog = :removing(@table.selected()?.name else return) }
 
-pub fn App.remove(edit self, name: Str) {
-  @dialog = none
-  _ = @save(:remove(name)) catch refusal { @notice = refusal.message }
-}
+pub fn App.remove(edit self, name: Str) { _ = @save(:remove(name)) }
 
 pub fn App.move_department(edit self, down: Int) {
   moved = @table.selected() else return
   neighbor = @table.figures.departments.get(@table.row + down) else return
-  _ = @save(:swap(moved.name, neighbor.name)) catch refusal { @notice = refusal.message }
+  _ = @save(:swap(moved.name, neighbor.name))
+}
+
+// Returns true if the change was written.
+fn App.save(edit self, change: Change) -> Bool {
+  update = @file.apply(@table.figures, change)
+  @catch_up(take update.latest)
+  @tell(update.outcome.message(success: ""))
+  is_written = update.outcome.is_written()
+  if is_written and change is :add(name, _) | :rename(_, name) { @table.select(name) }
+  is_written
 }
 
 pub fn App.ask_to_undo(edit self) {
-  change = @file.describe_last_change() catch refusal { return @notice.add(refusal.message) }
+  change = @file.describe_last_change() else return @tell(:notice("Nothing to undo."))
   @dialog = :undoing(change)
 }
 
-pub fn App.undo(edit self) {
-  @dialog = none
-  (restored, taken_back) = @file.take_back() catch e {
-    return match e {
-      Refusal(refusal) => @alert(refusal)
-      DiskError(error) => @warn(error)
-    }
-  }
-
-  @table.update(restored)
-  @notice = "Undone: {taken_back}."
+// `change` is in the words of the question.
+pub fn App.undo(edit self, change: Str) {
+  update = @file.take_back()
+  @catch_up(take update.latest)
+  @tell(update.outcome.message(success: "Undone: {change}."))
 }
 
-pub fn App.show_shares(edit self) {
-  _ = @issue() catch refusal { return @notice.add(refusal.message) }
-}
+pub fn App.show_shares(edit self) { _ = @issue() }
 
 pub fn App.open_statement(edit self, workshop: Str) {
-  @refresh_results() catch refusal { return @notice.add(refusal.message) }
+  // A large table takes seconds, so the shares are kept if the file still holds their figures.
+  figures = @load() else return
+  if figures != @table.figures { _ = @issue() }
   if edit @results is some(results) { results.open(workshop) }
 }
 
 pub fn App.print_statements(edit self) {
-  @dialog = none
-  @write_statements() catch refusal { @notice.add(refusal.message) }
-}
-
-fn App.write_statements(edit self) {
-  pages = statement.print_all(@issue())
-  storage.save_statements(@statements_file, @file.path, pages) catch e {
-    return match e {
-      Refusal(refusal) => @alert_or_fail(refusal)
-      DiskError(error) => @warn(error)
-    }
-  }
-
-  @notice = "The statements are in {@statements_file.display()}."
+  pages = statement.print_all(@issue() else return)
+  outcome = storage.save_statements(@statements_file, @file.path, pages)
+  @tell(outcome.message(success: "The statements are in {@statements_file.display()}."))
 }
 
 fn App.read_in(edit self, name: Str) {
-  @table.update(@file.load())
-  @review = Review.of(@table.figures, Frozen.of(CsvFile(name).read()))
+  @table.update(@load() else return)
+  contents = CsvFile(name).read() catch error { return @tell(:objection(error.message)) }
+  @dialog = none
+  @review = Review.of(@table.figures, Frozen.of(contents))
   if @review is none {
-    @notice = "Nothing would change: the table has all that {name} gives."
+    @tell(:notice("Nothing would change: the table has all that {name} gives."))
   }
 }
 
 pub fn App.accept_preview(edit self) {
-  @dialog = none
   shown = @review else return
-  saved = @file.accept(shown.preview?.value else return) catch e {
-    return match e {
-      Refusal(refusal) => @preview_again(shown, refusal)
-      DiskError(error) => @warn(error)
-    }
+  update = @file.accept(shown.preview?.value else return)
+  @catch_up(take update.latest)
+  match update.outcome {
+    :refused(:out_of_date(reason)) => return @preview_again(shown, reason)
+    :refused(_) => {}       // The preview stays behind the message, to be tried again.
+    else => @review = none  // It says that nothing is saved yet.
   }
 
-  @table.update(saved)
-  @review = none
-  @notice = "The file's changes are saved."
+  @tell(update.outcome.message(success: "The file's changes are saved."))
 }
 
-fn App.preview_again(edit self, shown: Review, refusal: Refusal) {
-  @table.update(refusal.latest else return @alert(refusal))
-  @review = shown.afresh(@table.figures, refusal.message)
+fn App.preview_again(edit self, shown: Review, reason: Str) {
+  @dialog = none
+  @review = shown.afresh(@table.figures, reason)
   if @review is none {
-    @dialog = :out_of_date("{refusal.message} Now nothing would change.")
+    @tell(:alert(:out_of_date, "{reason} Now nothing would change."))
   }
 }
 
 pub fn App.replace_file(edit self, subject: Subject, name: Str) {
-  @dialog = none
-  @write_out(subject, name, may_replace: true) catch refusal { @notice = refusal.message }
+  @write_out(subject, name, may_replace: true)
 }
 
 fn App.write_out(edit self, subject: Subject, name: Str, may_replace: Bool = false) {
-  figures = @file.load() catch refusal {
-    @results = none
-    fail refusal
-  }
-
+  figures = @load() else return
   target = CsvFile(name)
-  if not may_replace and (target.is_taken(@file) catch refusal { return @alert_or_fail(refusal) }) {
-    @dialog = :replacing(subject, name)
-    return
+  if not may_replace {
+    is_taken = target.is_taken(@file) catch refusal { return @tell(refusal.message()) }
+    if is_taken {
+      @dialog = :replacing(subject, name)
+      return
+    }
   }
 
   text = match subject {
@@ -187,82 +168,48 @@ fn App.write_out(edit self, subject: Subject, name: Str, may_replace: Bool = fal
       @table.update(figures)
       export.table_text(@table.figures)
     }
-    :shares => export.shares_text(@issue())
+    :shares => export.shares_text(@issue() else return)
   }
 
-  target.save(@file, text, may_replace) catch e {
-    return match e {
-      Refusal(refusal) => @alert_or_fail(refusal)
-      DiskError(error) => @warn(error)
-    }
-  }
-
-  @notice = "Wrote the {subject.name} to {name}."
+  outcome = target.save(@file, text, may_replace)
+  @tell(outcome.message(success: "Wrote the {subject.name} to {name}."))
 }
 
-// A large table takes seconds, so the shares are kept if the file still holds their figures.
-fn App.refresh_results(edit self) {
-  shown = @results.take()
-  if @file.load() == @table.figures { @results = shown } else { _ = @issue() }
-}
-
-// Reads the file again first, since a colleague may have changed it.
-fn App.issue(edit self) -> Shares {
+// Shows the shares, or else tells the user why there are none. It reads the file again first, since
+// a colleague may have changed it.
+fn App.issue(edit self) -> Shares? {
   @results = none
-  @table.update(@file.load())
+  @table.update(try @load())
   if @table.figures.departments.is_empty() {
-    fail Refusal { message: "There's nothing to share yet." }
+    @tell(:objection("There's nothing to share yet."))
+    return none
   }
 
   :issued(issued) = shares.allocate(@table.figures) else {
+    @tell(:notice("No shares are issued while there's a dead end."))
     @dialog = :listing_dead_ends
-    fail Refusal { message: "No shares are issued while there's a dead end." }
+    return none
   }
 
   @results = Results.of(issued)
   issued
 }
 
-fn App.ask_again(edit self, take question: Prompt, problem: Str) {
-  question.problem = problem
-  @ask(question)
-}
-
-// Returns true if the change was written.
-fn App.save(edit self, change: Change) -> Bool {
-  @table.update(@file.apply(@table.figures, change)) catch e {
-    match e {
-      Refusal(refusal) => @alert_or_fail(refusal)
-      DiskError(error) => @warn(error)
-    }
-
-    if e is not DiskError { is_written: true, .. } { return false }
-  }
-
-  if change is :add(name, _) | :rename(_, name) { @table.select(name) }
-  true
-}
-
-// A preview closes, since it says that nothing is saved yet.
-fn App.warn(edit self, error: DiskError) {
-  if error.latest is some(latest) { @table.update(latest) }
-  @review = none
-  @dialog = :disk_error(error.message())
-}
-
-// Drops what couldn't be saved, since the keys that follow may have been typed for other cells, and
-// its names may now mean something else.
-fn App.alert(edit self, refusal: Refusal) {
-  if refusal.latest is some(latest) {
-    @table.update(latest)
-    @dialog = :out_of_date(refusal.message)
-  } else {
-    @dialog = :unsaved(refusal.message)
+// Returns what the file holds now. If it can't be read, the user is told why, and any shares close.
+fn App.load(edit self) -> Sheet? {
+  @file.load() catch error {
+    @results = none
+    @tell(:objection(error.message))
+    none
   }
 }
 
-// Passes the refusal on if the user can correct what they wrote.
-fn App.alert_or_fail(edit self, refusal: Refusal) {
-  if refusal.is_badly_written { fail refusal }
-  @alert(refusal)
+fn App.catch_up(edit self, take latest: Sheet?) { @table.update(latest else return) }
+
+fn App.tell(edit self, take message: Message) {
+  match message {
+    :objection(reason) if edit @dialog is some(:asking(question)) => question.problem = reason
+    :objection(text) | :notice(text) => (@dialog, @notice) = (none, text)
+    :alert(alert, text) => @dialog = :alerting(alert, text)
+  }
 }

@@ -45,8 +45,8 @@ fn run_on_screen(edit app: App) -> ui.Ending {
 fn main() -> u8 {
   options = cli.read<Options>("departments") catch e { return cli.report(e) }
   statements: Path = if options.statements is some(file) { file.path() } else { "statements.txt" }
-  var app = App.open(options.file.path(), statements) catch refusal {
-    return io.report(1, "departments: {system.unquoted_line(refusal.message)}")
+  var app = App.open(options.file.path(), statements) catch error {
+    return io.report(1, "departments: {system.unquoted_line(error.message)}")
   }
 
   ending = run_on_screen(edit app) catch e {

@@ -3,6 +3,7 @@
 import io
 import json { Json }
 import system
+import ./outcome { Outcome, Refusal, cant_save }
 import ./preview { Preview }
 import ./sheet { Change, Department, Sheet }
 import ./spreadsheet { Spreadsheet }
@@ -14,33 +15,19 @@ const longest_wait = 3s
 data Saved { departments: List<Department>, times_freed: Map<Text, Int> = Map() }
 Saved is Json { is_saved = true }
 
-// Nothing was written.
-pub data Refusal {
-  message: Text,
-  // What the file holds, if the change was refused because the screen was out of date.
+pub data ReadError { message: Text }
+
+// How a save of the table ended.
+pub data Update {
+  outcome: Outcome,
+  // What the file holds now. It's none if the table on screen is to stay as it was.
   latest: Sheet? = none,
-  // Whether the fault is in the answer, or in the name of the file to write.
-  is_badly_written: Bool = false,
+  // The change that the file got, or may have. It's none if the save was refused.
+  revision: Revision? = none,
 }
 
-fn badly_written(take message: Text) -> Refusal { Refusal { message, is_badly_written: true } }
-
-// The disk reported an error in a save, but the file got its new contents, or may have.
-pub data DiskError {
-  file_name: Text,
-  // If this is false, there's no telling.
-  is_written: Bool,
-  // What the table's file holds now, if that was being saved and can be read.
-  latest: Sheet? = none,
-}
-
-pub fn DiskError.message(self) -> Text {
-  if @is_written {
-    "{@file_name} was written, but the disk reported an error."
-  } else {
-    "The disk reported an error in saving {@file_name}.\nThe program can't tell whether it was written."
-  }
-}
+// The table as the file held it just before a save, and as that save had it.
+pub data Revision { before: Sheet, after: Sheet }
 
 // Until it has been read or saved, a missing file is an empty table. From then on it's refused,
 // since the table may live on elsewhere with figures that aren't on screen.
@@ -55,28 +42,28 @@ pub fn SheetFile.new(take path: Path) -> SheetFile { SheetFile { path } }
 
 pub fn SheetFile.load(edit self) -> Sheet { @sheet_in(@contents()) }
 
-// Makes the change to what the file holds now, so that a colleague's changes are kept, and returns
-// the result once it's saved.
-pub fn SheetFile.apply(edit self, shown: Sheet, change: Change) -> Sheet {
+// Makes the change to what the file holds now, so that a colleague's changes are kept.
+pub fn SheetFile.apply(edit self, shown: Sheet, change: Change) -> Update {
   @record(:typed(change), current => {
     if current.conflict(shown, change) is some(problem) {
-      fail Refusal { message: problem.message(), latest: current }
+      fail Refusal.out_of_date(problem.message())
     }
 
     current.changed(change) catch problem {
       // If it would have done for the table on screen, a colleague's change is in its way.
-      _ = shown.changed(change) catch _ { fail badly_written(problem.message()) }
-      fail Refusal { message: problem.message(), latest: current }
+      _ = shown.changed(change) catch _ { fail Refusal.badly_written(problem.message()) }
+      fail Refusal.out_of_date(problem.message())
     }
   })
 }
 
 // Saves all that was previewed as one change, if the file still holds the table that it was for.
-pub fn SheetFile.accept(edit self, previewed: Preview) -> Sheet {
+pub fn SheetFile.accept(edit self, previewed: Preview) -> Update {
   @record(:spreadsheet, current => {
     if current != previewed.before {
-      message = "Nothing was saved, because a colleague has changed the table since the preview."
-      fail Refusal { message, latest: current }
+      fail Refusal.out_of_date(
+        "Nothing was saved, because a colleague has changed the table since the preview."
+      )
     }
 
     previewed.after
@@ -84,25 +71,18 @@ pub fn SheetFile.accept(edit self, previewed: Preview) -> Sheet {
 }
 
 // What `take_back` would take back, in words.
-pub fn SheetFile.describe_last_change(self) -> Text { @last().value.describe() }
+pub fn SheetFile.describe_last_change(self) -> Text? { @last_change?.value.describe() }
 
-// Returns the table once it's saved without the last change, and what that was, in words. If it's
-// refused, it can be tried again.
-pub fn SheetFile.take_back(edit self) -> (Sheet, Text) {
-  last = @last()
-  made = @update(current => last.value.applied_to(current) catch obstacle {
-    message = "Can't undo {last.value.describe()}. {obstacle.message()}"
-    fail Refusal { message, latest: current }
+// Saves the table without the last change. If that's refused, it can be tried again.
+pub fn SheetFile.take_back(edit self) -> Update {
+  last = @last_change else panic("there's a change to take back")
+  update = @update(current => last.value.applied_to(current) catch obstacle {
+    fail Refusal.out_of_date("Can't undo {last.value.describe()}. {obstacle.message()}")
   })
 
   // If there's no telling, another try is safe, since it's refused once the change has gone.
-  if made.error?.is_written else true { @last_change = none }
-  if made.error is some(error) { fail error }
-  (made.after, last.value.describe())
-}
-
-fn SheetFile.last(self) -> Frozen<Undo> {
-  @last_change else fail Refusal { message: "Nothing to undo." }
+  if update.outcome.is_written() { @last_change = none }
+  update
 }
 
 // Saves a change, and keeps what's needed to take it back.
@@ -110,62 +90,78 @@ fn SheetFile.record(
   edit self,
   take cause: Cause,
   change: readonly fn(Sheet) -> Sheet fails Refusal,
-) -> Sheet {
-  made = @update(change)
-  if Undo.of(cause, made.before, made.after) is some(step) { @last_change = Frozen.of(step) }
-  if made.error is some(error) { fail error }
-  made.after
-}
+) -> Update {
+  update = @update(change)
+  if update.revision is some(made) and Undo.of(cause, made.before, made.after) is some(step) {
+    @last_change = Frozen.of(step)
+  }
 
-// A save that wasn't refused.
-data Update { before: Sheet, after: Sheet, error: DiskError? = none }
+  update
+}
 
 // No colleague can save between the reading and the writing.
 fn SheetFile.update(edit self, change: readonly fn(Sheet) -> Sheet fails Refusal) -> Update {
-  var found: List<u8>? = none, attempt: Update? = none
+  var found: List<u8>? = none, attempt: Revision? = none, latest: Sheet? = none
   io.update(copy @path, wait: longest_wait, contents => {
     before = @sheet_in(contents)
-    after = change(before)
-    (found, attempt) = (copy contents, Update { before, after })
-    encode(after)
-  }) catch io.Error(e) {
-    if e.reason is :missing and @has_existed { fail @missing() }  // Its folder has gone too.
-    if attempt is some(made) and @look_back(found, made) is some(error) {
-      return Update { ..made, error }
+    after = change(before) catch refusal {
+      if refusal is :out_of_date(_) { latest = before }
+      fail refusal
     }
 
-    fail Refusal { message: "Can't save {e.unquoted()}" }
+    (found, attempt) = (copy contents, Revision { before, after })
+    encode(after)
+  }) catch e {
+    return match e {
+      Refusal(refusal) => Update { outcome: :refused(refusal), latest }
+      ReadError(error) => failed(error.message)
+      io.Error(error) => @look_back(error, found, attempt)
+    }
   }
 
   @has_existed = true
-  attempt else panic("the change was made")
+  made = attempt else panic("the change was made")
+  Update { outcome: :saved, latest: made.after, revision: made }
 }
 
-// An error doesn't say whether it came before the file was replaced. Returns none if it did, since
-// the file is as it was `found`. Colleagues may have saved since, as the last sync holds no lock.
-fn SheetFile.look_back(edit self, found: [u8]?, made: Update) -> DiskError? {
+fn failed(take reason: Text) -> Update { Update { outcome: :refused(:failed(reason)) } }
+
+// An error doesn't say whether it came before the file was replaced. It did if the file is as it
+// was `found`. Colleagues may have saved since, as the last sync holds no lock.
+fn SheetFile.look_back(
+  edit self,
+  error: io.Error,
+  found: [u8]?,
+  take attempt: Revision?,
+) -> Update {
+  // Its folder has gone too.
+  if error.reason is :missing and @has_existed { return failed(@missing()) }
+  made = attempt else return failed(cant_save(error))
   file_name = "{@path.display()}"
-  {
+  latest = {
     contents = @contents()
-    if contents == found { return none }
-    latest = @sheet_in(contents)
-    DiskError { file_name, is_written: latest.has_change(made.before, made.after), latest }
+    if contents == found { return failed(cant_save(error)) }
+    @sheet_in(contents)
   } catch _ {
-    DiskError { file_name, is_written: false }
+    return Update { outcome: :in_doubt(file_name), revision: made }
   }
+
+  is_written = latest.has_change(made.before, made.after)
+  outcome: Outcome = if is_written { :saved_despite_error(file_name) } else { :in_doubt(file_name) }
+  Update { outcome, latest, revision: made }
 }
 
 // Returns none if the file is missing.
 fn SheetFile.contents(self) -> List<u8>? {
   io.read(@path) catch e {
     if e.reason is :missing { return none }
-    fail Refusal { message: "Can't read {e.unquoted()}" }
+    fail ReadError { message: "Can't read {e.unquoted()}" }
   }
 }
 
 fn SheetFile.sheet_in(edit self, contents: [u8]?) -> Sheet {
   bytes = contents else {
-    if @has_existed { fail @missing() }
+    if @has_existed { fail ReadError { message: @missing() } }
     return Sheet.empty()
   }
 
@@ -173,37 +169,32 @@ fn SheetFile.sheet_in(edit self, contents: [u8]?) -> Sheet {
   decode(bytes)
 }
 
-fn SheetFile.missing(self) -> Refusal {
-  Refusal { message: "The file {@path.display()} is missing. Put it back to go on." }
+fn SheetFile.missing(self) -> Text {
+  "The file {@path.display()} is missing. Put it back to go on."
 }
 
-pub fn save_statements(path: Path, sheet_path: Path, pages: Str) {
-  {
-    if io.is_same_file(path, sheet_path) {
-      fail badly_written("The statements can't be saved over the table.")
-    }
-
-    write_out(path, pages, may_replace: true)
-  } catch io.Error(e) {
-    fail not_written_out(e)
+pub fn save_statements(path: Path, sheet_path: Path, pages: Str) -> Outcome {
+  is_table = io.is_same_file(path, sheet_path) catch error { return :refused(refusal_for(error)) }
+  if is_table {
+    return :refused(:badly_written("The statements can't be saved over the table."))
   }
+
+  write_out(path, pages, may_replace: true)
 }
 
-// Fails with an io.Error only if the file didn't get this text.
-fn write_out(path: Path, text: Str, may_replace: Bool) {
-  earlier = io.stat(path)
+fn write_out(path: Path, text: Str, may_replace: Bool) -> Outcome {
+  earlier = io.stat(path) catch error { return :refused(refusal_for(error)) }
   {
     if may_replace { io.save(path, text) } else { io.save_new(path, text, wait: longest_wait) }
-  } catch e {
-    if not_written_out(e).is_badly_written { fail e }
+  } catch error {
+    refusal = refusal_for(error)
+    if refusal is :badly_written(_) { return :refused(refusal) }
     file_name = "{path.display()}"
-    is_written = was_replaced(path, earlier, text) catch _ {
-      fail DiskError { file_name, is_written: false }
-    }
-
-    if is_written { fail DiskError { file_name, is_written } }
-    fail e
+    is_written = was_replaced(path, earlier, text) catch _ { return :in_doubt(file_name) }
+    return if is_written { :saved_despite_error(file_name) } else { :refused(refusal) }
   }
+
+  :saved
 }
 
 // The earlier file may have had the same text, so that alone wouldn't tell.
@@ -212,10 +203,12 @@ fn was_replaced(path: Path, earlier: io.Stat?, text: Str) -> Bool {
   not (earlier is some(was) and was.is_same_file(now)) and io.read(path) == text.bytes
 }
 
-fn not_written_out(error: io.Error) -> Refusal {
-  is_badly_written = error.reason is :missing | :exists | :denied | :read_only | :invalid
-    | :not_folder | :is_folder | :not_file
-  Refusal { message: "Can't save {error.unquoted()}", is_badly_written }
+fn refusal_for(error: io.Error) -> Refusal {
+  match error.reason {
+    :missing | :exists | :denied | :read_only | :invalid | :not_folder | :is_folder | :not_file =>
+      :badly_written(cant_save(error))
+    else => :failed(cant_save(error))
+  }
 }
 
 // A CSV file that the user has named.
@@ -236,42 +229,39 @@ pub fn CsvFile.read(self) -> Spreadsheet {
       spreadsheet.Unreadable(problem) => problem.message()
     }
 
-    fail Refusal { message }
+    fail ReadError { message }
   }
 }
 
 // Whether saving would replace a file. It's refused if that's one that can't be replaced.
 pub fn CsvFile.is_taken(self, table: SheetFile) -> Bool {
-  {
-    @check_apart_from(table)
-    io.exists(@path)
-  } catch io.Error(e) {
-    fail not_written_out(e)
-  }
+  @check_apart_from(table)
+  io.exists(@path) catch error { fail refusal_for(error) }
 }
 
-pub fn CsvFile.save(self, table: SheetFile, text: Str, may_replace: Bool) {
-  {
-    @check_apart_from(table)
-    write_out(@path, text, may_replace)
-  } catch io.Error(e) {
-    fail not_written_out(e)
-  }
+pub fn CsvFile.save(self, table: SheetFile, text: Str, may_replace: Bool) -> Outcome {
+  @check_apart_from(table) catch refusal { return :refused(refusal) }
+  write_out(@path, text, may_replace)
 }
 
 fn CsvFile.check_apart_from(self, table: SheetFile) {
-  @check_kind()
+  {
+    @check_kind()
 
-  // `is_within` also knows the table's place before its first change has made the file.
-  if io.is_same_file(@path, table.path) or io.is_within(@path, table.path) {
-    fail badly_written("That's the table's own file. Choose another name.")
-  }
-
-  // But it doesn't follow a broken link, so it can't tell whether one of these leads to the other.
-  for path in [@path, table.path] {
-    if io.exists(path) and io.stat(path) is none {
-      fail badly_written("{path.display()} is a link to a file that doesn't exist.")
+    // `is_within` also knows the table's place before its first change has made the file.
+    if io.is_same_file(@path, table.path) or io.is_within(@path, table.path) {
+      fail Refusal.badly_written("That's the table's own file. Choose another name.")
     }
+
+    // But it doesn't follow a broken link, so it can't tell whether one of these leads to the
+    // other.
+    for path in [@path, table.path] {
+      if io.exists(path) and io.stat(path) is none {
+        fail Refusal.badly_written("{path.display()} is a link to a file that doesn't exist.")
+      }
+    }
+  } catch io.Error(error) {
+    fail refusal_for(error)
   }
 }
 
@@ -295,6 +285,6 @@ fn decode(contents: [u8]) -> Sheet {
       sheet.Problem(problem) => problem.message()
     }
 
-    fail Refusal { message: "The file isn't a valid table: {reason}" }
+    fail ReadError { message: "The file isn't a valid table: {reason}" }
   }
 }

@@ -10,6 +10,12 @@ fn costs() -> SheetFile { SheetFile("costs.json") }
 
 fn saved_departments() -> List<Department> { decode(io.read("costs.json")).departments }
 
+// The table, after a save that has to go well.
+fn Update.saved(self) -> Sheet {
+  expect @outcome is :saved
+  @latest else panic("a save that goes well gives the table")
+}
+
 test "a sheet reads back as it was saved" (sketch: Sketch) {
   expect decode(encode(sketch.sheet())) == sketch.sheet()
 }
@@ -21,9 +27,9 @@ test "the example can be shared out" {
 test "the first change makes the file" {
   var file = costs()
   expect file.load() == Sheet.empty() and not io.exists("costs.json")
-  first = file.apply(Sheet.empty(), :add("Foundry", :workshop))
+  first = file.apply(Sheet.empty(), :add("Foundry", :workshop)).saved()
   expect saved_departments() == [samples.workshop("Foundry", 0)]
-  changed = file.apply(first, :set_cost("Foundry", 92233720368547758.07))
+  changed = file.apply(first, :set_cost("Foundry", 92233720368547758.07)).saved()
   expect costs().load() == changed and changed.departments[0].cost == 92233720368547758.07
 }
 
@@ -39,8 +45,8 @@ test "a file that isn't a valid table is refused, and left alone" {
     `{"departments":[{"name":"A","kind":"workshop"},{"name":"a","kind":"workshop"}]}`,
   )
   io.save("costs.json", contents)
-  expect costs().load() fails Refusal { .. }
-  expect costs().apply(Sheet.empty(), :add("C", :workshop)) fails Refusal { .. }
+  expect costs().load() fails ReadError { .. }
+  expect costs().apply(Sheet.empty(), :add("C", :workshop)).outcome is :refused(_)
   expect io.read_text("costs.json") == contents
 }
 
@@ -48,10 +54,9 @@ test "colleagues who save at the same time keep each other's figures" {
   shown = cooperative()
   io.save("costs.json", encode(shown))
   names: List<Text> = ["Canteen", "Repairs", "Computers"]
-  is_accepted = simulate(() => tasks.map(names, name => {
-    _ = costs().apply(shown, :set_cost(name, 7)) catch _ { return false }
-    true
-  }))
+  is_accepted = simulate(
+    () => tasks.map(names, name => costs().apply(shown, :set_cost(name, 7)).outcome is :saved)
+  )
 
   for at in 0..names.size {
     if is_accepted[at] { expect saved_departments()[at].cost == 7 }
@@ -62,10 +67,9 @@ test "whatever fails, the file has the old figures or the new, and the new if th
   before = cooperative()
   after = before.changed(:set_cost("Canteen", 7))
   io.save("costs.json", encode(before))
-  is_accepted = simulate(() => sim.with_crashes(() => {
-    _ = costs().apply(before, :set_cost("Canteen", 7)) catch _ { return false }
-    true
-  }))
+  is_accepted = simulate(
+    () => sim.with_crashes(() => costs().apply(before, :set_cost("Canteen", 7)).outcome is :saved)
+  )
 
   Disk.restart(Sim.below(9))
   found = saved_departments()
@@ -79,10 +83,7 @@ fn previewed(text: Str) -> Preview {
 test "whatever fails, a spreadsheet is taken whole or not at all, and whole if it was accepted" {
   offer = previewed("Name;Serves in;Own cost;Nurse\nNurse;visits;7;\nFoundry;;8;1\nCanteen;;9;2")
   io.save("costs.json", encode(cooperative()))
-  is_accepted = simulate(() => sim.with_crashes(() => {
-    _ = costs().accept(offer) catch _ { return false }
-    true
-  }))
+  is_accepted = simulate(() => sim.with_crashes(() => costs().accept(offer).outcome is :saved))
 
   Disk.restart(Sim.below(9))
   found = saved_departments()
@@ -95,15 +96,13 @@ test "spreadsheets and a figure that are saved at the same time don't undo each 
   io.save("costs.json", encode(cooperative()))
   is_accepted = simulate(() => tasks.map([0, 1, 2], at => {
     var file = costs()
-    _ = (if at < 2 {
+    update = if at < 2 {
       file.accept(offers[at])
     } else {
       file.apply(cooperative(), :set_cost("Computers", 7))
-    }) catch _ {
-      return false
     }
 
-    true
+    update.outcome is :saved
   }))
 
   is_saved = saved_departments().map(department => department.cost == 7)
@@ -119,16 +118,15 @@ test "whatever fails, a change is taken back whole or not at all, and whole if t
   io.save("costs.json", encode(cooperative()))
   var file = costs()
   changed = if each(true, false) {
-    file.apply(cooperative(), :remove("Repairs"))
+    file.apply(cooperative(), :remove("Repairs")).saved()
   } else {
-    file.accept(previewed("Name;Serves in;Own cost;Nurse\nNurse;visits;7;\nFoundry;;8;1"))
+    file.accept(previewed("Name;Serves in;Own cost;Nurse\nNurse;visits;7;\nFoundry;;8;1")).saved()
   }
 
   // After a real crash there's nothing to undo, but here it's tried again, which asks for more.
   is_undone = simulate(() => sim.with_crashes(() => {
     var window = copy file
-    _ = window.take_back() catch _ { return false }
-    true
+    window.take_back().outcome is :saved
   }))
 
   Disk.restart(Sim.below(9))
@@ -141,21 +139,19 @@ test "changes that are taken back while a colleague saves don't lose that figure
   names: List<Text> = ["Canteen", "Repairs"]
   windows = names.map(name => {
     var file = costs()
-    _ = file.apply(cooperative(), :set_cost(name, 7))
+    _ = file.apply(cooperative(), :set_cost(name, 7)).saved()
     file
   })
 
   is_accepted = simulate(() => tasks.map([0, 1, 2], at => {
     var file = copy windows.get(at) else costs()
-    _ = (if at < 2 {
-      file.take_back().0
+    update = if at < 2 {
+      file.take_back()
     } else {
       file.apply(cooperative(), :set_cost("Canteen", 9))
-    }) catch _ {
-      return false
     }
 
-    true
+    update.outcome is :saved
   }))
 
   found = saved_departments()
@@ -166,7 +162,7 @@ test "changes that are taken back while a colleague saves don't lose that figure
 
 test "a file that can't be read isn't taken for a missing one" {
   io.make_folders("costs.json")
-  expect costs().load() fails Refusal { .. }
+  expect costs().load() fails ReadError { .. }
 }
 
 // The cooperative's departments go by their first positions here, and the first three are services.
@@ -257,14 +253,14 @@ test "each change from two colleagues is made to what its author saw, or is refu
     (author, other) = if is_ane { (0, 1) } else { (1, 0) }
     (change, ids) = step.as_change(screens[author].names, new_name)
     if screens[author].may(step, ids, latest) {
-      latest.shown = costs().apply(screens[author].shown, change)
+      latest.shown = costs().apply(screens[author].shown, change).saved()
       ledger.record(step)
       if step is :rename(id) | :remove(id) { screens[other].lost.push(id) }
       if step is :rename(id) | :add(id) { latest.names[id] = new_name }
       if step is :remove(id) { latest.names[id] = "" }
       screens[author] = latest
     } else {
-      expect costs().apply(screens[author].shown, change) fails Refusal { .. }
+      expect costs().apply(screens[author].shown, change).outcome is :refused(_)
     }
 
     expect Ledger.of(Sheet.of(saved_departments()), latest.names) == ledger

@@ -5,6 +5,7 @@ import ./app { App }
 import ./export { Subject }
 import ./grid { Grid }
 import ./grid_view
+import ./outcome { Alert }
 import ./prompt { Prompt }
 import ./review
 
@@ -79,9 +80,7 @@ pub fn show(edit state: App) {
     :printing => printing_dialog(edit state)
     :replacing(subject, name) => replacing_dialog(edit state, subject, name)
     :listing_dead_ends => dead_end_dialog(edit state)
-    :out_of_date(reason) => out_of_date_dialog(edit state, reason)
-    :unsaved(reason) => unsaved_dialog(edit state, reason)
-    :disk_error(message) => disk_error_dialog(edit state, message)
+    :alerting(alert, text) => alert_dialog(edit state, alert, text)
   }
 }
 
@@ -200,7 +199,7 @@ fn removal_dialog(edit state: App, name: Str) {
 fn undo_dialog(edit state: App, change: Str) {
   ui.dialog("undo", "", width: :fixed(60), () => {
     ui.text("Undo {change}?")
-    if ui.is_pressed(:char('y'), help: "undo") { state.undo() }
+    if ui.is_pressed(:char('y'), help: "undo") { state.undo(change) }
     cancel_at_any_key(edit state)
   })
 }
@@ -232,17 +231,10 @@ fn dead_end_dialog(edit state: App) {
   })
 }
 
-fn out_of_date_dialog(edit state: App, reason: Str) {
-  ui.dialog("out of date", "Your change wasn't made", width: :fixed(60), () => {
-    ui.text(reason, style: warning)
-    ui.text("The table had changed since you saw it, and is now shown as it stands.")
-    wait_for_escape(edit state)
-  })
-}
-
-fn unsaved_dialog(edit state: App, reason: Str) {
-  ui.dialog("unsaved", "", width: :fixed(60), () => {
-    ui.text(reason, style: warning)
+fn alert_dialog(edit state: App, alert: Alert, text: Str) {
+  ui.dialog(alert.name, alert.title, width: :fixed(60), () => {
+    ui.text(text, style: warning)
+    if not alert.remark.is_empty() { ui.text(alert.remark) }
     if state.review is not none and ui.is_pressed(:char('y'), help: "try again") {
       accept_preview(edit state)
     }
@@ -251,15 +243,6 @@ fn unsaved_dialog(edit state: App, reason: Str) {
   })
 }
 
-fn disk_error_dialog(edit state: App, message: Str) {
-  ui.dialog("disk error", "", width: :fixed(60), () => {
-    ui.text(message, style: warning)
-    ui.text("What was written might not outlast a power cut.")
-    wait_for_escape(edit state)
-  })
-}
-
-// A notice would be gone at the next key, and missed by someone who's typing a run of figures.
 fn wait_for_escape(edit state: App) {
   if ui.is_pressed(:escape, help: "close") { (state.dialog, state.review) = (none, none) }
   _ = takes_other_key()

@@ -60,6 +60,10 @@ fn Desk.dialog_words(edit self) -> Text {
 
 fn saved_sheet() -> Sheet { SheetFile("costs.json").load() }
 
+fn save_as_colleague(change: Change) {
+  expect SheetFile("costs.json").apply(saved_sheet(), change).outcome is :saved
+}
+
 test "the table shows costs, use and totals, and says what the cursor is on" {
   var desk = Desk(cooperative())
   screen = desk.press(down + right.repeat(3))
@@ -1556,7 +1560,7 @@ fn Desk.press_despite(edit self, key: Str, trouble: Trouble) -> Text {
     :invalid => io.save("costs.json", "shopping list")
     :full => Fs.free_bytes = 0
     :failing => Fs.failing_syncs = 1
-    :colleague => _ = SheetFile("costs.json").apply(saved_sheet(), :rename("Repairs", "Kilns"))
+    :colleague => save_as_colleague(:rename("Repairs", "Kilns"))
   }
 
   screen = @press(key)
@@ -1770,10 +1774,9 @@ test "a colleague who saves while the disk is failing doesn't hide that a change
       () => desk.press(save.last_key),
       () => {
         _ = tasks.sleep(500ms)
-        written = saved_sheet()
         var change: Change = :add("Lamps", :workshop)
-        if is_clashing { change = :rename(written.departments[1].name, "Lamps") }
-        _ = SheetFile("costs.json").apply(written, change)
+        if is_clashing { change = :rename(saved_sheet().departments[1].name, "Lamps") }
+        save_as_colleague(change)
         Fs.failing_syncs = 1
       },
     ),
