@@ -1,7 +1,5 @@
-// A Session runs the view with no terminal.
 import file_details
 import io
-import json
 import system { FakeDisk, FakeLog }
 import tasks
 import ./amounts { Amount }
@@ -11,57 +9,23 @@ import ./samples {
 }
 import ./sheet { Change, Sheet }
 import ./storage { SheetFile }
-
-const up = "\x1b[A"
-const down = "\x1b[B"
-const right = "\x1b[C"
-const left = "\x1b[D"
-const page_up = "\x1b[5~"
-const page_down = "\x1b[6~"
-const back_tab = "\x1b[Z"
-const escape = "\x1b"
-const clear = "\x15"
-const home = "\x1b[H"
-const end = "\x1b[F"
+import ./screen_tests/csv_samples {
+  as_written, canteen_file, example_shares, example_table, moulds_file, nurse_file,
+}
+import ./screen_tests/desk {
+  Desk, breaks_a_figure, files_on_disk, outcome_of, save_as_colleague, saved_costs, saved_names,
+  saved_shares, saved_sheet,
+}
+import ./screen_tests/keys {
+  Stride, back_tab, clear, ctrl_c, down, end, escape, home, left, other_chars, other_inputs,
+  page_down, page_up, paste, right, shortcuts, up,
+}
 
 with Fs, Disk, FileInfo, FileControl = FakeDisk.new(), Log = FakeLog.new()
 
-type Desk { state: App, session: ui.Session }
-
-fn Desk.new(take figures: Sheet, size: (Int, Int) = (80, 24)) -> Desk {
-  io.save("costs.json", "\{\"departments\":{json.encode(figures.departments)}}")
-  Desk.open(size: size)
-}
-
-fn Desk.open(file: Path = "costs.json", size: (Int, Int) = (80, 24)) -> Desk {
-  Desk { state: App.open(file, "out.txt"), session: ui.Session.new(size) }
-}
-
-fn Desk.with_example() -> Desk {
-  io.save("costs.json", example)
-  Desk.open()
-}
-
-fn Desk.frame(edit self) -> tui.Frame {
-  @session.render((edit provider) => with ui.View = edit provider { show(edit @state) })
-}
-
-// Types the keys, and returns the words on the screen, with one space between them.
-fn Desk.press(edit self, keys: Str) -> Text {
-  @session.send_keys(keys, uses_alt: false)
-  @frame().text().words().list().join(" ")
-}
-
-// The words between the dialog's borders, with one space between them.
-fn Desk.dialog_words(edit self) -> Text {
-  rows = @frame().text().lines().filter_map(row => copy row.split_text("│").get(1))
-  rows.join(" ").words().list().join(" ")
-}
-
-fn saved_sheet() -> Sheet { SheetFile("costs.json").load() }
-
-fn save_as_colleague(change: Change) {
-  expect SheetFile("costs.json").apply(saved_sheet(), change).outcome is :saved
+test "the helpers see the files on this test's disk" {
+  _ = Desk.with_example()
+  expect files_on_disk() == Fs.files and files_on_disk().has("costs.json")
 }
 
 test "the table shows costs, use and totals, and says what the cursor is on" {
@@ -122,7 +86,7 @@ test "a cell gets what all the typed keys mean, or is left alone" (is_cost: Bool
   keys = List.filled_by(95, at => Char(u8(at + 32))) + "€−–·¼５".char_list()
   var desk = Desk(cooperative())
   _ = desk.press(right.repeat(if is_cost { 2 } else { 4 }))
-  for first in keys.filter(key => not "<>xdwsqeiu".char_list().has(key)) {
+  for first in keys.filter(key => not shortcuts.char_list().has(key)) {
     (typed, before) = ("{first}{number}", copy desk.state.table.figures)
     _ = desk.press("{typed}\r{escape}")
     expect desk.state.table.figures == match amounts.parse(typed) {
@@ -298,15 +262,6 @@ test "a statement's headline doesn't break an amount in two" {
   expect desk.frame().text().contains("1 234 872.50 € that was spent")
 }
 
-// Whether a row ends in a whole number that the next row could be the rest of.
-fn breaks_a_figure(page: Str) -> Bool {
-  rows = page.lines().map(row => copy row.trim())
-  List.filled_by(rows.size - 1, at => at).any(at => {
-    last_word = rows[at].words().last() else return false
-    last_word.to_int() is not none and rows[at + 1].first_bytes(3).to_int() is not none
-  })
-}
-
 test "no statement breaks a figure, on screen or paper" (
   length: NameLength,
   cents: u32,
@@ -453,8 +408,6 @@ table Errand   | first_keys: Str   | last_key: Str {
   write_table  | "enew.csv"        | "\r"
 }
 
-fn files_on_disk() -> Map<Text, List<u8>> { Fs.files }
-
 test "each errand is done on what the file holds then, or is refused if that's missing" (
   errand: Errand,
   is_new: Bool,
@@ -526,9 +479,6 @@ test "Enter on a workshop that a colleague has removed shows the shares afresh" 
   expect screen.contains("Bicycles 0.00 2 300.00 2 300.00") and not screen.contains("Foundry")
 }
 
-// How a terminal sends a paste.
-fn paste(text: Str) -> Text { "\x1b[200~{text}\x1b[201~" }
-
 test "two pasted cells don't become one figure" {
   var desk = Desk.with_example()
   cells = "100{each("\n", "\r", "\r\n", "\t")}200"
@@ -561,13 +511,6 @@ table Separator | text: Str {
 }
 
 fn joined(separators: [Separator]) -> Text { separators.map(each => copy each.text).join("") }
-
-// The screen and the saved table after these keys.
-fn outcome_of(keys: Str) -> (Text, Sheet) {
-  Fs.files.clear()
-  var desk = Desk(cooperative())
-  (desk.press(keys), saved_sheet())
-}
 
 // Opens each question in turn, types in it, and moves back into what was typed.
 fn begin_answer(steps_back: u8) -> Text {
@@ -699,20 +642,6 @@ test "a rate's edges and ties go by the exact rate" {
   expect shown_rate(0.01, 10_000_000_000.01) == "<0.000000000001"
 }
 
-// The bytes that the program writes for these lines.
-fn as_written(lines: Str) -> List<u8> { copy "\u{feff}{lines.replace("\n", "\r\n")}\r\n".bytes }
-
-const example_table = """
-  Name;Serves in;Own cost;Canteen;Repairs;Computers;Building
-  Canteen;meals;48200,00;;;60,00;180,00
-  Repairs;hours;91350,50;880,00;;;120,00
-  Computers;hours;63900,00;440,00;310,50;;
-  Building;m²;37500,00;;;;
-  Foundry;(workshop);212000,00;3300,00;1650,00;240,00;1400,00
-  Bicycles;(workshop);158400,25;2640,00;520,00;710,00;900,00
-  Stoves;(workshop);97800,00;;430,00;190,00;650,00
-  """
-
 test "e writes the table out" {
   var desk = Desk.with_example()
   expect desk.press("etable.csv\r").contains("Wrote the table to table.csv.")
@@ -779,14 +708,6 @@ test "a CSV file that can't be saved says so, and its name can be amended" {
   expect desk.press("{clear}books/table.csv\r").contains("Wrote the table to books/table.csv.")
 }
 
-const example_shares = """
-  Workshop;Own cost;Building;Canteen;Computers;Repairs;Final share
-  Bicycles;158400,25;11616,45;20744,53;39182,58;22296,81;252240,62
-  Foundry;212000,00;18093,78;26025,83;14505,15;53999,99;324624,75
-  Stoves;97800,00;7789,77;1429,64;10212,27;15053,70;132285,38
-  Total;468200,25;37500,00;48200,00;63900,00;91350,50;709150,75
-  """
-
 test "e on the shares or a statement writes the shares out, and returns to their list" {
   var desk = Desk.with_example()
   screen = desk.press("{each("s", "s\r")}eshares.csv\r")
@@ -814,27 +735,6 @@ test "a statement isn't made from old figures after writing out was called off" 
   expect ane.press("eshares.csv\r{escape}\r").contains("of the 710 950.75 €")
 }
 
-// Saves the text as a CSV file and reads it in.
-fn Desk.read_in(edit self, text: Str) -> Text {
-  io.save("in.csv", text)
-  @press("iin.csv\r")
-}
-
-// The saved table's final shares, by name.
-fn saved_shares() -> Text {
-  issued = samples.issued(saved_sheet())
-  List
-    .filled_by(
-      issued.totals.size,
-      at => "{issued.workshop(at).name} {amounts.money(issued.totals[at])}",
-    )
-    .join(", ")
-}
-
-fn saved_names() -> List<Text> {
-  saved_sheet().departments.map(department => copy department.name)
-}
-
 test "the table that was written out would change nothing, and makes the same table anew" {
   var desk = Desk.with_example()
   expect desk.press("etable.csv\ritable.csv\r").contains("Nothing would change")
@@ -847,14 +747,6 @@ test "the table that was written out would change nothing, and makes the same ta
   _ = fresh.press("yspy")
   expect SheetFile("new.json").load() == saved_sheet() and io.read_text("out.txt") == pages
 }
-
-const canteen_file = """
-  name,CANTEEN
-  stoves,"1 250,5"
-  Foundry, 3100
-  ,
-  Bicycles,
-  """
 
 test "the canteen's column is previewed, dropped by Escape and saved by y" {
   var desk = Desk.with_example()
@@ -873,13 +765,6 @@ test "the canteen's column is previewed, dropped by Escape and saved by y" {
   expect desk.press("y").contains("Stoves (workshop) 97 800.00 1 250.5") and saved_names() == names
   expect saved_shares() == "Bicycles 233 538.09, Foundry 330 919.08, Stoves 144 693.58"
 }
-
-const nurse_file = """
-  Name;Serves in;Own cost;Nurse
-  Nurse;visits;12000;
-  "Moulds; Dies";(workshop);30000;30
-  Foundry;;212000;90
-  """
 
 test "a file adds a department and a workshop" {
   var desk = Desk.with_example()
@@ -1062,20 +947,6 @@ test "a change can be read whole, however long its names and figures" (length: N
   expect not breaks_a_figure(desk.frame().text())
 }
 
-// Presses u and y, and returns the line that says what was taken back.
-fn Desk.undo(edit self) -> Text {
-  _ = @press("uy")
-  rows = @frame().text().lines().map(row => copy row.trim())
-  rows.first_where(row => row.starts_with("Undone:")) else panic("nothing was undone: {rows}")
-}
-
-// The example's file has no count of names, so only the rows are compared.
-fn Desk.has_example(self) -> Bool {
-  io.save("example.json", example)
-  rows = SheetFile("example.json").load().departments
-  saved_sheet().departments == rows and @state.table.figures.departments == rows
-}
-
 test "u takes back one change, and that's saved" {
   var desk = Desk.with_example()
   expect desk.press("u").contains("Nothing to undo.")
@@ -1121,13 +992,6 @@ test "a name, a unit, a move and a new row are each taken back" {
   expect desk.undo() == "Undone: {told}."
   expect desk.has_example() and not desk.press("").contains("Dead end")
 }
-
-const moulds_file = """
-  Name;Serves in;Own cost;Nurse
-  Nurse;visits;12000;
-  Moulds;(workshop);30000;30
-  Foundry;;215000;90
-  """
 
 test "a spreadsheet is taken back as one change, even after the shares were shown" {
   var desk = Desk.with_example()
@@ -1315,11 +1179,6 @@ test "a colleague's change doesn't reach a later row that has the name of one th
   expect saved_sheet() == ane.state.table.figures
 }
 
-fn Desk.cursor(self) -> (Int, Int) { (@state.table.row, @state.table.column) }
-
-// The saved table's own costs, from the top.
-fn saved_costs() -> List<Amount> { saved_sheet().departments.map(department => department.cost) }
-
 test "Down ends a figure, and the next one goes to the row below" {
   var desk = Desk.with_example()
   expect desk.press("{right}{right}500{down}600\r").contains("Total 570 700.25")
@@ -1347,22 +1206,6 @@ test "the questions for a new row or a file's name aren't ended by a cursor key"
   keys = each(up, down, right, end, page_up, page_down, "\t", back_tab)
   expect outcome_of("{opening}a{keys}b\r") == outcome_of("{opening}ab\r")
 }
-
-// Each key that moves the cursor, and how far. Nine columns are more than the cooperative has.
-table Stride | keys: Str | rows: Int | columns: Int {
-  up         | "\x1b[A"  | -1        | 0
-  down       | "\x1b[B"  | 1         | 0
-  left       | "\x1b[D"  | 0         | -1
-  right      | "\x1b[C"  | 0         | 1
-  tab        | "\t"      | 0         | 1
-  back_tab   | "\x1b[Z"  | 0         | -1
-  page_up    | "\x1b[5~" | -10       | 0
-  page_down  | "\x1b[6~" | 10        | 0
-  home       | "\x1b[H"  | 0         | -9
-  end        | "\x1b[F"  | 0         | 9
-}
-
-fn Stride.is_for_text(self) -> Bool { self is :left | :right | :home | :end }
 
 // A figure, the key that leaves its cell, and whether Enter comes before or after it.
 data Entry { figure: u16, stride: Stride, is_opened: Bool, is_entered: Bool }
@@ -1442,10 +1285,6 @@ test "u asks first, and names the change" {
   expect desk.press("y").contains("Total 661 450.75") and saved_costs()[..2] == [500, 91_350.50]
 }
 
-// The table's shortcuts, and characters that aren't.
-const shortcuts = "<>xdwsqeiu"
-const other_chars = "yYUXhO7.ñ工"
-
 fn char_among(chars: Str, choice: u8) -> Char { chars.char_list()[choice % chars.char_count()] }
 
 test "a word that doesn't begin with a shortcut goes to its own cell, and does nothing else" (
@@ -1472,14 +1311,6 @@ test "a word that doesn't begin with a shortcut goes to its own cell, and does n
   }
 }
 
-// What a terminal can send, but for Ctrl-C.
-fn other_inputs() -> List<Text> {
-  var inputs = Stride.all.map(stride => copy stride.keys)
-  inputs.extend(["\r", "\n", "\x7f", clear, "\x1a", "\x1b[3~", "\x1bOP", "\x1b[1;5C", paste("y")])
-  for char in "{shortcuts}p{other_chars}".chars { inputs.push("{char}") }
-  inputs
-}
-
 test "after u or x, y goes ahead, Ctrl-C quits, and any other key only cancels" {
   var desk = Desk(cooperative())
   screen = desk.press("{right}{right}7\r{down}")
@@ -1489,7 +1320,7 @@ test "after u or x, y goes ahead, Ctrl-C quits, and any other key only cancels" 
     expect desk.press(keys) == screen and files_on_disk() == before and not desk.session.has_quit()
   }
 
-  last = each("y", "\x03")
+  last = each("y", ctrl_c)
   _ = desk.press(question + last)
   expect (files_on_disk() != before) == (last == "y") and desk.session.has_quit() == (last != "y")
 }
@@ -1618,7 +1449,7 @@ test "so does the message that the disk failed to take a CSV file or the stateme
 test "Ctrl-C quits while such a message stays" {
   var desk = Desk.about_to_save()
   _ = desk.press_despite("{right}{right}70\r", each(Trouble.all))
-  _ = desk.press("\x03")
+  _ = desk.press(ctrl_c)
   expect desk.session.has_quit()
 }
 
