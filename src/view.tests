@@ -10,12 +10,13 @@ import ./samples {
 import ./sheet { Change, Sheet }
 import ./storage { SheetFile }
 import ./screen_tests/csv_samples {
-  as_written, canteen_file, example_shares, example_table, moulds_file, nurse_file,
+  as_written, canteen_file, example_shares, example_table, nurse_file,
 }
 import ./screen_tests/desk {
   Desk, breaks_a_figure, files_on_disk, outcome_of, save_as_colleague, saved_costs, saved_names,
   saved_shares, saved_sheet,
 }
+import ./screen_tests/errands { Errand, saves }
 import ./screen_tests/keys {
   Stride, back_tab, clear, ctrl_c, down, end, escape, home, left, other_chars, other_inputs,
   page_down, page_up, paste, right, shortcuts, up,
@@ -390,26 +391,11 @@ test "the first change makes the file, and no later one makes it again" {
   expect desk.press("wStoves\r").contains("costs.json is missing") and not io.exists("costs.json")
 }
 
-// All that can be asked of the file. The last key does it, and the others lead up to that.
-table Errand   | first_keys: Str   | last_key: Str {
-  add_workshop | "wKilns"          | "\r"
-  add_service  | "dArchive\rboxes" | "\r"
-  rename       | "\rs"             | "\r"
-  set_unit     | "\x1b[C\rs"       | "\r"
-  set_cost     | "\x1b[C\x1b[C7"   | "\r"
-  set_use      | "\x1b[F7"         | "\r"
-  move_row     | "\x1b[B"          | "<"
-  remove       | "x"               | "y"
-  shares       | ""                | "s"
-  statement    | "s\x1b[B"         | "\r"
-  print        | "sp"              | "y"
-  read_in      | "iin.csv"         | "\r"
-  write_shares | "senew.csv"       | "\r"
-  write_table  | "enew.csv"        | "\r"
-}
+// A preview and u go by the table as it was earlier, and have tests of their own.
+type FreshErrand = Errand where it is not :accept_preview | :undo
 
 test "each errand is done on what the file holds then, or is refused if that's missing" (
-  errand: Errand,
+  errand: FreshErrand,
   is_new: Bool,
   cost: u32,
 ) {
@@ -444,7 +430,7 @@ test "each errand is done on what the file holds then, or is refused if that's m
   io.save(file, contents)
   io.remove("new.csv")
   var newcomer = Desk.open(file)
-  expect outcome == (newcomer.press(errand.first_keys + errand.last_key), files_on_disk())
+  expect outcome == (newcomer.press(errand.keys()), files_on_disk())
 }
 
 test "a file that a colleague made is missed once it's been read, even for a refused change" {
@@ -515,7 +501,7 @@ fn joined(separators: [Separator]) -> Text { separators.map(each => copy each.te
 // Opens each question in turn, types in it, and moves back into what was typed.
 fn begin_answer(steps_back: u8) -> Text {
   errand = each(
-    Errand.add_workshop, :add_service, :rename, :set_unit, :set_cost, :set_use, :read_in,
+    Errand.add_workshop, :add_service, :amend_name, :amend_unit, :set_cost, :set_use, :read_in,
     :write_table,
   )
   opening: Text = match errand {
@@ -768,7 +754,7 @@ test "the canteen's column is previewed, dropped by Escape and saved by y" {
 
 test "a file adds a department and a workshop" {
   var desk = Desk.with_example()
-  screen = desk.read_in(nurse_file)
+  screen = desk.read_in(nurse_file.replace("215000", "212000"))  // Foundry's cost stays as it is.
   expect screen.contains("709 150.75 € before, and 751 150.75 € after")
   expect screen.contains("Nurse, a department that serves in visits Moulds; Dies, a workshop")
   _ = desk.press("yetable.csv\rseshares.csv\r")
@@ -995,7 +981,7 @@ test "a name, a unit, a move and a new row are each taken back" {
 
 test "a spreadsheet is taken back as one change, even after the shares were shown" {
   var desk = Desk.with_example()
-  _ = desk.read_in(moulds_file)
+  _ = desk.read_in(nurse_file)
   expect desk.press("y").contains("Total 754 150.75")
   screen = desk.press("s")
   expect desk.press("u") == screen
@@ -1008,7 +994,7 @@ test "an answer that's refused, cancelled or leaves the table as it was isn't a 
   var desk = Desk.with_example()
   expect desk.press("{right}{right}50 000\r50 000\r-5\r").contains("Type a number")
   _ = desk.press(escape)
-  _ = desk.read_in(moulds_file)
+  _ = desk.read_in(nurse_file)
   _ = desk.press("{escape}{each("", "{home}\r\r", "{left}\r\r", "{right}0\r", "<", "x{escape}")}")
   _ = desk.press(
     each("", "etable.csv\ritable.csv\r", "seshares.csv\r{escape}", "wStoves\r{escape}")
@@ -1064,41 +1050,35 @@ test "u is listed with the table's keys, and works on any cell" {
 
 test "u does nothing on the shares, a statement, a preview or the question about printing" {
   var desk = Desk.with_example()
-  io.save("in.csv", moulds_file)
+  io.save("in.csv", nurse_file)
   screen = desk.press(">" + each("s", "s\t", "s\r", "sp", "iin.csv\r"))
   before = files_on_disk()
   expect desk.press("u") == screen and files_on_disk() == before
 }
 
-// The example's changes, each of which is made from the first cell.
-table Slip | keys: Str {
-  set_cost | "\x1b[C\x1b[C7\r"
-  set_use  | "\x1b[B\x1b[C\x1b[C\x1b[C7\r"
-  rename   | "\rs\r"
-  set_unit | "\x1b[C\rs\r"
-  move_row | ">"
-  add      | "dNurse\rvisits\r"
-  remove   | "\x1b[Bxy"
-  read_in  | "iin.csv\ry"
+// The keys of each change that u can take back, made from the first row and from the second.
+fn slips() -> List<Text> {
+  keys = saves().filter(errand => errand is not :undo).map(errand => errand.keys())
+  keys + keys.map(slip => down + slip)
 }
 
 test "the statements are the same after a change is taken straight back" {
   var desk = Desk.with_example()
-  io.save("in.csv", moulds_file)
+  io.save("in.csv", nurse_file)
   _ = desk.press("spy{escape}")
   pages = io.read_text("out.txt")
   io.remove("out.txt")
-  _ = desk.press(each(Slip.all).keys)
+  _ = desk.press(each(slips()))
   _ = desk.undo()
   _ = desk.press("spy")
   expect io.read_text("out.txt") == pages and desk.has_example()
 }
 
 // Ane makes the slip, and Jon then opens the file and types these keys.
-fn after_slip(slip: Slip, keys: Str) -> Desk {
+fn after_slip(slip: Str, keys: Str) -> Desk {
   var ane = Desk.with_example()
-  io.save("in.csv", moulds_file)
-  _ = ane.press(slip.keys)
+  io.save("in.csv", nurse_file)
+  _ = ane.press(slip)
   var jon = Desk.open()
   _ = jon.press(keys)
   expect saved_sheet() != ane.state.table.figures
@@ -1106,36 +1086,47 @@ fn after_slip(slip: Slip, keys: Str) -> Desk {
 }
 
 test "u keeps a colleague's later changes, and shows them" {
-  var ane = after_slip(each(Slip.all), "wKilns\r{right}{right}9\r")
+  var ane = after_slip(each(slips()), "wLamps\r{right}{right}9\r")
   _ = ane.undo()
-  expect ane.press("").contains("650 Kilns (workshop) 9.00")
+  expect ane.press("").contains("650 Lamps (workshop) 9.00")
   _ = ane.press("{page_down}xy")
   expect ane.has_example()
 }
 
 test "u is refused, with its reason, where it would lose or alter what a colleague entered" {
   (slip, keys, reason) = each(
-    (Slip.set_cost, "{right}{right}8\r", "The own cost of Canteen has been changed since."),
-    (:set_cost, "xywCanteen\r{right}{right}7\r", "Canteen was renamed or removed"),
-    (:set_use, "{down}{right.repeat(3)}0\r", "What Repairs got from Canteen has been changed"),
-    (:set_use, "{right}\rs\r", "The use of Canteen is now counted in another unit."),
-    (:rename, "wCANTEEN\r", "The name CANTEEN is taken."),
-    (:rename, "\rs\r", "Canteens isn't in the table."),
-    (:set_unit, "{right}\rs\r", "The use of Canteen is now counted in another unit."),
-    (:set_unit, "{right.repeat(3)}8\r", "its use of Canteen entered in the new unit."),
-    (:set_unit, "{down}xywRepairs\r{right.repeat(3)}880\r", "Repairs was renamed or removed"),
-    (:move_row, ">", "The rows around Canteen and Repairs have been changed since."),
-    (:add, "{page_down}{right}{right}8\r", "The own cost of Nurse has been changed since."),
-    (:add, "{page_down}{right.repeat(3)}8\r", "What Nurse got from Canteen has been changed"),
-    (:add, "{end}8\r", "What Canteen got from Nurse has been changed since."),
-    (:add, "{page_down}{right}\rs\r", "The use of Nurse is now counted in another unit."),
+    (Errand.set_cost, "{right}{right}8\r", "The own cost of Canteen has been changed since."),
+    (:set_cost, "xywCanteen\r{right}{right}70\r", "Canteen was renamed or removed"),
+    (:use_by_tab, "{down}{right.repeat(3)}0\r", "What Repairs got from Canteen has been changed"),
+    (:use_by_tab, "{right}\rs\r", "The use of Canteen is now counted in another unit."),
+    (:amend_name, "wCANTEEN\r", "The name CANTEEN is taken."),
+    (:amend_name, "\rs\r", "Canteens isn't in the table."),
+    (:amend_unit, "{right}\rs\r", "The use of Canteen is now counted in another unit."),
+    (:amend_unit, "{right.repeat(3)}8\r", "its use of Canteen entered in the new unit."),
+    (:amend_unit, "{down}xywRepairs\r{right.repeat(3)}880\r", "Repairs was renamed or removed"),
+    (:move_down, ">", "The rows around Canteen and Repairs have been changed since."),
+    (:add_service, "{page_down}{right}{right}8\r", "The own cost of Nurse has been changed since."),
+    (
+      :add_service,
+      "{page_down}{right.repeat(3)}8\r",
+      "What Nurse got from Canteen has been changed",
+    ),
+    (:add_service, "{end}8\r", "What Canteen got from Nurse has been changed since."),
+    (:add_service, "{page_down}{right}\rs\r", "The use of Nurse is now counted in another unit."),
     (:remove, "dRepairs\rhours\r", "The name Repairs is taken."),
     (:remove, "{right}\rs\r", "The use of Canteen is now counted in another unit."),
     (:remove, "{page_down}xywStoves\r", "Stoves was renamed or removed"),
-    (:read_in, "{down.repeat(4)}{right}{right}8\r", "The own cost of Foundry has been changed"),
-    (:read_in, "{end}8\r", "What Canteen got from Nurse has been changed since."),
+    (
+      :accept_preview,
+      "{down.repeat(4)}{right}{right}8\r",
+      "The own cost of Foundry has been changed",
+    ),
+    (:accept_preview, "{end}8\r", "What Canteen got from Nurse has been changed since."),
   )
-  var ane = after_slip(slip, keys)
+
+  // These two slips are made on Repairs, and the others on Canteen.
+  row = if slip is :use_by_tab | :remove { 1 } else { 0 }
+  var ane = after_slip(down.repeat(row) + slip.keys(), keys)
   before = files_on_disk()
   _ = ane.press("uy")
   message = ane.dialog_words()
@@ -1358,25 +1349,10 @@ test "a figure that was refused for a missing file isn't joined to the next, onc
   expect desk.press("70\r").contains("Repairs hours 70.00") and saved_costs()[1] == 70
 }
 
-// Each way to save the table, from Repairs' name, once its cost has been set. The last key saves.
-table Save     | first_keys: Str        | last_key: Str {
-  cost         | "\x1b[C\x1b[C70"       | "\r"
-  cost_by_down | "\x1b[C\x1b[C70"       | "\x1b[B"
-  use_by_tab   | "\x1b[C\x1b[C\x1b[C70" | "\t"
-  rename       | "Kilns"                | "\r"
-  set_unit     | "\x1b[Cman-days"       | "\r"
-  add_workshop | "wKilns"               | "\r"
-  add_service  | "dKilns\rfirings"      | "\r"
-  move_row     | ""                     | ">"
-  remove       | "x"                    | "y"
-  undo         | "u"                    | "y"
-  read_in      | "iin.csv\r"            | "y"
-}
-
 // Has the example, and a change to take back. The cursor is on Repairs' name.
 fn Desk.about_to_save() -> Desk {
   var desk = Desk.with_example()
-  io.save("in.csv", moulds_file)
+  io.save("in.csv", nurse_file)
   _ = desk.press("{down}{right}{right}9\r{home}")
   desk
 }
@@ -1391,7 +1367,11 @@ fn Desk.press_despite(edit self, key: Str, trouble: Trouble) -> Text {
     :invalid => io.save("costs.json", "shopping list")
     :full => Fs.free_bytes = 0
     :failing => Fs.failing_syncs = 1
-    :colleague => save_as_colleague(:rename("Repairs", "Kilns"))
+    :colleague => {
+      // Every errand needs that row, or one of these names.
+      save_as_colleague(:rename("Repairs", "Kilns"))
+      save_as_colleague(:add("Nurse", :workshop))
+    }
   }
 
   screen = @press(key)
@@ -1412,10 +1392,10 @@ fn Desk.expect_to_be_held(edit self, except: Str = "") {
 
 test "whatever keeps a change from being saved, its message stays until Escape drops it" {
   set_time_limit(120s)
-  (save, trouble) = (each(Save.all), each(Trouble.all))
+  (save, trouble) = (each(saves()), each(Trouble.all))
 
   // There a colleague's change gets a fresh preview.
-  if save is :read_in and trouble is :colleague { return }
+  if save is :accept_preview and trouble is :colleague { return }
   var desk = Desk.about_to_save()
   _ = desk.press(save.first_keys)
   cursor = desk.cursor()
@@ -1427,12 +1407,12 @@ test "whatever keeps a change from being saved, its message stays until Escape d
     :colleague => "Your change wasn't made"
   })
 
-  desk.expect_to_be_held(except: if save is :read_in { "y" } else { "" })
+  desk.expect_to_be_held(except: if save is :accept_preview { "y" } else { "" })
 
   expect desk.press(escape).contains("x remove") and desk.cursor() == cursor
   expect desk.state.table.figures == saved_sheet()
   before = saved_sheet()
-  _ = desk.press("{up}{home}{right}{right}80\r")
+  _ = desk.press("{page_up}{home}{right}{right}80\r")
   expect saved_sheet() == before.changed(:set_cost("Canteen", 80))
 }
 
@@ -1480,7 +1460,7 @@ test "a removal that the disk fails at the very end of is said to be written, an
 
 test "so is a spreadsheet, whose preview closes, and no colleague is blamed" {
   var desk = Desk.with_example()
-  _ = desk.read_in(moulds_file)
+  _ = desk.read_in(nurse_file)
   screen = desk.press_with_late_error("y")
   expect screen.contains(written_anyway) and not screen.contains("Nothing is saved yet")
   expect desk.press("y") == screen and not screen.contains("colleague")
@@ -1520,7 +1500,7 @@ fn Desk.aftermath(edit self) -> (Sheet, (Int, Int), Sheet, Sheet) {
 test "wherever the disk fails, a change is refused and not made, or counts like any other" {
   set_time_limit(120s)
   run_as_written()  // It fails each call itself.
-  (save, dies) = (each(Save.all), each(false, true))
+  (save, dies) = (each(saves()), each(false, true))
   var ready = Desk.about_to_save()
   _ = ready.press(save.first_keys)
   contents = io.read("costs.json")
@@ -1587,7 +1567,7 @@ test "wherever the disk fails, a file is said to be written out just if it was" 
 
 test "whatever is saved, the message that it was written despite an error stays until Escape" {
   var desk = Desk.about_to_save()
-  keys = each(Save.all.map(save => save.first_keys + save.last_key) + ["enew.csv\r", "spy"])
+  keys = each(saves().map(save => save.keys()) + ["enew.csv\r", "spy"])
   expect desk.press_with_late_error(keys).contains(written_anyway)
   desk.expect_to_be_held()
   expect desk.press(escape).contains("e write CSV")
@@ -1595,7 +1575,7 @@ test "whatever is saved, the message that it was written despite an error stays 
 
 test "a colleague who saves while the disk is failing doesn't hide that a change was written" {
   run_as_written()
-  (save, is_clashing) = (each(Save.all), each(false, true))
+  (save, is_clashing) = (each(saves()), each(false, true))
   var desk = Desk.about_to_save()
   _ = desk.press(save.first_keys)
   before = saved_sheet()

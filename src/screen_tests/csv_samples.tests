@@ -34,12 +34,5 @@ pub const nurse_file = """
   Name;Serves in;Own cost;Nurse
   Nurse;visits;12000;
   "Moulds; Dies";(workshop);30000;30
-  Foundry;;212000;90
-  """
-
-pub const moulds_file = """
-  Name;Serves in;Own cost;Nurse
-  Nurse;visits;12000;
-  Moulds;(workshop);30000;30
   Foundry;;215000;90
   """
