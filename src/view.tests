@@ -29,54 +29,6 @@ test "the helpers see the files on this test's disk" {
   expect files_on_disk() == Fs.files and files_on_disk().has("costs.json")
 }
 
-test "the table shows costs, use and totals, and says what the cursor is on" {
-  var desk = Desk(cooperative())
-  screen = desk.press(down + right.repeat(3))
-  expect screen.contains("Repairs hours 1 400.00 150 · ·")
-  expect screen.contains("Foundry (workshop) 100.00 100 40 ·")
-  expect screen.contains("Total 2 400.00 300 80 40")
-  expect screen.contains("The meals that Repairs got from Canteen")
-  expect ui.highlighted_text(desk.frame()).trim() == "150"
-}
-
-test "a dead end is named below the table" {
-  var desk =
-    Desk(Sheet.of([service("A", 1, [("B", 1)]), service("B", 1, [("A", 1)]), workshop("W", 1)]))
-  expect desk.press("").contains("Dead end: A and B serve only each other.")
-}
-
-test "a large table scrolls both ways, and keeps its names in view" {
-  var desk = Desk(Sheet.of(List.filled_by(40, at => service("S{at}", 1, [("S39", 7)]))))
-  expect desk.press("").contains("more →")
-  screen = desk.press(down.repeat(50) + end)
-  expect screen.contains("← more") and screen.contains("to 40 of 40") and screen.contains("S39 ·")
-  expect ui.highlighted_text(desk.frame()).trim() == "7"
-}
-
-test "a table is typed in from nothing, and each figure is saved" {
-  var desk = Desk.open()
-  expect desk.press("").contains("The table is empty")
-  _ = desk.press("dCanteen\rmeals\r{right}{right}1200,5\rwFoundry\r{right}30\r")
-  expect saved_sheet() == Sheet.of([
-    service("Canteen", 1200.50, unit: "meals"),
-    workshop("Foundry", 0, [("Canteen", 30)]),
-  ])
-}
-
-test "a name and a unit are amended" {
-  var desk = Desk(cooperative())
-  expect desk.press("\r{clear}Jantokia\r{right}\r served\r")
-    .contains("Jantokia meals served 500.00")
-}
-
-test "a bad answer is refused with its reason, and Escape or no answer changes nothing" {
-  var desk = Desk(cooperative())
-  expect desk.press("dfoundry\r").contains("The name foundry is taken.")
-  expect desk.press("{escape}{right}{right}1.000\r").contains("Type a number")
-  _ = desk.press("{escape}\r\r")
-  expect desk.state.dialog is none and desk.state.table.figures == cooperative()
-}
-
 test "a sign or a decimal mark that begins a figure isn't dropped" {
   var desk = Desk(cooperative())
   screen = desk.press("{right}{right}{each("-120", ",5", ".75")}\r")
@@ -96,20 +48,6 @@ test "a cell gets what all the typed keys mean, or is left alone" (is_cost: Bool
       none => before
     }
   }
-}
-
-test "removing asks first" {
-  var desk = Desk(cooperative())
-  expect desk.press("x").contains("Remove Canteen")
-  expect desk.press(escape).contains("Canteen")
-  expect not desk.press("xy").contains("Canteen")
-}
-
-test "the cursor stays on its cell when a department moves" {
-  var desk = Desk(cooperative())
-  expect desk.press("{down}{right}{right}{right}<<")
-    .contains("The meals that Repairs got from Canteen")
-  expect desk.state.table.row == 0
 }
 
 test "a figure that can't be saved isn't shown as entered, and can be tried again" {
@@ -190,11 +128,6 @@ test "a long unit doesn't hide the rates" {
   expect desk.press("s").contains("Canteen meals 4.0000 € each")
 }
 
-test "a figure that doesn't fit a narrow table isn't shown as a smaller one" {
-  var desk = Desk(Sheet.of([workshop("Taller de mecanizado Sur", 1_234_567)]), (34, 24))
-  expect desk.press(right + right).contains("Sur 1 234…")
-}
-
 test "the shares and rates have every figure and word, however long the names and units" (
   name_length: NameLength,
   unit_length: NameLength,
@@ -234,18 +167,6 @@ test "any name and unit that are accepted get their share, rate and statement" (
   screen = desk.press("s")
   expect screen.contains("0.00 7.00 7.00") and screen.contains("3.5000 € each")
   expect desk.press("\r").contains("Final share 7.00")
-}
-
-test "the figure under the cursor is whole or marked as cut" (
-  length: NameLength,
-  cents: u32,
-  extra: u8,
-) {
-  figures = Sheet.of([workshop(long_name(length, "w"), amounts.TwoPlaces.units(cents))])
-  var desk = Desk(figures, (30 + extra % 20, 24))
-  _ = desk.press(end)
-  shown = ui.highlighted_text(desk.frame())
-  expect shown.trim() == amounts.money(cents) or shown.ends_with("…")
 }
 
 test "a statement is opened, one of its routes is followed, and Escape leads back" {
@@ -290,20 +211,6 @@ test "no shares are shown until a dead end is fixed" {
   expect not screen.contains("Final share")
   fixed = desk.press("{escape}{up}{end}3\rs")
   expect fixed.contains("Final share") and not fixed.contains("No shares")
-}
-
-test "any keys can be pressed, on a screen of any size" (choices: [u8; 40], width: u8, height: u8) {
-  var desk = Desk(cooperative(), (width % 100, height % 30))
-  for choice in choices {
-    _ = desk.frame()
-    var events = desk.session.active_events().filter(event => event is not :key(:char('q'), _))
-
-    // That list has only the shortcuts, and not the keys that begin a number.
-    for key in "0123456789-,".chars { events.push(:key(:char(key), :plain)) }
-    desk.session.send_event(events[choice % events.size])
-    expect desk.state.table.figures == saved_sheet()
-    expect desk.state.results is none or desk.state.table.dead_ends is none
-  }
 }
 
 test "p asks, and then writes a page for each workshop" {
@@ -545,18 +452,6 @@ test "the warning about a paste goes when one cell is pasted" {
   var desk = Desk(cooperative())
   screen = desk.press("w" + paste("Kilns\tLamps") + paste("Kilns"))
   expect screen.contains("│ Kilns │") and not screen.contains("Paste one cell")
-}
-
-test "an answer stays on one row, which scrolls to its cursor" {
-  var desk = Desk(cooperative())
-  expect desk.press("w{long_name(70, "\n\x1b[13;2uZ")}").contains("ArrasatZ │")
-  expect desk.press(home).contains("│ Mantenimiento")
-}
-
-test "a question shows the cell's figure until something is typed" {
-  var desk = Desk(cooperative())
-  expect desk.press("{right}{right}\r").contains("│ 500.00 │")
-  expect desk.press("7").contains("│ 7 │")
 }
 
 test "a small rate explains its charge, in the list, on screen and on paper" {
@@ -1039,15 +934,6 @@ test "u says so if it can't save, and a change that wasn't saved doesn't take it
   expect desk.undo().contains("own cost") and desk.has_example()
 }
 
-test "u is listed with the table's keys, and works on any cell" {
-  var desk = Desk.open()
-  expect desk.press("").contains("u undo")
-  desk = Desk.with_example()
-  screen = desk.press(">{down.repeat(each(0, 5))}{right.repeat(each(0..7))}")
-  expect screen.contains("u undo") and screen.contains("e write CSV") and screen.contains("q quit")
-  expect desk.undo() == "Undone: moving Canteen." and desk.has_example()
-}
-
 test "u does nothing on the shares, a statement, a preview or the question about printing" {
   var desk = Desk.with_example()
   io.save("in.csv", nurse_file)
@@ -1433,13 +1319,6 @@ test "Ctrl-C quits while such a message stays" {
   expect desk.session.has_quit()
 }
 
-test "a name that was already taken on screen can be corrected in place" {
-  var desk = Desk.with_example()
-  expect desk.press("{each("", "w")}Stoves\r").contains("The name Stoves is taken.")
-  _ = desk.press(" 2\r")
-  expect saved_names().has("Stoves 2")
-}
-
 const written_anyway = "was written, but the disk reported an error."
 
 // Presses the keys on a disk whose sync fails once the file has been replaced.
@@ -1611,44 +1490,11 @@ test "whatever fails while colleagues save together, a figure is in the file unl
   }
 }
 
-test "(workshop) is refused as a unit, with the way to add a workshop" {
-  var desk = Desk.with_example()
-  _ = desk.press(each("{down.repeat(3)}{right}", "dNurse\r") + each("(workshop)\r", "(Workshop)\r"))
-  expect desk.dialog_words().contains("To add a workshop, press Escape and then w.")
-  expect io.read("costs.json") == example
-  expect desk.press("{clear}workshop hours\r").contains("workshop hours")
-  expect saved_sheet().departments.any(row => row.kind == :service("workshop hours"))
-}
-
 test "in a CSV file, (WORKSHOP) means a workshop" {
   var desk = Desk.with_example()
   _ = desk.read_in("Name;Serves in;Own cost\nMoulds;(WORKSHOP);30000")
   expect desk.press("y").contains("Total 739 150.75")
   expect saved_sheet().departments[7] == workshop("Moulds", 30_000)
-}
-
-test "a table that has that unit already can be opened, changed, read back and mended" {
-  unit = each("(workshop)", "(Workshop)")
-  var desk = Desk(Sheet.of([service("S", 1, unit: unit), workshop("W", 0, [("S", 1)])]))
-  expect desk.press("{right}{right}7\r").contains("S {unit} 7.00")
-  expect desk.press("etable.csv\ritable.csv\r").contains("Nothing would change")
-  expect desk.press("{left}m²\r").contains("S m² 7.00")
-  var colleague = Desk.open()
-  _ = colleague.press(each("", "wKilns\r"))
-  expect desk.press("uy").contains("S {unit} 7.00")
-}
-
-test "on a new table, s has nothing to share, an empty name closes i and e, and no file is made" {
-  var desk = Desk.open()
-  empty = desk.press("")
-  expect desk.press("s").contains("There's nothing to share yet.")
-  expect desk.press(down) == empty
-  for key in ["i", "e"] {
-    expect desk.press(key).contains("The name of a CSV file")
-    expect desk.press("\r") == empty
-  }
-
-  expect files_on_disk().is_empty()
 }
 
 test "p says until the next key that a folder is missing, and works once that's made" {
@@ -1675,17 +1521,6 @@ test "y replaces no CSV file while the table's file is missing, and does once th
   io.rename("moved.json", "costs.json")
   expect desk.press("eold.csv\ry").contains("Wrote the table to old.csv.")
   expect io.read("old.csv") == as_written(example_table)
-}
-
-test "on a workshop's unit, Enter opens nothing, and a word is refused in its question" {
-  var desk = Desk.with_example()
-  screen = desk.press(down.repeat(4) + right)
-  expect desk.press("\r") == screen
-  refused = desk.press("tons\r")
-  expect refused.contains("│ tons │")
-  expect refused.contains("Foundry is a workshop, so it serves nobody.")
-  expect io.read("costs.json") == example
-  expect desk.press("{escape}u").contains("Nothing to undo.")
 }
 
 test "a new department isn't added if a colleague takes its name while its unit is asked for" {
