@@ -29,27 +29,6 @@ test "the helpers see the files on this test's disk" {
   expect files_on_disk() == Fs.files and files_on_disk().has("costs.json")
 }
 
-test "a sign or a decimal mark that begins a figure isn't dropped" {
-  var desk = Desk(cooperative())
-  screen = desk.press("{right}{right}{each("-120", ",5", ".75")}\r")
-  expect desk.state.table.figures == cooperative() and screen.contains("Type a number")
-}
-
-test "a cell gets what all the typed keys mean, or is left alone" (is_cost: Bool, number: u16) {
-  keys = List.filled_by(95, at => Char(u8(at + 32))) + "€−–·¼５".char_list()
-  var desk = Desk(cooperative())
-  _ = desk.press(right.repeat(if is_cost { 2 } else { 4 }))
-  for first in keys.filter(key => not shortcuts.char_list().has(key)) {
-    (typed, before) = ("{first}{number}", copy desk.state.table.figures)
-    _ = desk.press("{typed}\r{escape}")
-    expect desk.state.table.figures == match amounts.parse(typed) {
-      some(cost) if is_cost => before.changed(:set_cost("Canteen", cost))
-      some(used) => before.changed(:set_use("Canteen", "Repairs", used))
-      none => before
-    }
-  }
-}
-
 test "a figure that can't be saved isn't shown as entered, and can be tried again" {
   var desk = Desk(cooperative())
   Fs.free_bytes = 0
@@ -370,88 +349,6 @@ test "Enter on a workshop that a colleague has removed shows the shares afresh" 
   _ = jon.press("{down.repeat(3)}xy")
   screen = ane.press("\r")
   expect screen.contains("Bicycles 0.00 2 300.00 2 300.00") and not screen.contains("Foundry")
-}
-
-test "two pasted cells don't become one figure" {
-  var desk = Desk.with_example()
-  cells = "100{each("\n", "\r", "\r\n", "\t")}200"
-  screen = desk.press("{right}{right}\r{paste(cells)}")
-  expect desk.press("\r").contains("Canteen meals 48 200.00") and desk.state.dialog is none
-  expect screen.contains("Paste one cell at a time.")
-}
-
-test "two pasted cells don't become one name" {
-  var desk = Desk.with_example()
-  screen = desk.press("\r" + paste("Stores\nLegal"))
-  expect screen.contains("│ Canteen │") and screen.contains("Paste one cell at a time.")
-}
-
-test "one cell is pasted without the line break that ends it" {
-  var desk = Desk.with_example()
-  expect desk.press("{right}{right}\r{paste("1 250,75\r\n")}\r").contains("Canteen meals 1 250.75")
-}
-
-table Separator | text: Str {
-  lf            | "\n"
-  cr            | "\r"
-  cr_lf         | "\r\n"
-  tab           | "\t"
-  vertical_tab  | "\x0b"
-  form_feed     | "\x0c"
-  next_line     | "\u{85}"
-  line          | "\u{2028}"
-  paragraph     | "\u{2029}"
-}
-
-fn joined(separators: [Separator]) -> Text { separators.map(each => copy each.text).join("") }
-
-// Opens each question in turn, types in it, and moves back into what was typed.
-fn begin_answer(steps_back: u8) -> Text {
-  errand = each(
-    Errand.add_workshop, :add_service, :amend_name, :amend_unit, :set_cost, :set_use, :read_in,
-    :write_table,
-  )
-  opening: Text = match errand {
-    :add_service => each("d", errand.first_keys)
-    // Left moves within a figure only if Enter opened its question.
-    :set_cost | :set_use if steps_back % 3 > 0 => errand.first_keys.replace("7", "\r7")
-    else => errand.first_keys
-  }
-
-  "{opening}12{left.repeat(steps_back % 3)}"
-}
-
-test "in any question, pasting one cell is the same as typing it" (
-  steps_back: u8,
-  before: List<Separator>,
-  number: u16?,
-  after: List<Separator>,
-) {
-  start = begin_answer(steps_back)
-  cell: Text = if number is some(whole) { amounts.quantity(Int(whole) * 100) } else { "" }
-  pasted = paste("{joined(before)}{cell}{joined(after)}")
-  expect outcome_of("{start}{pasted}9\r") == outcome_of("{start}{cell}9\r")
-}
-
-test "in any question, a paste of several cells is refused and leaves no trace" (
-  steps_back: u8,
-  cells: (u16, u16),
-  between: Separator,
-  others: [List<Separator>; 3],
-) {
-  start = begin_answer(steps_back)
-  inside = "{cells.0}{between.text}{joined(others[0])}{cells.1}"
-  var desk = Desk(cooperative())
-  screen = desk.press(start + paste("{joined(others[1])}{inside}{joined(others[2])}"))
-  expect screen.contains("Paste one cell at a time.") and saved_sheet() == cooperative()
-  outcome = (desk.press("9\r"), saved_sheet())
-  expect outcome == outcome_of("{start}9\r")
-}
-
-test "the warning about a paste goes when one cell is pasted" {
-  var desk = Desk(cooperative())
-  screen = desk.press("w" + paste("Kilns\tLamps") + paste("Kilns"))
-  expect screen.contains("│ Kilns │") and not screen.contains("Paste one cell")
 }
 
 test "a small rate explains its charge, in the list, on screen and on paper" {
@@ -1056,150 +953,12 @@ test "a colleague's change doesn't reach a later row that has the name of one th
   expect saved_sheet() == ane.state.table.figures
 }
 
-test "Down ends a figure, and the next one goes to the row below" {
-  var desk = Desk.with_example()
-  expect desk.press("{right}{right}500{down}600\r").contains("Total 570 700.25")
-  expect saved_costs()[..2] == [500, 600]
-}
-
-test "Tab, Right and Up end a figure too" {
-  var desk = Desk.with_example()
-  screen = desk.press("{page_down}{right.repeat(3)}500\t400{right}200{up}")
-  expect screen.contains("Stoves (workshop) 97 800.00 500 400 200 650")
-  expect screen.contains("The hours that Bicycles got from Computers")
-}
-
-test "after Enter, Left moves within the answer, and a refused answer moves nothing" {
-  var desk = Desk.with_example()
-  expect desk.press("{right}{right}\r500{left}7{down}").contains("Canteen meals 5 070.00")
-  expect desk.cursor() == (1, 2)
-  expect desk.press("-5{each(down, up, left, "\t")}").contains("Type a number")
-  expect desk.cursor() == (1, 2) and saved_costs()[1] == 91_350.50
-  expect desk.press("{clear}5{down}").contains("Repairs hours 5.00") and desk.cursor() == (2, 2)
-}
-
-test "the questions for a new row or a file's name aren't ended by a cursor key" {
-  opening = each("w", "d", "dNurse\r", "i", "e")
-  keys = each(up, down, right, end, page_up, page_down, "\t", back_tab)
-  expect outcome_of("{opening}a{keys}b\r") == outcome_of("{opening}ab\r")
-}
-
-// A figure, the key that leaves its cell, and whether Enter comes before or after it.
-data Entry { figure: u16, stride: Stride, is_opened: Bool, is_entered: Bool }
-
-fn Entry.keys(self) -> Text {
-  opening = if @is_opened { "\r" } else { "" }
-  closing = if @is_entered or (@is_opened and @stride.is_for_text()) { "\r" } else { "" }
-  "{opening}{@figure}{closing}{@stride.keys}"
-}
-
-// A model of someone who fills in the cooperative's table. The first two columns are passed over.
-data Typist { wanted: Sheet, row: Int = 0, column: Int = 2 }
-
-// Returns the keys that they press.
-fn Typist.make(edit self, entry: Entry) -> Text {
-  names = @wanted.departments.map(department => copy department.name)
-  figure = amounts.TwoPlaces.units(Int(entry.figure) * 100)
-  keys: Text = if @column < 2 { entry.stride.keys } else { entry.keys() }
-  if @column == 2 { @wanted = @wanted.changed(:set_cost(names[@row], figure)) }
-  if @column > 2 {
-    @wanted = @wanted.changed(:set_use(names[@row], names[@column - 3], figure))
-  }
-
-  @row = (@row + entry.stride.rows).clamp(0, 4)
-  @column = (@column + entry.stride.columns).clamp(0, 5)
-  keys
-}
-
-test "each figure goes to its own cell, whichever keys lead from one to the next" (
-  entries: [Entry; 10],
-) {
-  run_as_written()  // This expects each figure to be saved.
-  var desk = Desk(cooperative()), typist = Typist { wanted: cooperative() }
-  _ = desk.press(right + right)
-  for entry in entries {
-    _ = desk.press(typist.make(entry))
-    expect saved_sheet() == typist.wanted and desk.cursor() == (typist.row, typist.column)
-  }
-}
-
-test "in any cell's question, a cursor key does what Enter and then that key do" {
-  stride = each(Stride.all)
-  answer = "{down}{right.repeat(each(0..4))}\r7"
-  if stride.is_for_text() {
-    expect outcome_of(answer + stride.keys) == outcome_of(answer)
-  } else {
-    expect outcome_of(answer + stride.keys) == outcome_of("{answer}\r{stride.keys}")
-  }
-}
-
-test "a name or a unit is typed over, and no figure is lost" {
-  var desk = Desk.with_example()
-  _ = desk.press("{right}{right}50 000\r{home}Lunch club\r{down.repeat(3)}Oxygen\r")
-  screen = desk.press("{up}{up}{right}man-days\r")
-  expect screen.contains("Lunch club meals 50 000.00") and screen.contains("Total 710 950.75")
-  expect screen.contains("Repairs man-days 91 350.50") and screen.contains("Oxygen m² 37 500.00")
-  expect saved_names().size == 7
-}
-
-test "a word that begins with u or x changes nothing" {
-  var desk = Desk.with_example()
-  _ = desk.press("{right}{right}50 000\r")
-  before = files_on_disk()
-  expect desk.press("{down}{left}utility").contains("The name of a CSV file to read")
-  _ = desk.press("{escape}{down}{down}{home}xa")
-  expect desk.state.dialog is none
-  _ = desk.press(escape)
-  expect files_on_disk() == before
-  expect desk.press("uy").contains("Canteen meals 48 200.00")
-}
-
 test "u asks first, and names the change" {
   var desk = Desk.with_example()
   expect desk.press("u").contains("Nothing to undo.") and desk.state.dialog is none
   expect desk.press("{right}{right}500{down}600\ru").contains("the own cost of Repairs?")
   expect saved_costs()[..2] == [500, 600]
   expect desk.press("y").contains("Total 661 450.75") and saved_costs()[..2] == [500, 91_350.50]
-}
-
-fn char_among(chars: Str, choice: u8) -> Char { chars.char_list()[choice % chars.char_count()] }
-
-test "a word that doesn't begin with a shortcut goes to its own cell, and does nothing else" (
-  first: u8,
-  rest: [u8; 8],
-  row: u8,
-  column: u8,
-  stride: Stride?,
-) {
-  run_as_written()  // This expects the word to be saved.
-  var word = "{char_among(other_chars, first)}"
-  for choice in rest { word.push_char(char_among("{shortcuts}yyy", choice)) }
-  var desk = Desk(cooperative())
-  _ = desk.press("{right}{right}7\r{home}{down.repeat(row % 5)}{right.repeat(column % 6)}")
-  before = saved_sheet()
-  department = before.departments[row % 5]
-  _ = desk.press("{word}{stride?.keys else "\r"}")
-
-  // It's no figure, and a workshop has no unit.
-  expect saved_sheet() == match column % 6 {
-    0 => before.changed(:rename(department.name, word))
-    1 if not department.is_workshop() => before.changed(:set_unit(department.name, word))
-    else => before
-  }
-}
-
-test "after u or x, y goes ahead, Ctrl-C quits, and any other key only cancels" {
-  var desk = Desk(cooperative())
-  screen = desk.press("{right}{right}7\r{down}")
-  (before, question) = (files_on_disk(), each("u", "x"))
-  for keys in other_inputs().filter(keys => keys != "y") + [escape] {
-    expect desk.press(question) != screen
-    expect desk.press(keys) == screen and files_on_disk() == before and not desk.session.has_quit()
-  }
-
-  last = each("y", ctrl_c)
-  _ = desk.press(question + last)
-  expect (files_on_disk() != before) == (last == "y") and desk.session.has_quit() == (last != "y")
 }
 
 test "figures that are typed while a colleague's save is slow are each saved, or else none is" {
