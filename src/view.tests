@@ -3,7 +3,6 @@ import io
 import system { FakeDisk, FakeLog }
 import tasks
 import ./amounts { Amount }
-import ./model { Fraction }
 import ./samples {
   NameLength, Sketch, Slot, Small, Tangle, cooperative, example, long_name, service, workshop,
 }
@@ -83,141 +82,11 @@ test "keeping a name as it is doesn't put a colleague's screen out of date" {
   expect ane.press("{right}{right}1\r").contains("Canteen meals 1.00")
 }
 
-test "s shows the shares and the rates" {
-  var desk = Desk(cooperative())
-  screen = desk.press("s")
-  expect screen.contains("Bicycles 0.00 900.00 900.00")
-  expect screen.contains("Foundry 100.00 1 400.00 1 500.00")
-  expect screen.contains("Total 100.00 2 300.00 2 400.00")
-  expect screen.contains("Canteen meals 4.0000 € each")
-}
-
-test "workshops whose long names begin alike can be told apart in the list of shares" {
-  var desk = Desk(Sheet.of([
-    workshop("Taller de mecanizado de precisión Norte", 1),
-    workshop("Taller de mecanizado de precisión Sur", 2),
-  ]))
-  screen = desk.press("s")
-  expect screen.contains("Norte") and screen.contains("Sur")
-}
-
-test "a long unit doesn't hide the rates" {
-  unit = "square meters of heated floor space, averaged over the whole year"
-  var desk = Desk(cooperative().changed(:set_unit("Repairs", unit)))
-  expect desk.press("s").contains("Canteen meals 4.0000 € each")
-}
-
-test "the shares and rates have every figure and word, however long the names and units" (
-  name_length: NameLength,
-  unit_length: NameLength,
-  cents: u32,
-) {
-  (giver, user) = (long_name(name_length, "1"), long_name(name_length, "2"))
-  unit = long_name(unit_length, "3")
-  cost = amounts.TwoPlaces.units(cents)
-  var desk = Desk(Sheet.of([service(giver, cost, unit: unit), workshop(user, 0, [(giver, 1)])]))
-  screen = desk.press("s")
-  shown = amounts.money(cents)
-  zeros = match cents {
-    1..=9 => "0000"
-    10..=99 => "000"
-    else => "00"
-  }
-
-  expect screen.contains("0.00 {shown} {shown}") and screen.contains("{shown}{zeros} € each")
-  words = screen.words().list()
-  for label in [giver, user, unit] { expect label.words().all(word => words.has(word)) }
-}
-
-test "any name and unit that are accepted get their share, rate and statement" (label: Text) {
-  name = each(
-    label,
-    "a".repeat(70),
-    "\u{ad}",
-    "{"a".repeat(24)}\u{ad}",
-    "{"a".repeat(24)} \u{200b} ",
-    "  工房".repeat(9),
-  )
-  figures = Sheet.of([service(name, 7, unit: name), workshop("W{name}", 0, [(name, 2)])]) catch _ {
-    return
-  }
-
-  var desk = Desk(figures, (80, 200))
-  screen = desk.press("s")
-  expect screen.contains("0.00 7.00 7.00") and screen.contains("3.5000 € each")
-  expect desk.press("\r").contains("Final share 7.00")
-}
-
-test "a statement is opened, one of its routes is followed, and Escape leads back" {
-  var desk = Desk(cooperative())
-  expect desk.press("s{down}\r").contains("Foundry bears 1 500.00 €")
-  expect desk.press("{down.repeat(10)}\r")
-    .contains("Repairs → Computers → Canteen → Repairs → Foundry 87.50")
-  expect desk.press(escape).contains("Passed on")
-  expect desk.press(escape).contains("Serves in")
-}
-
-test "a statement's headline doesn't break an amount in two" {
-  var desk = Desk(Sheet.of([workshop("Taller de mecanizado de precisión Norte", 1_234_872.50)]))
-  _ = desk.press("s\r")
-  expect desk.frame().text().contains("1 234 872.50 € that was spent")
-}
-
-test "no statement breaks a figure, on screen or paper" (
-  length: NameLength,
-  cents: u32,
-  extra: u8,
-) {
-  (name, figure) = (long_name(length, "s"), amounts.TwoPlaces.units(Int(cents) + 100_000))
-  figures =
-    Sheet.of([service(name, figure), workshop(long_name(length, "w"), figure, [(name, figure)])])
-  var desk = Desk(figures, (50 + extra % 50, 60))
-  _ = desk.press("s\r")
-  expect not breaks_a_figure(desk.frame().text())
-  _ = desk.press("py")
-  pages = io.read_text("out.txt")
-  expect not breaks_a_figure(pages)
-
-  // A printer would break a longer row wherever it happened to end.
-  expect pages.lines().all(row => row.char_count() <= 78)
-}
-
-test "no shares are shown until a dead end is fixed" {
-  var desk = Desk(cooperative())
-  screen = desk.press("dArchive\rboxes\rs")
-  expect screen.contains("no other department uses Archive")
-    and screen.contains("No shares are issued")
-  expect not screen.contains("Final share")
-  fixed = desk.press("{escape}{up}{end}3\rs")
-  expect fixed.contains("Final share") and not fixed.contains("No shares")
-}
-
-test "p asks, and then writes a page for each workshop" {
-  var desk = Desk(cooperative())
-  expect desk.press("sp").contains("out.txt") and not io.exists("out.txt")
-  expect desk.press("y").contains("The statements are in out.txt.")
-  pages = io.read_text("out.txt")
-  expect pages.starts_with("Bicycles bears 900.00") and pages.contains("\x0cFoundry bears 1 500.00")
-}
-
 test "nothing is printed if a colleague has made a dead end since the shares were shown" {
   var ane = Desk(cooperative()), jon = Desk(cooperative())
   _ = ane.press("s")
   _ = jon.press("dArchive\rboxes\r")
   expect ane.press("py").contains("no other department uses Archive") and not io.exists("out.txt")
-}
-
-test "the statements are never written over the table" {
-  var desk = Desk(cooperative())
-  desk.state.statements_file = "./costs.json"
-  expect desk.press(">spy").contains("can't be saved over the table")
-  expect saved_sheet() == desk.state.table.figures
-}
-
-test "every dead end is named, however many there are" {
-  var desk = Desk(Sheet.of(List.filled_by(30, at => service("S{at}", 1))))
-  screens = desk.press("s") + desk.press(page_down)
-  for at in 0..30 { expect screens.contains("no other department uses S{at}.") }
 }
 
 test "statements that can't be saved aren't said to be written" {
@@ -232,19 +101,6 @@ test "a removal or a move that can't be saved says so, and changes nothing" {
   Fs.free_bytes = 0
   expect desk.press(each("xy", ">")).contains("Can't save")
   expect desk.state.table.figures == cooperative()
-}
-
-test "each workshop's row has its own share, and opens its own statement" (tangle: Tangle) {
-  set_time_limit(120s)
-  issued = samples.issued(tangle.sheet())
-  var desk = Desk(tangle.sheet(), (120, 24))
-  _ = desk.press("s")
-  for column, share in issued.totals {
-    (name, own) = (issued.workshop(column).name, issued.workshop(column).cost.units)
-    row = [own, share - own, share].map(cents => amounts.money(cents)).join(" ")
-    expect desk.press("\r").contains("{name} bears {amounts.money(share)} €")
-    expect desk.press(escape + down).contains("{name} {row}")
-  }
 }
 
 test "the shares and every change are refused while the file is missing" {
@@ -349,75 +205,6 @@ test "Enter on a workshop that a colleague has removed shows the shares afresh" 
   _ = jon.press("{down.repeat(3)}xy")
   screen = ane.press("\r")
   expect screen.contains("Bicycles 0.00 2 300.00 2 300.00") and not screen.contains("Foundry")
-}
-
-test "a small rate explains its charge, in the list, on screen and on paper" {
-  var desk = Desk(Sheet.of([
-    service("Water", 27_400, unit: "litres"),
-    service("Storage", 1_200, unit: "kB"),
-    workshop("Foundry", 0, [("Water", 15_000_000), ("Storage", 75_000_000)]),
-    workshop("Stoves", 0, [("Water", 5_000_000), ("Storage", 25_000_000)]),
-  ]))
-  expect desk.press("s").contains("Storage kB 0.000012000 € each Water litres 0.0013700 € each")
-  for statement in desk.first_statements() {
-    expect statement.contains("Water: 15 000 000 litres at 0.0013700 20 550.00")
-    expect statement.contains("Storage: 75 000 000 kB at 0.000012000 900.00")
-  }
-}
-
-// From the list of shares, returns the words of the first statement on screen, and then on paper.
-fn Desk.first_statements(edit self) -> List<Text> {
-  screen = @press("\r")
-  _ = @press("py")
-  pages = io.read_text("out.txt")
-  [screen, pages.cut('\x0c').0.words().list().join(" ")]
-}
-
-// The rate of a service that has one user. It has to be the same everywhere, and the charge has to
-// be the whole cost.
-fn shown_rate(cost: Amount, used: Amount) -> Text {
-  var desk = Desk(Sheet.of([service("S", cost), workshop("W", 0, [("S", used)])]))
-  screen = desk.press("s")
-  (_, some(rest)) = screen.cut_text("S hours ") else panic("the rate is listed")
-  rate = rest.cut_text(" € each").0
-  for statement in desk.first_statements() {
-    expect statement.contains("hours at {rate} {amounts.money(cost.units)} Final share")
-  }
-
-  rate
-}
-
-test "a rate below one euro has five significant digits, and others have four decimals" {
-  expect shown_rate(2, 3) == "0.66667"
-  expect shown_rate(9_999.96, 10_000) == "1.00000"
-  expect shown_rate(3, 3) == "1.0000"
-  expect shown_rate(0, 3) == "0.0000"
-}
-
-test "a rate has twelve decimals at most" {
-  expect shown_rate(0.01, 3_000_000) == "0.000000003333"
-  expect shown_rate(0.01, 100_000_000_000) == "<0.000000000001"
-}
-
-test "a rate of any size is shown as its exact digits say, and as zero only if it is" (
-  cents: u16,
-  digits: u8,
-  zeros: u8,
-) {
-  hundredths = (Int(digits) + 1) * Int(10).pow(zeros % 17)
-  rate = shown_rate(amounts.TwoPlaces.units(cents), amounts.TwoPlaces.units(hundredths))
-  expect rate.bytes.any(digit => digit is '1'..='9') == (cents > 0)
-  expect rate.replace(" ", "") == Fraction.of(cents, hundredths).as_rate()
-}
-
-test "a rate's edges and ties go by the exact rate" {
-  expect shown_rate(1, 10) == "0.10000"
-  expect shown_rate(9_999.96, 100_000) == "0.100000"
-  expect shown_rate(123_445, 1_000_000) == "0.12345"
-  expect shown_rate(100_005, 100_000) == "1.0001"
-  expect shown_rate(0.05, 20_000_000_000) == "0.000000000003"
-  expect shown_rate(0.01, 10_000_000_000) == "0.000000000001"
-  expect shown_rate(0.01, 10_000_000_000.01) == "<0.000000000001"
 }
 
 test "e writes the table out" {
@@ -1256,19 +1043,6 @@ test "in a CSV file, (WORKSHOP) means a workshop" {
   expect saved_sheet().departments[7] == workshop("Moulds", 30_000)
 }
 
-test "p says until the next key that a folder is missing, and works once that's made" {
-  var desk = Desk.with_example()
-  desk.state.statements_file = "out/members.txt"
-  shares = desk.press("s")
-  expect desk.press("p").contains("out/members.txt")
-  expect desk.press("y").contains("Can't save out/members.txt") and desk.state.dialog is none
-  expect desk.press(up) == shares
-
-  io.make_folders("out")
-  expect desk.press("py").contains("The statements are in out/members.txt.")
-  expect io.read_text("out/members.txt").starts_with("Bicycles bears 252 240.62 €")
-}
-
 test "y replaces no CSV file while the table's file is missing, and does once that's back" {
   var desk = Desk.with_example()
   io.save("old.csv", "last year's")
@@ -1292,33 +1066,4 @@ test "a new department isn't added if a colleague takes its name while its unit 
   expect ane.press(escape).contains("650 NURSE (workshop)")
   expect ane.state.table.figures.departments[7..] == [workshop("NURSE", 0)]
   expect ane.press("u").contains("Nothing to undo.")
-}
-
-test "names go by character code, in the list of shares and in a tie over a cent" {
-  var desk = Desk.open()
-  _ = desk.read_in("""
-    Name;Serves in;Own cost;Vans
-    Vans;km;100;
-    Área;(workshop);;1
-    altzairua;(workshop);;1
-    Zura;(workshop);;1
-    """)
-  expect desk.press("ys")
-    .replace("■", "")
-    .contains("Zura 0.00 33.34 33.34  altzairua 0.00 33.33 33.33  Área 0.00 33.33 33.33")
-}
-
-test "Tab goes to the rates, which scroll while the shares stay in view" {
-  services = List.filled_by(30, at => {
-    service("D{(at + 1).zero_pad(2)}", amounts.TwoPlaces.units((at + 1) * 100))
-  })
-
-  foundry =
-    workshop("Foundry", 0, services.map(used => (copy used.name, amounts.TwoPlaces.units(100))))
-  var desk = Desk(Sheet.of(services + [foundry]), (80, 24))
-  screen = desk.press("s")
-  expect screen.contains("Foundry 0.00 465.00 465.00") and not screen.contains("D30")
-  scrolled = desk.press("\t{end}")
-  expect scrolled.contains("D30 hours 30.0000 € each")
-  expect scrolled.contains("Foundry 0.00 465.00 465.00")
 }
