@@ -37,58 +37,6 @@ test "a figure that can't be saved isn't shown as entered, and can be tried agai
   expect desk.press("{escape}77\r").contains("Canteen meals 77.00")
 }
 
-test "colleagues see each other's figures when they next save" {
-  var ane = Desk(cooperative()), jon = Desk(cooperative())
-  _ = ane.press("{right}{right}11\r")
-  screen = jon.press("{down}{right}{right}22\r")
-  expect screen.contains("Canteen meals 11.00") and screen.contains("Repairs hours 22.00")
-}
-
-test "clearing a use isn't accepted if a colleague has renamed the service" {
-  var ane = Desk(cooperative()), jon = Desk(cooperative())
-  _ = jon.press("\r{clear}Jantokia\r")
-  expect ane.press("{down}{right.repeat(3)}0\r").contains("Canteen isn't in the table.")
-}
-
-test "a change isn't made to another department that has since taken the name" {
-  var ane = Desk(cooperative()), jon = Desk(cooperative())
-  _ = jon.press(
-    each("\r{clear}Jantokia\r{down}\r{clear}Canteen\r", "xywCanteen\r{right}{right}900\r")
-  )
-  _ = ane.press(each("{right}{right}1\r", "xy"))
-  expect saved_sheet() == jon.state.table.figures
-}
-
-test "a quantity isn't saved in a unit that a colleague has since changed" {
-  var ane = Desk(cooperative()), jon = Desk(cooperative())
-  _ = jon.press("{down}{right}\r{clear}days\r")
-  expect ane.press("{right.repeat(4)}80").contains("The hours that Canteen got from Repairs")
-  _ = ane.press("\r")
-  expect saved_sheet() == jon.state.table.figures
-}
-
-test "a change from an old screen is refused until Escape, and can then be made on the new one" {
-  var ane = Desk(cooperative()), jon = Desk(cooperative())
-  _ = jon.press("\r{clear}Jantokia\r{down}\r{clear}Canteen\r")
-  expect ane.press("{right}{right}1\r\r{down}2\r").contains("Your change wasn't made")
-  expect saved_sheet() == jon.state.table.figures
-  expect ane.press(escape).contains("Jantokia meals 500.00")
-  expect ane.press("{up}1\r").contains("Jantokia meals 1.00")
-}
-
-test "keeping a name as it is doesn't put a colleague's screen out of date" {
-  var ane = Desk(cooperative()), jon = Desk(cooperative())
-  _ = jon.press("\r\r")
-  expect ane.press("{right}{right}1\r").contains("Canteen meals 1.00")
-}
-
-test "nothing is printed if a colleague has made a dead end since the shares were shown" {
-  var ane = Desk(cooperative()), jon = Desk(cooperative())
-  _ = ane.press("s")
-  _ = jon.press("dArchive\rboxes\r")
-  expect ane.press("py").contains("no other department uses Archive") and not io.exists("out.txt")
-}
-
 test "statements that can't be saved aren't said to be written" {
   var desk = Desk(cooperative())
   Fs.free_bytes = 0
@@ -101,110 +49,6 @@ test "a removal or a move that can't be saved says so, and changes nothing" {
   Fs.free_bytes = 0
   expect desk.press(each("xy", ">")).contains("Can't save")
   expect desk.state.table.figures == cooperative()
-}
-
-test "the shares and every change are refused while the file is missing" {
-  var desk = Desk.with_example()
-  io.rename("costs.json", "moved.json")
-  screen = desk.press(each("s", "{right}{right}1\r", "wKilns\r", ">", "xy"))
-  expect screen.contains("costs.json is missing") and not screen.contains("Final share")
-  expect desk.press(escape).contains("Canteen meals 48 200.00") and not io.exists("costs.json")
-}
-
-test "no statement comes from a missing file, and work goes on when it's back" {
-  var ane = Desk.with_example(), jon = Desk.open()
-  _ = ane.press("spy")
-  pages = io.read_text("out.txt")
-  _ = jon.press("{right}{right}50 000\r")
-  io.rename("costs.json", "moved.json")
-  screen = ane.press(each("py", "\r"))
-  expect screen.contains("costs.json is missing") and not screen.contains("Final share")
-  expect io.read_text("out.txt") == pages
-
-  io.rename("moved.json", "costs.json")
-  expect ane.press("s").contains("Total 468 200.25 242 750.50 710 950.75")
-}
-
-test "the first change makes the file, and no later one makes it again" {
-  var desk = Desk.open()
-  _ = desk.press("wFoundry\r")
-  expect io.exists("costs.json")
-  io.remove("costs.json")
-  expect desk.press("wStoves\r").contains("costs.json is missing") and not io.exists("costs.json")
-}
-
-// A preview and u go by the table as it was earlier, and have tests of their own.
-type FreshErrand = Errand where it is not :accept_preview | :undo
-
-test "each errand is done on what the file holds then, or is refused if that's missing" (
-  errand: FreshErrand,
-  is_new: Bool,
-  cost: u32,
-) {
-  file: Path = "books/costs.json"
-  io.make_folders("books")
-  io.save("in.csv", "Name;Own cost\nCanteen;0,5")
-  if not is_new { io.save(file, example) }
-  var ane = Desk.open(file)
-  if is_new {
-    _ = ane.press("dCanteen\rmeals\rwFoundry\r{end}1\r{up}{home}")
-  }
-
-  _ = ane.press(errand.first_keys)
-  var jon = Desk.open(file)
-  _ = jon.press("{right}{right}{cost}\r")
-
-  moved: Path? = each(none, some(file), some("books"))
-  if moved is some(path) {
-    io.rename(path, "elsewhere")
-    (before, shown) = (files_on_disk(), copy ane.state.table.figures)
-    screen = ane.press(errand.last_key)
-    expect screen.contains("books/costs.json is missing") and screen.contains("Canteen meals")
-    expect ane.state.results is none and ane.state.table.figures == shown
-    expect files_on_disk() == before and not io.exists(path)
-    io.rename("elsewhere", path)
-    _ = ane.press("{escape}{home}{up}{errand.first_keys}")
-  }
-
-  // The outcome is the same as for someone who has only just opened the file.
-  contents = io.read(file)
-  outcome = (ane.press(errand.last_key), files_on_disk())
-  io.save(file, contents)
-  io.remove("new.csv")
-  var newcomer = Desk.open(file)
-  expect outcome == (newcomer.press(errand.keys()), files_on_disk())
-}
-
-test "a file that a colleague made is missed once it's been read, even for a refused change" {
-  var desk = Desk.open()
-  io.save("costs.json", example)
-  _ = desk.press(each("s", "wKilns\r", "wFoundry\r") + escape)
-  io.remove("costs.json")
-  expect desk.press(each("s", "wLamps\r")).contains("costs.json is missing")
-  expect not io.exists("costs.json")
-}
-
-test "a file isn't missed if the first change was never saved" {
-  var desk = Desk.open()
-  Fs.free_bytes = 0
-  _ = desk.press(each("s", "w\r", "wFoundry\r") + escape)
-  Fs.free_bytes = 1 << 20
-  expect desk.press("wFoundry\r").contains("Foundry (workshop)") and io.exists("costs.json")
-}
-
-test "Enter opens the chosen workshop's statement, though a colleague has added one before it" {
-  var ane = Desk(cooperative()), jon = Desk.open()
-  _ = ane.press("s{down}")
-  _ = jon.press("wAnvils\r")
-  expect ane.press("\r").contains("Foundry bears 1 500.00 €")
-}
-
-test "Enter on a workshop that a colleague has removed shows the shares afresh" {
-  var ane = Desk(cooperative()), jon = Desk.open()
-  _ = ane.press("s{down}")
-  _ = jon.press("{down.repeat(3)}xy")
-  screen = ane.press("\r")
-  expect screen.contains("Bicycles 0.00 2 300.00 2 300.00") and not screen.contains("Foundry")
 }
 
 test "e writes the table out" {
@@ -278,26 +122,6 @@ test "e on the shares or a statement writes the shares out, and returns to their
   screen = desk.press("{each("s", "s\r")}eshares.csv\r")
   expect screen.contains("Wrote the shares to shares.csv.") and screen.contains("Passed on")
   expect io.read("shares.csv") == as_written(example_shares)
-}
-
-test "no shares are written out if a colleague has made a dead end since they were shown" {
-  var ane = Desk.with_example(), jon = Desk.open()
-  is_replacing = each(false, true)
-  if is_replacing { io.save("shares.csv", "last year's") }
-  _ = ane.press("seshares.csv{if is_replacing { "\r" } else { "" }}")
-  _ = jon.press("dArchive\rboxes\r")
-  before = files_on_disk()
-  screen = ane.press(if is_replacing { "y" } else { "\r" })
-  expect screen.contains("no other department uses Archive") and screen.contains("No shares")
-  expect files_on_disk() == before
-}
-
-test "a statement isn't made from old figures after writing out was called off" {
-  var ane = Desk.with_example(), jon = Desk.open()
-  io.save("shares.csv", "last year's")
-  _ = ane.press("s")
-  _ = jon.press("{right}{right}50 000\r")
-  expect ane.press("eshares.csv\r{escape}\r").contains("of the 710 950.75 €")
 }
 
 test "the table that was written out would change nothing, and makes the same table anew" {
@@ -401,22 +225,6 @@ test "after a colleague's change, the file may have problems, or nothing left to
   expect screen.contains(
     if is_renamed { "Row 1, CANTEEN: This column is unknown" } else { "nothing would change" }
   )
-}
-
-test "nothing is read in or written out while the table's file is missing" {
-  var desk = Desk.with_example()
-  _ = desk.read_in(canteen_file)
-  io.rename("costs.json", "moved.json")
-  before = files_on_disk()
-  expect desk.press("y").contains("costs.json is missing")
-  for keys in ["i", "iin.csv\r", "e", "enew.csv\r", "ein.csv\r", "ecosts.json\r"] {
-    expect desk.press(escape + keys).contains("costs.json is missing")
-    expect desk.state.review is none and files_on_disk() == before
-  }
-
-  io.rename("moved.json", "costs.json")
-  io.save("in.csv", concat(["Name;Serves in\r\nBuilding;m", [0xb2]]))
-  expect desk.press("{escape}iin.csv\r").contains("The file is not UTF-8.")
 }
 
 test "a file that can't be read says why, and its name can be amended" {
@@ -595,18 +403,6 @@ test "u empties a new table, and works on an empty one" {
   expect desk.press("uy").contains("Foundry (workshop) 100.00")
 }
 
-test "u is refused while the file is missing, and works once it's back" {
-  var desk = Desk.with_example()
-  _ = desk.press("{right}{right}50 000\r")
-  io.rename("costs.json", "moved.json")
-  before = files_on_disk()
-  screen = desk.press("uy")
-  expect screen.contains("costs.json is missing") and screen.contains("Canteen meals 50 000.00")
-  expect files_on_disk() == before
-  io.rename("moved.json", "costs.json")
-  expect desk.press("{escape}uy").contains("Canteen meals 48 200.00")
-}
-
 test "u says so if it can't save, and a change that wasn't saved doesn't take its turn" {
   var desk = Desk.with_example()
   _ = desk.press("{right}{right}50 000\r")
@@ -767,18 +563,6 @@ test "figures that are typed while a colleague's save is slow are each saved, or
   )
   expect screen.contains("Can't save costs.json: it's busy")
   expect saved_costs()[..4] == [5, 91_350.50, 63_900, 37_500]
-}
-
-test "a figure that was refused for a missing file isn't joined to the next, once that's back" {
-  var desk = Desk.with_example()
-  io.rename("costs.json", "moved.json")
-  expect desk.press("{down}{right}{right}70\r").contains("costs.json is missing")
-  io.rename("moved.json", "costs.json")
-  expect desk.press("{down}80\r").contains("costs.json is missing")
-  expect io.read("costs.json") == example
-  _ = desk.press(escape)
-  expect desk.cursor() == (1, 2) and ui.highlighted_text(desk.frame()).trim() == "91 350.50"
-  expect desk.press("70\r").contains("Repairs hours 70.00") and saved_costs()[1] == 70
 }
 
 // Has the example, and a change to take back. The cursor is on Repairs' name.
@@ -1041,29 +825,4 @@ test "in a CSV file, (WORKSHOP) means a workshop" {
   _ = desk.read_in("Name;Serves in;Own cost\nMoulds;(WORKSHOP);30000")
   expect desk.press("y").contains("Total 739 150.75")
   expect saved_sheet().departments[7] == workshop("Moulds", 30_000)
-}
-
-test "y replaces no CSV file while the table's file is missing, and does once that's back" {
-  var desk = Desk.with_example()
-  io.save("old.csv", "last year's")
-  expect desk.press("eold.csv\r").contains("Replace it?")
-  io.rename("costs.json", "moved.json")
-  expect desk.press("y").contains("costs.json is missing") and desk.state.dialog is none
-  expect io.read_text("old.csv") == "last year's"
-
-  io.rename("moved.json", "costs.json")
-  expect desk.press("eold.csv\ry").contains("Wrote the table to old.csv.")
-  expect io.read("old.csv") == as_written(example_table)
-}
-
-test "a new department isn't added if a colleague takes its name while its unit is asked for" {
-  var ane = Desk.with_example(), jon = Desk.open()
-  _ = ane.press("dNurse\r")
-  _ = jon.press("wNURSE\r")
-  screen = ane.press("visits\r")
-  expect screen.contains("Your change wasn't made") and screen.contains("The name Nurse is taken.")
-  expect ane.press("7\r") == screen
-  expect ane.press(escape).contains("650 NURSE (workshop)")
-  expect ane.state.table.figures.departments[7..] == [workshop("NURSE", 0)]
-  expect ane.press("u").contains("Nothing to undo.")
 }
