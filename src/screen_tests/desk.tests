@@ -10,6 +10,8 @@ import ../samples { cooperative, example }
 import ../sheet { Change, Sheet }
 import ../storage { SheetFile }
 import ../view
+import ./csv_samples { nurse_file }
+import ./keys { down, home, other_inputs, right }
 
 // This says which fake the helpers look inside. They run on the disk of the test that calls them.
 with Fs, Disk, FileInfo, FileControl = FakeDisk.new()
@@ -28,6 +30,14 @@ pub fn Desk.open(file: Path = "costs.json", size: (Int, Int) = (80, 24)) -> Desk
 pub fn Desk.with_example() -> Desk {
   io.save("costs.json", example)
   Desk.open()
+}
+
+// Has the example, and a change to take back. The cursor is on Repairs' name.
+pub fn Desk.about_to_save() -> Desk {
+  var desk = Desk.with_example()
+  io.save("in.csv", nurse_file)
+  _ = desk.press("{down}{right}{right}9\r{home}")
+  desk
 }
 
 pub fn Desk.frame(edit self) -> tui.Frame {
@@ -66,6 +76,16 @@ pub fn Desk.has_example(self) -> Bool {
   io.save("example.json", example)
   rows = SheetFile("example.json").load().departments
   saved_sheet().departments == rows and @state.table.figures.departments == rows
+}
+
+// Presses every key but Escape, Ctrl-C and `except`, and expects none to do anything.
+pub fn Desk.expect_to_be_held(edit self, except: Str = "") {
+  (screen, before, cursor) = (@press(""), files_on_disk(), @cursor())
+  for keys in other_inputs().filter(keys => keys != except) {
+    expect @press(keys) == screen and files_on_disk() == before and @cursor() == cursor
+  }
+
+  expect not @session.has_quit()
 }
 
 // The screen and the saved table after these keys.
@@ -110,4 +130,9 @@ pub fn breaks_a_figure(page: Str) -> Bool {
     last_word = rows[at].words().last() else return false
     last_word.to_int() is not none and rows[at + 1].first_bytes(3).to_int() is not none
   })
+}
+
+test "the helpers see the files on this test's disk" {
+  _ = Desk.with_example()
+  expect files_on_disk() == Fs.files and files_on_disk().has("costs.json")
 }
