@@ -14,7 +14,7 @@ test "the total with the largest remainder is the one that's rounded up" {
   expect table == [[1, 0, 0], [0, 0, 1]]
 }
 
-test "an empty table" { expect split_small([], [], 1).is_empty() }
+test "balancing an empty table gives no parts" { expect split_small([], [], 1).is_empty() }
 
 test "each column's total is less than a cent from exact" (rows: List<(u32, u8, u8, u8)>) {
   amounts: List<Cents> = rows.map(row => Cents(row.0))

@@ -55,7 +55,9 @@ test "the written shares agree with the statements, and add up both ways" (sketc
   check_shares(sketch.without_dead_ends())
 }
 
-test "and so do those of large circles, with figures of any size" (tangle: Tangle) {
+test "the written shares of large circles agree and add up, with figures of any size" (
+  tangle: Tangle,
+) {
   set_time_limit(120s)
   check_shares(tangle.sheet())
 }

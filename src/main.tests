@@ -3,6 +3,7 @@ import sockets { FakeSignals }
 import system { FakeDisk, FakeEnv, FakeLog, FakeStdin, FakeStdout }
 import unix { FakeTerminal }
 import ./samples
+import ./screen_tests/keys { ctrl_c, right }
 
 with Env = FakeEnv { vars: Map(), arguments: ["costs.json"] },
   Fs, Disk, FileInfo, FileControl = FakeDisk.new(),
@@ -22,7 +23,7 @@ test "q quits, and the terminal is put back" {
 
 test "Ctrl-C isn't a success" {
   run_as_written()
-  Stdin.after(1s, "\x03")
+  Stdin.after(1s, ctrl_c)
   expect main() == 130
 }
 
@@ -33,12 +34,12 @@ test "the terminal is put back after SIGTERM" {
   expect Terminal.mode is :normal and Signals.exit_signal == :term
 }
 
-test "it says so if there's no terminal" {
+test "the program says so if there's no terminal" {
   Terminal.attached = false
   expect main() == 1 and Log.lines.any(line => line.contains("can't use the terminal"))
 }
 
-test "it won't start on a file that isn't a table" {
+test "the program won't start on a file that isn't a table" {
   run_as_written()  // With other arguments, the program would rightly keep running.
   io.save("costs.json", "shopping list")
   expect main() == 1 and Log.lines.any(line => line.contains("isn't a valid table"))
@@ -46,7 +47,7 @@ test "it won't start on a file that isn't a table" {
 
 test "what was entered before a signal is there at the next start" {
   run_as_written()  // If a key or the signal were lost, the program would rightly keep running.
-  Stdin.after(1s, "wFoundry\r\x1b[C\x1b[C4321\r")
+  Stdin.after(1s, "wFoundry\r{right}{right}4321\r")
   Signals.after(2s, :term)
   _ = main()
 

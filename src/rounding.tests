@@ -11,7 +11,7 @@ test "the earlier part wins a tie, and a weight of zero gets nothing" {
   expect split_small(2, [0, 5, 5, 5]) == [0, 1, 1, 0]
 }
 
-test "nothing, and the largest amount" {
+test "zero and the largest amount can both be split" {
   expect split_small(0, [1, 2]) == [0, 0]
   expect split_small(Int.max_value(), [1 << 60, 1 << 60]) == [1 << 62, (1 << 62) - 1]
 }

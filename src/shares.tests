@@ -15,7 +15,7 @@ test "one dead end stops every share, until it's fixed" {
   expect allocate(stuck.changed(:set_use("Canteen", "Archive", 1))) is :issued(_)
 }
 
-test "an empty sheet, and one with only workshops" {
+test "an empty sheet gets its shares, and so does one with only workshops" {
   expect issued(Sheet.empty()).totals.is_empty()
   expect issued(Sheet.of([workshop("B", 2), workshop("A", 1)])).totals == [100, 200]
 }

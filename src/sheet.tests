@@ -46,7 +46,7 @@ test "only a service that's in the table can be used" {
   expect cooperative().changed(:set_cost("Garden", 1)) fails :unknown("Garden")
 }
 
-test "totals" {
+test "the totals add up every cost, and every use of a service" {
   departments = cooperative().departments
   expect total_cost(departments) == 240_000
   expect total_use(departments, departments[0]) == 30_000

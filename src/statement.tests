@@ -2,7 +2,7 @@ import ./model { Fraction }
 import ./samples { Sketch, Tangle, cooperative, service, workshop }
 import ./sheet { Department, Sheet }
 
-test "the foundry's statement" {
+test "the foundry's statement has the expected lines" {
   pages = print_all(samples.issued(cooperative())).split('\x0c').map(page => copy page)
   expect pages.size == 2 and pages[0].starts_with("Bicycles bears 900.00 €")
   expect pages[1].trim() == """

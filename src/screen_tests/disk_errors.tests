@@ -31,7 +31,7 @@ test "a removal that the disk fails at the very end of is said to be written, an
   expect desk.press("uy").contains("Total 709 150.75") and desk.has_example()
 }
 
-test "so is a spreadsheet, whose preview closes, and no colleague is blamed" {
+test "a spreadsheet that's written despite an error closes its preview, and blames no colleague" {
   var desk = Desk.with_example()
   _ = desk.read_in(nurse_file)
   screen = desk.press_with_late_error("y")

@@ -123,7 +123,7 @@ test "whatever keeps a change from being saved, its message stays until Escape d
   expect saved_sheet() == before.changed(:set_cost("Canteen", 80))
 }
 
-test "so does the message that the disk failed to take a CSV file or the statements" {
+test "the message that the disk failed to take a CSV file or the statements stays until Escape" {
   var desk = Desk.with_example()
   io.save("old.csv", "last year's")
   _ = desk.press(each("enew.csv", "senew.csv", "eold.csv\r", "sp"))
@@ -133,7 +133,7 @@ test "so does the message that the disk failed to take a CSV file or the stateme
   expect desk.press(escape).contains("e write CSV")
 }
 
-test "Ctrl-C quits while such a message stays" {
+test "Ctrl-C quits while the message of a failed save stays" {
   var desk = Desk.about_to_save()
   _ = desk.press_despite("{right}{right}70\r", each(Trouble.all))
   _ = desk.press(ctrl_c)

@@ -71,7 +71,7 @@ test "(workshop) is refused as a unit, with the way to add a workshop" {
   expect saved_sheet().departments.any(row => row.kind == :service("workshop hours"))
 }
 
-test "a table that has that unit already can be opened, changed, read back and mended" {
+test "an older table with the unit (workshop) can be opened, changed, read back and mended" {
   unit = each("(workshop)", "(Workshop)")
   var desk = Desk(Sheet.of([service("S", 1, unit: unit), workshop("W", 0, [("S", 1)])]))
   expect desk.press("{right}{right}7\r").contains("S {unit} 7.00")

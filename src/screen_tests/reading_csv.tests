@@ -30,7 +30,7 @@ test "the canteen's column is previewed, dropped by Escape and saved by y" {
   expect saved_shares() == "Bicycles 233 538.09, Foundry 330 919.08, Stoves 144 693.58"
 }
 
-test "a file adds a department and a workshop" {
+test "a CSV file adds a department and a workshop" {
   var desk = Desk.with_example()
   screen = desk.read_in(nurse_file.replace("215000", "212000"))  // Foundry's cost stays as it is.
   expect screen.contains("709 150.75 € before, and 751 150.75 € after")
@@ -69,7 +69,7 @@ test "a dead end is named in the preview, and doesn't refuse the file" {
   expect desk.press("ys").contains("No shares are issued") and saved_names().has("Nurse")
 }
 
-test "every problem is listed at once, and y saves nothing" {
+test "every problem in a CSV file is listed at once, and y saves nothing" {
   var desk = Desk.with_example()
   screen = desk.read_in("""
     Name;Serves in;Own cost;Stoves

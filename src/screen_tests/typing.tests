@@ -38,7 +38,7 @@ test "Down ends a figure, and the next one goes to the row below" {
   expect saved_costs()[..2] == [500, 600]
 }
 
-test "Tab, Right and Up end a figure too" {
+test "Tab, Right and Up each end a figure" {
   var desk = Desk.with_example()
   screen = desk.press("{page_down}{right.repeat(3)}500\t400{right}200{up}")
   expect screen.contains("Stoves (workshop) 97 800.00 500 400 200 650")

@@ -87,7 +87,7 @@ test "an answer that's refused, cancelled or leaves the table as it was isn't a 
   expect desk.undo().contains("Canteen") and desk.has_example()
 }
 
-test "nor is clearing a zero that the file spells out" {
+test "clearing a zero that the file spells out isn't a change to take back" {
   var desk = Desk(Sheet.of([service("S", 1), workshop("W", 0, [("S", 0)])]))
   expect desk.press("{down}{end}0\ru").contains("Nothing to undo.")
 }

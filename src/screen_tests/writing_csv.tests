@@ -57,7 +57,7 @@ test "the table's own file is never written over, by any name" {
   expect io.read("costs.json") == example
 }
 
-test "nor is a file that has become the table's since it was asked about" {
+test "y doesn't replace a file that has become the table's since it was asked about" {
   var desk = Desk.with_example()
   io.save("table.csv", "last year's")
   _ = desk.press("etable.csv\r")
@@ -73,7 +73,7 @@ test "nothing is written where a new table's file will be" {
   expect not io.exists("costs.json")
 }
 
-test "nor does a broken link lead there" {
+test "nothing is written through a broken link to where a new table's file will be" {
   file_details.make_symlink("costs.json", "link")
   is_table_linked = each(false, true)
   var desk = Desk.open(if is_table_linked { "link" } else { "costs.json" })
