@@ -6,6 +6,18 @@ import settings
 import tasks
 import extra/tui
 
+// What a terminal sends for these keys, and around a paste. A script can't import a .tests file.
+const up = "\x1b[A"
+const down = "\x1b[B"
+const right = "\x1b[C"
+const left = "\x1b[D"
+const home = "\x1b[H"
+const end = "\x1b[F"
+const back_tab = "\x1b[Z"
+const escape = "\x1b"
+const paste_start = "\x1b[200~"
+const paste_end = "\x1b[201~"
+
 // Plays the program's output on `screen`, which is a terminal emulator, until that shows `text`.
 fn wait_for(terminal: net.Conn, edit screen: tui.Pane, text: Str) {
   while not screen.frame(0).text().contains(text) {
@@ -83,12 +95,12 @@ fn with_program<E>(table: Str, work: fn(net.Conn, edit tui.Pane) fails E) {
   if not exec.wait_for_end(child) is :exited(0) { panic("it didn't end cleanly") }
 }
 
-fn main() {
+fn edit_and_print_a_large_table() {
   with_program(large_table(), (terminal, edit screen) => {
     wait_for(terminal, edit screen, "70 000.70")
-    terminal.add("dArchive\rboxes\r\x1b[C\x1b[C99,30\r".bytes)
+    terminal.add("dArchive\rboxes\r{right}{right}99,30\r".bytes)
     wait_for(terminal, edit screen, "Dead end: no other department uses Archive.")
-    terminal.add("\x1b[A\x1b[F5\rs".bytes)
+    terminal.add("{up}{end}5\rs".bytes)
     wait_for(terminal, edit screen, "60 099.90      70 100.00")
     terminal.add("py".bytes)
     wait_for(terminal, edit screen, "The statements are in statements.txt.")
@@ -96,23 +108,27 @@ fn main() {
     if not io.read_text("costs.json").contains("Archive") { panic("the change wasn't saved") }
 
     // These are typed ahead, on the last workshop, and then on Archive.
-    terminal.add("\x1b".bytes)
+    terminal.add(escape.bytes)
     wait_for(terminal, edit screen, "u undo")
-    terminal.add("\x1b[H\t\t2000,01\x1b[B199,30\x1b[Zfolders\x1b[DVault\r".bytes)
+    terminal.add("{home}\t\t2000,01{down}199,30{back_tab}folders{left}Vault\r".bytes)
     wait_briefly_for(terminal, edit screen, "The name of Vault")
     wait_for(terminal, edit screen, "71 200.00")
     if not io.read_text("costs.json").contains("folders") { panic("the unit wasn't saved") }
   })
+}
 
-  // By default, the library would split this paste, and its last piece would be one cell.
+// By default, the library would split this paste, and its last piece would be one cell.
+fn refuse_a_huge_paste() {
   with_program(`{"departments":[]}`, (terminal, edit screen) => {
     wait_for(terminal, edit screen, "The table is empty")
-    terminal.add("wKilns\x1b[200~100\t{"2".repeat(17 << 20)}\x1b[201~".bytes)
+    terminal.add("wKilns{paste_start}100\t{"2".repeat(17 << 20)}{paste_end}".bytes)
     wait_for(terminal, edit screen, "Paste one cell at a time.")
     terminal.add("\r".bytes)
     wait_for(terminal, edit screen, "Kilns  (workshop)")
   })
+}
 
+fn exchange_and_undo_a_large_spreadsheet() {
   with_program(`{"departments":[]}`, (terminal, edit screen) => {
     io.save("large.csv", large_spreadsheet())
     io.remove("table.csv")
@@ -120,7 +136,7 @@ fn main() {
     wait_for(terminal, edit screen, "The table is empty")
     terminal.add("ilarge.csv\r".bytes)
     wait_briefly_for(terminal, edit screen, "0.00 € before, and 120 001.20 € after")
-    terminal.add("\x1b[F".bytes)
+    terminal.add(end.bytes)
     wait_for(terminal, edit screen, "D119, hours from D99: 0 → 506.5")
     terminal.add("y".bytes)
     wait_briefly_for(terminal, edit screen, "The file's changes are saved.")
@@ -134,14 +150,16 @@ fn main() {
     // A colleague has added a row, so the spreadsheet's figures are taken back one by one.
     kilns = `"departments": [{"name":"Kilns","kind":"workshop"},`
     io.save("costs.json", io.read_text("costs.json").replace(`"departments": [`, kilns))
-    terminal.add("\x1b".bytes)
+    terminal.add(escape.bytes)
     wait_for(terminal, edit screen, "u undo")
     terminal.add("uy".bytes)
     wait_briefly_for(terminal, edit screen, "Undone: all that the CSV file changed.")
     saved = io.read_text("costs.json")
     if saved.count(`"name"`) != 1 or not saved.contains("Kilns") { panic("the rows are wrong") }
   })
+}
 
+fn share_the_largest_figures() {
   with_program(tight_circle(), (terminal, edit screen) => {
     wait_for(terminal, edit screen, "Own cost")
     terminal.add("spy".bytes)
@@ -149,4 +167,11 @@ fn main() {
     pages = io.read_text("statements.txt")
     if pages.count(" bears 368 934 881 474 191 032.28 €") != 10 { panic("a share isn't a tenth") }
   })
+}
+
+fn main() {
+  edit_and_print_a_large_table()
+  refuse_a_huge_paste()
+  exchange_and_undo_a_large_spreadsheet()
+  share_the_largest_figures()
 }
