@@ -4,4 +4,4 @@ stet 55 sha384:26ddffcae810c9e652173bd82c143449b901fbec22662ef3d37be99e9c436ea6b
 limits src/main.stet
   // The user types a CSV file's name while it runs, so that can't be listed.
   may edit anything
-  only src/storage may use system.any_path
+  only src/csv_file may use system.any_path

@@ -1,14 +1,16 @@
 // The state of the interface, and what the user can do to it.
+import ./csv_file { CsvFile }
 import ./export { Subject }
 import ./grid { Grid }
 import ./outcome { Alert, Message }
+import ./output
 import ./prompt { Prompt }
 import ./results { Results }
 import ./review { Review }
 import ./shares { Shares }
 import ./sheet { Change, Sheet }
 import ./statement
-import ./storage { CsvFile, SheetFile }
+import ./storage { SheetFile }
 
 pub type Dialog =
   | asking(Prompt)
@@ -63,8 +65,8 @@ pub fn App.submit(edit self, take question: Prompt) -> Bool {
     :change(change) => return @save(change)
     :next(following) => @ask(following)
     :refused(reason) => @tell(:objection(reason))
-    :read(name) => @read_in(name)
-    :write(subject, name) => @write_out(subject, name)
+    :read(name) => @read_csv(name)
+    :write(subject, name) => @write_csv(subject, name)
   }
 
   false
@@ -113,11 +115,11 @@ pub fn App.open_statement(edit self, workshop: Str) {
 
 pub fn App.print_statements(edit self) {
   pages = statement.print_all(@issue() else return)
-  outcome = storage.save_statements(@statements_file, @file.path, pages)
+  outcome = output.save_statements(@statements_file, @file, pages)
   @tell(outcome.message(success: "The statements are in {@statements_file.display()}."))
 }
 
-fn App.read_in(edit self, name: Str) {
+fn App.read_csv(edit self, name: Str) {
   @table.update(@load() else return)
   contents = CsvFile(name).read() catch error { return @tell(:objection(error.message)) }
   @dialog = none
@@ -149,10 +151,10 @@ fn App.preview_again(edit self, shown: Review, reason: Str) {
 }
 
 pub fn App.replace_file(edit self, subject: Subject, name: Str) {
-  @write_out(subject, name, may_replace: true)
+  @write_csv(subject, name, may_replace: true)
 }
 
-fn App.write_out(edit self, subject: Subject, name: Str, may_replace: Bool = false) {
+fn App.write_csv(edit self, subject: Subject, name: Str, may_replace: Bool = false) {
   figures = @load() else return
   target = CsvFile(name)
   if not may_replace {

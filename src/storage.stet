@@ -1,16 +1,13 @@
-// Keeps the sheet in a JSON file, which several people may have open, and handles the files that
-// are exchanged with it.
+// Keeps the sheet in a JSON file, which several people may have open.
 import io
 import json { Json }
-import system
 import ./outcome { Outcome, Refusal, cant_save }
 import ./preview { Preview }
 import ./sheet { Change, Department, Sheet }
-import ./spreadsheet { Spreadsheet }
 import ./undo { Cause, Undo }
 
 // The screen is frozen while a save waits for another one.
-const longest_wait = 3s
+pub const longest_wait = 3s
 
 data Saved { departments: List<Department>, times_freed: Map<Text, Int> = Map() }
 Saved is Json { is_saved = true }
@@ -127,7 +124,9 @@ fn SheetFile.update(edit self, change: readonly fn(Sheet) -> Sheet fails Refusal
 fn failed(take reason: Text) -> Update { Update { outcome: :refused(:failed(reason)) } }
 
 // An error doesn't say whether it came before the file was replaced. It did if the file is as it
-// was `found`. Colleagues may have saved since, as the last sync holds no lock.
+// was `found`. Colleagues may have saved since, as the last sync holds no lock. So unlike
+// `output.look_back`, this can't go by which file it is, or expect its own text, and looks for the
+// change among theirs.
 fn SheetFile.look_back(
   edit self,
   error: io.Error,
@@ -171,103 +170,6 @@ fn SheetFile.sheet_in(edit self, contents: [u8]?) -> Sheet {
 
 fn SheetFile.missing(self) -> Text {
   "The file {@path.display()} is missing. Put it back to go on."
-}
-
-pub fn save_statements(path: Path, sheet_path: Path, pages: Str) -> Outcome {
-  is_table = io.is_same_file(path, sheet_path) catch error { return :refused(refusal_for(error)) }
-  if is_table {
-    return :refused(:badly_written("The statements can't be saved over the table."))
-  }
-
-  write_out(path, pages, may_replace: true)
-}
-
-fn write_out(path: Path, text: Str, may_replace: Bool) -> Outcome {
-  earlier = io.stat(path) catch error { return :refused(refusal_for(error)) }
-  {
-    if may_replace { io.save(path, text) } else { io.save_new(path, text, wait: longest_wait) }
-  } catch error {
-    refusal = refusal_for(error)
-    if refusal is :badly_written(_) { return :refused(refusal) }
-    file_name = "{path.display()}"
-    is_written = was_replaced(path, earlier, text) catch _ { return :in_doubt(file_name) }
-    return if is_written { :saved_despite_error(file_name) } else { :refused(refusal) }
-  }
-
-  :saved
-}
-
-// The earlier file may have had the same text, so that alone wouldn't tell.
-fn was_replaced(path: Path, earlier: io.Stat?, text: Str) -> Bool {
-  now = io.stat(path) else return false
-  not (earlier is some(was) and was.is_same_file(now)) and io.read(path) == text.bytes
-}
-
-fn refusal_for(error: io.Error) -> Refusal {
-  match error.reason {
-    :missing | :exists | :denied | :read_only | :invalid | :not_folder | :is_folder | :not_file =>
-      :badly_written(cant_save(error))
-    else => :failed(cant_save(error))
-  }
-}
-
-// A CSV file that the user has named.
-pub type CsvFile { path: Path }
-
-// The name comes from the keyboard, so like one on the command line, it may lead anywhere.
-pub fn CsvFile.new(name: Str) -> CsvFile { CsvFile { path: system.any_path(name) } }
-
-pub fn CsvFile.read(self) -> Spreadsheet {
-  {
-    @check_kind()
-    spreadsheet.read(io.read(@path))
-  } catch e {
-    message: Text = match e {
-      io.Error(problem) if problem.reason is :missing =>
-        "The CSV file {@path.display()} is missing."
-      io.Error(problem) => "Can't read {problem.unquoted()}"
-      spreadsheet.Unreadable(problem) => problem.message()
-    }
-
-    fail ReadError { message }
-  }
-}
-
-// Whether saving would replace a file. It's refused if that's one that can't be replaced.
-pub fn CsvFile.is_taken(self, table: SheetFile) -> Bool {
-  @check_apart_from(table)
-  io.exists(@path) catch error { fail refusal_for(error) }
-}
-
-pub fn CsvFile.save(self, table: SheetFile, text: Str, may_replace: Bool) -> Outcome {
-  @check_apart_from(table) catch refusal { return :refused(refusal) }
-  write_out(@path, text, may_replace)
-}
-
-fn CsvFile.check_apart_from(self, table: SheetFile) {
-  {
-    @check_kind()
-
-    // `is_within` also knows the table's place before its first change has made the file.
-    if io.is_same_file(@path, table.path) or io.is_within(@path, table.path) {
-      fail Refusal.badly_written("That's the table's own file. Choose another name.")
-    }
-
-    // But it doesn't follow a broken link, so it can't tell whether one of these leads to the
-    // other.
-    for path in [@path, table.path] {
-      if io.exists(path) and io.stat(path) is none {
-        fail Refusal.badly_written("{path.display()} is a link to a file that doesn't exist.")
-      }
-    }
-  } catch io.Error(error) {
-    fail refusal_for(error)
-  }
-}
-
-// A pipe or a device could freeze the screen.
-fn CsvFile.check_kind(self) {
-  if io.stat(@path) is some(found) and found.kind is not :file { fail io.error(@path, :not_file) }
 }
 
 fn encode(figures: Sheet) -> List<u8> {

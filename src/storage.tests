@@ -3,6 +3,7 @@ import system { FakeDisk, FakeLog }
 import tasks
 import ./amounts { Amount, TwoPlaces }
 import ./samples { Sketch, cooperative, example }
+import ./spreadsheet
 
 with Fs, Disk, FileInfo, FileControl = FakeDisk.new(), Log = FakeLog.new()
 
