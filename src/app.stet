@@ -2,6 +2,7 @@
 import ./csv_file { CsvFile }
 import ./export { Subject }
 import ./grid { Grid }
+import ./last_change { LastChange }
 import ./outcome { Alert, Message }
 import ./output
 import ./prompt { Prompt }
@@ -27,6 +28,7 @@ pub data App {
   file: SheetFile,
   statements_file: Path,
   table: Grid,
+  last_change: LastChange = LastChange(),
   results: Results? = none,
   review: Review? = none,
   dialog: Dialog? = none,
@@ -85,6 +87,7 @@ pub fn App.move_department(edit self, down: Int) {
 // Returns true if the change was written.
 fn App.save(edit self, change: Change) -> Bool {
   update = @file.apply(@table.figures, change)
+  @last_change.record(:typed(change), take update.revision)
   @catch_up(take update.latest)
   @tell(update.outcome.message(success: ""))
   is_written = update.outcome.is_written()
@@ -93,13 +96,13 @@ fn App.save(edit self, change: Change) -> Bool {
 }
 
 pub fn App.ask_to_undo(edit self) {
-  change = @file.describe_last_change() else return @tell(:notice("Nothing to undo."))
+  change = @last_change.describe() else return @tell(:notice("Nothing to undo."))
   @dialog = :undoing(change)
 }
 
 // `change` is in the words of the question.
 pub fn App.undo(edit self, change: Str) {
-  update = @file.take_back()
+  update = @last_change.take_back(edit @file)
   @catch_up(take update.latest)
   @tell(update.outcome.message(success: "Undone: {change}."))
 }
@@ -132,6 +135,7 @@ fn App.read_csv(edit self, name: Str) {
 pub fn App.accept_preview(edit self) {
   shown = @review else return
   update = @file.accept(shown.preview?.value else return)
+  @last_change.record(:spreadsheet, take update.revision)
   @catch_up(take update.latest)
   match update.outcome {
     :refused(:out_of_date(reason)) => return @preview_again(shown, reason)

@@ -4,7 +4,6 @@ import json { Json }
 import ./outcome { Outcome, Refusal, cant_save }
 import ./preview { Preview }
 import ./sheet { Change, Department, Sheet }
-import ./undo { Cause, Undo }
 
 // The screen is frozen while a save waits for another one.
 pub const longest_wait = 3s
@@ -28,12 +27,7 @@ pub data Revision { before: Sheet, after: Sheet }
 
 // Until it has been read or saved, a missing file is an empty table. From then on it's refused,
 // since the table may live on elsewhere with figures that aren't on screen.
-pub type SheetFile {
-  pub readonly path: Path,
-  has_existed: Bool = false,
-  // The last one that was saved through this value. It's frozen, since that's copied at each key.
-  last_change: Frozen<Undo>? = none,
-}
+pub type SheetFile { pub readonly path: Path, has_existed: Bool = false }
 
 pub fn SheetFile.new(take path: Path) -> SheetFile { SheetFile { path } }
 
@@ -41,7 +35,7 @@ pub fn SheetFile.load(edit self) -> Sheet { @sheet_in(@contents()) }
 
 // Makes the change to what the file holds now, so that a colleague's changes are kept.
 pub fn SheetFile.apply(edit self, shown: Sheet, change: Change) -> Update {
-  @record(:typed(change), current => {
+  @update(current => {
     if current.conflict(shown, change) is some(problem) {
       fail Refusal.out_of_date(problem.message())
     }
@@ -56,7 +50,7 @@ pub fn SheetFile.apply(edit self, shown: Sheet, change: Change) -> Update {
 
 // Saves all that was previewed as one change, if the file still holds the table that it was for.
 pub fn SheetFile.accept(edit self, previewed: Preview) -> Update {
-  @record(:spreadsheet, current => {
+  @update(current => {
     if current != previewed.before {
       fail Refusal.out_of_date(
         "Nothing was saved, because a colleague has changed the table since the preview."
@@ -67,37 +61,9 @@ pub fn SheetFile.accept(edit self, previewed: Preview) -> Update {
   })
 }
 
-// What `take_back` would take back, in words.
-pub fn SheetFile.describe_last_change(self) -> Text? { @last_change?.value.describe() }
-
-// Saves the table without the last change. If that's refused, it can be tried again.
-pub fn SheetFile.take_back(edit self) -> Update {
-  last = @last_change else panic("there's a change to take back")
-  update = @update(current => last.value.applied_to(current) catch obstacle {
-    fail Refusal.out_of_date("Can't undo {last.value.describe()}. {obstacle.message()}")
-  })
-
-  // If there's no telling, another try is safe, since it's refused once the change has gone.
-  if update.outcome.is_written() { @last_change = none }
-  update
-}
-
-// Saves a change, and keeps what's needed to take it back.
-fn SheetFile.record(
-  edit self,
-  take cause: Cause,
-  change: readonly fn(Sheet) -> Sheet fails Refusal,
-) -> Update {
-  update = @update(change)
-  if update.revision is some(made) and Undo.of(cause, made.before, made.after) is some(step) {
-    @last_change = Frozen.of(step)
-  }
-
-  update
-}
-
-// No colleague can save between the reading and the writing.
-fn SheetFile.update(edit self, change: readonly fn(Sheet) -> Sheet fails Refusal) -> Update {
+// Saves what `change` makes of the file's table. No colleague can save between the reading and the
+// writing.
+pub fn SheetFile.update(edit self, change: readonly fn(Sheet) -> Sheet fails Refusal) -> Update {
   var found: List<u8>? = none, attempt: Revision? = none, latest: Sheet? = none
   io.update(copy @path, wait: longest_wait, contents => {
     before = @sheet_in(contents)

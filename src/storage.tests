@@ -2,6 +2,8 @@ import sim
 import system { FakeDisk, FakeLog }
 import tasks
 import ./amounts { Amount, TwoPlaces }
+import ./last_change { LastChange }
+import ./undo { Cause }
 import ./samples { Sketch, cooperative, example }
 import ./spreadsheet
 
@@ -117,17 +119,21 @@ test "spreadsheets and a figure that are saved at the same time don't undo each 
 
 test "whatever fails, a change is taken back whole or not at all, and whole if that was said" {
   io.save("costs.json", encode(cooperative()))
-  var file = costs()
-  changed = if each(true, false) {
-    file.apply(cooperative(), :remove("Repairs")).saved()
-  } else {
-    file.accept(previewed("Name;Serves in;Own cost;Nurse\nNurse;visits;7;\nFoundry;;8;1")).saved()
+  var file = costs(), last = LastChange()
+  cause: Cause = each(Cause.typed(:remove("Repairs")), :spreadsheet)
+  update = match cause {
+    :typed(change) => file.apply(cooperative(), change)
+    :spreadsheet =>
+      file.accept(previewed("Name;Serves in;Own cost;Nurse\nNurse;visits;7;\nFoundry;;8;1"))
   }
+
+  changed = update.saved()
+  last.record(cause, update.revision)
 
   // After a real crash there's nothing to undo, but here it's tried again, which asks for more.
   is_undone = simulate(() => sim.with_crashes(() => {
-    var window = copy file
-    window.take_back().outcome is :saved
+    var same_file = copy file, same_last = copy last
+    same_last.take_back(edit same_file).outcome is :saved
   }))
 
   Disk.restart(Sim.below(9))
@@ -139,15 +145,17 @@ test "changes that are taken back while a colleague saves don't lose that figure
   io.save("costs.json", encode(cooperative()))
   names: List<Text> = ["Canteen", "Repairs"]
   windows = names.map(name => {
-    var file = costs()
-    _ = file.apply(cooperative(), :set_cost(name, 7)).saved()
-    file
+    var file = costs(), last = LastChange()
+    update = file.apply(cooperative(), :set_cost(name, 7))
+    expect update.outcome is :saved
+    last.record(:typed(:set_cost(name, 7)), update.revision)
+    (file, last)
   })
 
   is_accepted = simulate(() => tasks.map([0, 1, 2], at => {
-    var file = copy windows.get(at) else costs()
+    var (file, last) = copy windows.get(at) else (costs(), LastChange())
     update = if at < 2 {
-      file.take_back()
+      last.take_back(edit file)
     } else {
       file.apply(cooperative(), :set_cost("Canteen", 9))
     }
