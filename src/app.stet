@@ -7,7 +7,7 @@ import ./outcome { Alert, Message }
 import ./output
 import ./prompt { Prompt }
 import ./results { Results }
-import ./review { Review }
+import ./preview_view { PreviewView }
 import ./shares { Shares }
 import ./sheet { Change, Sheet }
 import ./statement
@@ -22,15 +22,15 @@ pub type Dialog =
   | listing_dead_ends
   | alerting(Alert, Text)
 
-// The table is hidden while there are `results` or a `review`, so they can't outlast a change to
-// it.
+// The other two hide the table, so they can't outlast a change to it.
+pub type Screen = table | results(Results) | preview(PreviewView)
+
 pub data App {
   file: SheetFile,
   statements_file: Path,
   table: Grid,
   last_change: LastChange = LastChange(),
-  results: Results? = none,
-  review: Review? = none,
+  screen: Screen = :table,
   dialog: Dialog? = none,
   notice: Text = "",
 }
@@ -113,7 +113,7 @@ pub fn App.open_statement(edit self, workshop: Str) {
   // A large table takes seconds, so the shares are kept if the file still holds their figures.
   figures = @load() else return
   if figures != @table.figures { _ = @issue() }
-  if edit @results is some(results) { results.open(workshop) }
+  if edit @screen is :results(results) { results.open(workshop) }
 }
 
 pub fn App.print_statements(edit self) {
@@ -125,34 +125,36 @@ pub fn App.print_statements(edit self) {
 fn App.read_csv(edit self, name: Str) {
   @table.update(@load() else return)
   contents = CsvFile(name).read() catch error { return @tell(:objection(error.message)) }
-  @dialog = none
-  @review = Review.of(@table.figures, Frozen.of(contents))
-  if @review is none {
-    @tell(:notice("Nothing would change: the table has all that {name} gives."))
-  }
+  shown = PreviewView.of(@table.figures, Frozen.of(contents))
+    else return @tell(:notice("Nothing would change: the table has all that {name} gives."))
+
+  (@screen, @dialog) = (:preview(shown), none)
 }
 
 pub fn App.accept_preview(edit self) {
-  shown = @review else return
+  :preview(shown) = copy @screen else return
   update = @file.accept(shown.preview?.value else return)
   @last_change.record(:spreadsheet, take update.revision)
   @catch_up(take update.latest)
   match update.outcome {
     :refused(:out_of_date(reason)) => return @preview_again(shown, reason)
-    :refused(_) => {}       // The preview stays behind the message, to be tried again.
-    else => @review = none  // It says that nothing is saved yet.
+    :refused(_) => {}         // The preview stays behind the message, to be tried again.
+    else => @screen = :table  // It says that nothing is saved yet.
   }
 
   @tell(update.outcome.message(success: "The file's changes are saved."))
 }
 
-fn App.preview_again(edit self, shown: Review, reason: Str) {
-  @dialog = none
-  @review = shown.afresh(@table.figures, reason)
-  if @review is none {
-    @tell(:alert(:out_of_date, "{reason} Now nothing would change."))
-  }
+fn App.preview_again(edit self, shown: PreviewView, reason: Str) {
+  @drop_preview()
+  fresh = shown.afresh(@table.figures, reason)
+    else return @tell(:alert(:out_of_date, "{reason} Now nothing would change."))
+
+  @screen = :preview(fresh)
 }
+
+// The message that it couldn't be saved goes with it.
+pub fn App.drop_preview(edit self) { (@screen, @dialog) = (:table, none) }
 
 pub fn App.replace_file(edit self, subject: Subject, name: Str) {
   @write_csv(subject, name, may_replace: true)
@@ -184,7 +186,7 @@ fn App.write_csv(edit self, subject: Subject, name: Str, may_replace: Bool = fal
 // Shows the shares, or else tells the user why there are none. It reads the file again first, since
 // a colleague may have changed it.
 fn App.issue(edit self) -> Shares? {
-  @results = none
+  @screen = :table
   @table.update(try @load())
   if @table.figures.departments.is_empty() {
     @tell(:objection("There's nothing to share yet."))
@@ -197,14 +199,14 @@ fn App.issue(edit self) -> Shares? {
     return none
   }
 
-  @results = Results.of(issued)
+  @screen = :results(Results.of(issued))
   issued
 }
 
 // Returns what the file holds now. If it can't be read, the user is told why, and any shares close.
 fn App.load(edit self) -> Sheet? {
   @file.load() catch error {
-    @results = none
+    @screen = :table
     @tell(:objection(error.message))
     none
   }

@@ -7,7 +7,8 @@ import ./grid { Grid }
 import ./grid_view
 import ./outcome { Alert }
 import ./prompt { Prompt }
-import ./review
+import ./preview_view { PreviewView }
+import ./results { Results }
 
 const page_rows = 10
 const to_edge = Size.largest()
@@ -52,23 +53,12 @@ pub fn show(edit state: App) {
     })
 
     ui.label("")
-    if edit state.results is some(results) {
-      match results.show() {
-        some(:table) => state.results = none
-        some(:statement(workshop)) => state.open_statement(workshop)
-        none => {}
-      }
-
-      if ui.is_pressed(:char('p'), help: "print statements") { state.dialog = :printing }
-      writing_key(edit state, :shares)
-    } else if state.review is not none {
-      review_screen(edit state)
-    } else {
-      table_screen(edit state)
+    match state.screen {
+      :table => table_screen(edit state)
+      :results(results) => results_screen(edit state, results)
+      :preview(shown) => preview_screen(edit state, shown)
     }
 
-    if ui.is_pressed(:char('q'), help: "quit") { ui.quit() }
-    if state.results is none and state.review is none { other_characters(edit state) }
     if not state.notice.is_empty() { ui.text(state.notice, style: Style { color: :yellow }) }
     ui.key_help()
   })
@@ -104,21 +94,41 @@ fn table_screen(edit state: App) {
   if ui.is_pressed(:char('s'), help: "shares") { state.show_shares() }
   if ui.is_pressed(:char('i'), help: "read CSV") { state.ask_for_file(Prompt.for_reading()) }
   writing_key(edit state, :table)
+  quit_key()
+  other_characters(edit state)
 }
 
-fn review_screen(edit state: App) {
-  shown = state.review else return
+fn results_screen(edit state: App, take results: Results) {
+  request = results.show()
+  state.screen = :results(results)
+  match request {
+    some(:table) => state.screen = :table
+    some(:statement(workshop)) => state.open_statement(workshop)
+    none => {}
+  }
+
+  if ui.is_pressed(:char('p'), help: "print statements") { state.dialog = :printing }
+  writing_key(edit state, :shares)
+  quit_key()
+}
+
+fn preview_screen(edit state: App, shown: PreviewView) {
   shown.show()
   if shown.preview is not none and ui.is_pressed(:char('y'), help: "save") {
     accept_preview(edit state)
   }
 
-  if ui.is_pressed(:escape, help: "cancel") { state.review = none }
+  if ui.is_pressed(:escape, help: "cancel") { state.drop_preview() }
+  quit_key()
+}
+
+fn quit_key() {
+  if ui.is_pressed(:char('q'), help: "quit") { ui.quit() }
 }
 
 fn accept_preview(edit state: App) {
   state.accept_preview()
-  review.scroll_to_top()
+  preview_view.scroll_to_top()
 }
 
 fn writing_key(edit state: App, subject: Subject) {
@@ -235,18 +245,16 @@ fn alert_dialog(edit state: App, alert: Alert, text: Str) {
   ui.dialog(alert.name, alert.title, width: :fixed(60), () => {
     ui.text(text, style: warning)
     if not alert.remark.is_empty() { ui.text(alert.remark) }
-    if state.review is not none and ui.is_pressed(:char('y'), help: "try again") {
-      accept_preview(edit state)
+    if state.screen is :preview(_) {
+      if ui.is_pressed(:char('y'), help: "try again") { accept_preview(edit state) }
+      if ui.is_pressed(:escape, help: "close") { state.drop_preview() }
+    } else if ui.is_pressed(:escape, help: "close") {
+      state.dialog = none
     }
 
-    wait_for_escape(edit state)
+    _ = takes_other_key()
+    ui.key_help()
   })
-}
-
-fn wait_for_escape(edit state: App) {
-  if ui.is_pressed(:escape, help: "close") { (state.dialog, state.review) = (none, none) }
-  _ = takes_other_key()
-  ui.key_help()
 }
 
 fn cancel_key(edit state: App) {

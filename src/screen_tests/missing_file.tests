@@ -89,7 +89,7 @@ test "nothing is read in or written out while the table's file is missing" {
   expect desk.press("y").contains("costs.json is missing")
   for keys in ["i", "iin.csv\r", "e", "enew.csv\r", "ein.csv\r", "ecosts.json\r"] {
     expect desk.press(escape + keys).contains("costs.json is missing")
-    expect desk.state.review is none and files_on_disk() == before
+    expect desk.state.screen is not :preview(_) and files_on_disk() == before
   }
 
   io.rename("moved.json", "costs.json")
@@ -137,7 +137,7 @@ test "each errand is done on what the file holds then, or is refused if that's m
     (before, shown) = (files_on_disk(), copy ane.state.table.figures)
     screen = ane.press(errand.last_key)
     expect screen.contains("books/costs.json is missing") and screen.contains("Canteen meals")
-    expect ane.state.results is none and ane.state.table.figures == shown
+    expect ane.state.screen is not :results(_) and ane.state.table.figures == shown
     expect files_on_disk() == before and not io.exists(path)
     io.rename("elsewhere", path)
     _ = ane.press("{escape}{home}{up}{errand.first_keys}")

@@ -83,6 +83,6 @@ test "any keys can be pressed, on a screen of any size" (choices: [u8; 40], widt
     for key in "0123456789-,".chars { events.push(:key(:char(key), :plain)) }
     desk.session.send_event(events[choice % events.size])
     expect desk.state.table.figures == saved_sheet()
-    expect desk.state.results is none or desk.state.table.dead_ends is none
+    expect desk.state.screen is not :results(_) or desk.state.table.dead_ends is none
   }
 }

@@ -1,4 +1,4 @@
-// The screen that shows a CSV file's preview, or else its problems.
+// Draws the preview that preview.stet works out for a CSV file, or else the file's problems.
 import extra/term_ui as ui
 import extra/tui { Style }
 import ./intake { Problems }
@@ -9,7 +9,7 @@ import ./sheet { Sheet }
 import ./spreadsheet { Spreadsheet }
 
 // The state is copied at each key, so the large parts are frozen.
-pub type Review {
+pub type PreviewView {
   file: Frozen<Spreadsheet>,
   // This is none if the file has problems.
   pub readonly preview: Frozen<Preview>?,
@@ -19,22 +19,22 @@ pub type Review {
 }
 
 // Returns none if the file would change nothing.
-pub fn Review.of(figures: Sheet, file: Frozen<Spreadsheet>) -> Review? {
+pub fn PreviewView.of(figures: Sheet, file: Frozen<Spreadsheet>) -> PreviewView? {
   found = Preview.of(figures, file.value) catch Problems(problems) {
     lines = problems.all.map(problem => Line { role: :item, text: problem.message() })
-    return Review { file, preview: none, lines: Frozen.of(lines) }
+    return PreviewView { file, preview: none, lines: Frozen.of(lines) }
   }
 
   previewed = try found
-  Review { file, lines: Frozen.of(previewed.lines()), preview: Frozen.of(previewed) }
+  PreviewView { file, lines: Frozen.of(previewed.lines()), preview: Frozen.of(previewed) }
 }
 
 // Compares the file, as it was first read, with newer figures.
-pub fn Review.afresh(self, figures: Sheet, warning: Str) -> Review? {
-  Review { ..try Review.of(figures, @file), warning }
+pub fn PreviewView.afresh(self, figures: Sheet, warning: Str) -> PreviewView? {
+  PreviewView { ..try PreviewView.of(figures, @file), warning }
 }
 
-pub fn Review.show(self) {
+pub fn PreviewView.show(self) {
   lines = @lines.value
   if not @warning.is_empty() { ui.text(@warning, style: Style { color: :red }) }
   title: Text = if @preview is none {
@@ -45,7 +45,7 @@ pub fn Review.show(self) {
 
   ui.text(title, style: Style { bold: true })
   ui.label("")
-  ui.with_size((width, _) => ui.scroll_list("review", lines.size, at => {
+  ui.with_size((width, _) => ui.scroll_list("preview", lines.size, at => {
     // The last two columns are left for the scrollbar. `ui.text` breaks a word that's still too
     // long.
     for row in layout.wrap(lines[at].text, width - 2) {
@@ -54,4 +54,4 @@ pub fn Review.show(self) {
   }))
 }
 
-pub fn scroll_to_top() { ui.scroll_to("review", 0) }
+pub fn scroll_to_top() { ui.scroll_to("preview", 0) }
