@@ -5,22 +5,22 @@ import ./grid { Grid }
 import ./last_change { LastChange }
 import ./outcome { Alert, Message }
 import ./output
+import ./preview_view { PreviewView }
 import ./prompt { Prompt }
 import ./results { Results }
-import ./preview_view { PreviewView }
 import ./shares { Shares }
 import ./sheet { Change, Sheet }
 import ./statement
 import ./storage { SheetFile }
 
-pub type Dialog =
-  | asking(Prompt)
-  | removing(name: Text)
-  | undoing(change: Text)
-  | printing
-  | replacing(Subject, file_name: Text)
-  | listing_dead_ends
-  | alerting(Alert, Text)
+pub type Dialog = asking(Prompt) | confirming(Action) | listing_dead_ends | alerting(Alert, Text)
+
+// What's only done once the user has pressed y. `change` is in words.
+pub type Action =
+  | remove(name: Text)
+  | undo(change: Text)
+  | print
+  | replace(Subject, file_name: Text)
 
 // The other two hide the table, so they can't outlast a change to it.
 pub type Screen = table | results(Results) | preview(PreviewView)
@@ -74,9 +74,23 @@ pub fn App.submit(edit self, take question: Prompt) -> Bool {
   false
 }
 
-pub fn App.ask_to_remove(edit self) { @dialog = :removing(@table.selected()?.name else return) }
+pub fn App.confirm(edit self, take action: Action) { @dialog = :confirming(action) }
 
-pub fn App.remove(edit self, name: Str) { _ = @save(:remove(name)) }
+pub fn App.ask_to_remove(edit self) { @confirm(:remove(@table.selected()?.name else return)) }
+
+pub fn App.ask_to_undo(edit self) {
+  change = @last_change.describe() else return @tell(:notice("Nothing to undo."))
+  @confirm(:undo(change))
+}
+
+pub fn App.go_ahead(edit self, action: Action) {
+  match action {
+    :remove(name) => _ = @save(:remove(name))
+    :undo(change) => @undo(change)
+    :print => @print_statements()
+    :replace(subject, name) => @write_csv(subject, name, may_replace: true)
+  }
+}
 
 pub fn App.move_department(edit self, down: Int) {
   moved = @table.selected() else return
@@ -95,13 +109,7 @@ fn App.save(edit self, change: Change) -> Bool {
   is_written
 }
 
-pub fn App.ask_to_undo(edit self) {
-  change = @last_change.describe() else return @tell(:notice("Nothing to undo."))
-  @dialog = :undoing(change)
-}
-
-// `change` is in the words of the question.
-pub fn App.undo(edit self, change: Str) {
+fn App.undo(edit self, change: Str) {
   update = @last_change.take_back(edit @file)
   @catch_up(take update.latest)
   @tell(update.outcome.message(success: "Undone: {change}."))
@@ -116,7 +124,7 @@ pub fn App.open_statement(edit self, workshop: Str) {
   if edit @screen is :results(results) { results.open(workshop) }
 }
 
-pub fn App.print_statements(edit self) {
+fn App.print_statements(edit self) {
   pages = statement.print_all(@issue() else return)
   outcome = output.save_statements(@statements_file, @file, pages)
   @tell(outcome.message(success: "The statements are in {@statements_file.display()}."))
@@ -156,19 +164,12 @@ fn App.preview_again(edit self, shown: PreviewView, reason: Str) {
 // The message that it couldn't be saved goes with it.
 pub fn App.drop_preview(edit self) { (@screen, @dialog) = (:table, none) }
 
-pub fn App.replace_file(edit self, subject: Subject, name: Str) {
-  @write_csv(subject, name, may_replace: true)
-}
-
 fn App.write_csv(edit self, subject: Subject, name: Str, may_replace: Bool = false) {
   figures = @load() else return
   target = CsvFile(name)
   if not may_replace {
     is_taken = target.is_taken(@file) catch refusal { return @tell(refusal.message()) }
-    if is_taken {
-      @dialog = :replacing(subject, name)
-      return
-    }
+    if is_taken { return @confirm(:replace(subject, name)) }
   }
 
   text = match subject {

@@ -1,7 +1,7 @@
 // What the screen shows, and what each key does.
 import extra/term_ui as ui
 import extra/tui { Style }
-import ./app { App }
+import ./app { Action, App }
 import ./export { Subject }
 import ./grid { Grid }
 import ./grid_view
@@ -65,10 +65,7 @@ pub fn show(edit state: App) {
 
   match state.dialog else return {
     :asking(question) => question_dialog(edit state, question)
-    :removing(name) => removal_dialog(edit state, name)
-    :undoing(change) => undo_dialog(edit state, change)
-    :printing => printing_dialog(edit state)
-    :replacing(subject, name) => replacing_dialog(edit state, subject, name)
+    :confirming(action) => confirmation_dialog(edit state, action)
     :listing_dead_ends => dead_end_dialog(edit state)
     :alerting(alert, text) => alert_dialog(edit state, alert, text)
   }
@@ -107,7 +104,7 @@ fn results_screen(edit state: App, take results: Results) {
     none => {}
   }
 
-  if ui.is_pressed(:char('p'), help: "print statements") { state.dialog = :printing }
+  if ui.is_pressed(:char('p'), help: "print statements") { state.confirm(:print) }
   writing_key(edit state, :shares)
   quit_key()
 }
@@ -198,37 +195,28 @@ fn answer_input(edit question: Prompt) -> CursorKey? {
   leaving
 }
 
-fn removal_dialog(edit state: App, name: Str) {
-  ui.dialog("remove", "", () => {
-    ui.text("Remove {name}, with its cost and all of its figures?")
-    if ui.is_pressed(:char('y'), help: "remove") { state.remove(name) }
-    cancel_at_any_key(edit state)
-  })
-}
+fn confirmation_dialog(edit state: App, action: Action) {
+  (question, verb, width): (Text, Text, Size) = match action {
+    :remove(name) => ("Remove {name}, with its cost and all of its figures?", "remove", 50)
+    :undo(change) => ("Undo {change}?", "undo", 60)
+    :print => {
+      file = "{state.statements_file.display()}"
+      (
+        "Write every workshop's statement to {file}, in place of anything that's there?",
+        "write",
+        50,
+      )
+    }
+    :replace(_, name) => ("{name} exists already. Replace it?", "replace", 50)
+  }
 
-fn undo_dialog(edit state: App, change: Str) {
-  ui.dialog("undo", "", width: :fixed(60), () => {
-    ui.text("Undo {change}?")
-    if ui.is_pressed(:char('y'), help: "undo") { state.undo(change) }
-    cancel_at_any_key(edit state)
-  })
-}
-
-fn printing_dialog(edit state: App) {
-  ui.dialog("print", "", () => {
-    ui.text(
-      "Write every workshop's statement to {state.statements_file.display()}, in place of anything that's there?"
-    )
-    if ui.is_pressed(:char('y'), help: "write") { state.print_statements() }
+  ui.dialog(verb, "", width: :fixed(width), () => {
+    ui.text(question)
+    if ui.is_pressed(:char('y'), help: verb) { state.go_ahead(action) }
     cancel_key(edit state)
-  })
-}
 
-fn replacing_dialog(edit state: App, subject: Subject, name: Str) {
-  ui.dialog("replace", "", () => {
-    ui.text("{name} exists already. Replace it?")
-    if ui.is_pressed(:char('y'), help: "replace") { state.replace_file(subject, name) }
-    cancel_key(edit state)
+    // These may have been asked by a word's first letter, and a later y mustn't answer them.
+    if action is :remove(_) | :undo(_) and takes_other_key() { state.dialog = none }
   })
 }
 
@@ -260,12 +248,6 @@ fn alert_dialog(edit state: App, alert: Alert, text: Str) {
 fn cancel_key(edit state: App) {
   if ui.is_pressed(:escape, help: "cancel") { state.dialog = none }
   ui.key_help()
-}
-
-// The question may have been asked by a word's first letter, and a later y mustn't answer it.
-fn cancel_at_any_key(edit state: App) {
-  cancel_key(edit state)
-  if takes_other_key() { state.dialog = none }
 }
 
 // Takes any key or paste that nothing has taken yet, but leaves Ctrl-C to quit.
