@@ -22,7 +22,7 @@ pub type Action =
   | print
   | replace(Subject, file_name: Text)
 
-// The other two hide the table, so they can't outlast a change to it.
+// The results and the preview hide the table, so they can't outlast a change to it.
 pub type Screen = table | results(Results) | preview(PreviewView)
 
 pub data App {

@@ -1,7 +1,9 @@
 // Draws the grid. The names, the headings and the totals stay in view while the rest scrolls.
 import unicode
+import extra/term_ui as ui
 import extra/tui { Frame, Style }
 import ./grid { Column, Grid }
+import ./styles { warning }
 
 const gap = 2
 const widest_label = 24
@@ -26,6 +28,11 @@ pub fn draw(edit frame: Frame, table: Grid) {
   draw_rule(edit frame, rows_above - 1, more_left + more_right)
   page = if count > page_size { " rows {first + 1} to {end} of {count} " } else { "" }
   draw_rule(edit frame, rows_above + end - first, page)
+}
+
+pub fn dead_end_list(table: Grid) {
+  found = table.dead_ends else return
+  for sentence in found.sentences() { ui.text(sentence, style: warning) }
 }
 
 // The names, and as many columns as fit around the cursor's.

@@ -4,9 +4,9 @@ import extra/tui { Style }
 import ./intake { Problems }
 import ./layout { Line }
 import ./preview { Preview }
-import ./results
 import ./sheet { Sheet }
 import ./spreadsheet { Spreadsheet }
+import ./styles
 
 // The state is copied at each key, so the large parts are frozen.
 pub type PreviewView {
@@ -36,7 +36,7 @@ pub fn PreviewView.afresh(self, figures: Sheet, warning: Str) -> PreviewView? {
 
 pub fn PreviewView.show(self) {
   lines = @lines.value
-  if not @warning.is_empty() { ui.text(@warning, style: Style { color: :red }) }
+  if not @warning.is_empty() { ui.text(@warning, style: styles.warning) }
   title: Text = if @preview is none {
     "The file is refused, and nothing was changed. It has {lines.size.with_noun("problem", "problems")}."
   } else {
@@ -49,7 +49,7 @@ pub fn PreviewView.show(self) {
     // The last two columns are left for the scrollbar. `ui.text` breaks a word that's still too
     // long.
     for row in layout.wrap(lines[at].text, width - 2) {
-      ui.text(row, style: results.line_style(lines[at].role))
+      ui.text(row, style: styles.line_style(lines[at].role))
     }
   }))
 }

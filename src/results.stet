@@ -3,10 +3,11 @@ import extra/term_ui as ui
 import extra/tui { Style }
 import ./amounts
 import ./bill
-import ./layout { Line, Role }
+import ./layout { Line }
 import ./shares { Shares }
 import ./sheet
 import ./statement { Statement }
+import ./styles { line_style }
 
 const bar_width = 12
 
@@ -118,11 +119,4 @@ fn Opened.show(edit self) {
     followed.follow(id)
     self = Opened.of(followed, @selected)
   }
-}
-
-pub table line_style(role: Role) -> Style {
-  :heading  => Style { color: :cyan, bold: true }
-  :item     => Style {}
-  :route(_) => Style { dim: true }
-  :total    => Style { bold: true }
 }
