@@ -1,6 +1,7 @@
 // Keeps the last change that this window saved, so that `u` can take it back.
 import ./outcome { Refusal }
-import ./storage { Revision, SheetFile, Update }
+import ./revision { Revision }
+import ./storage { SheetFile, Update }
 import ./undo { Cause, Undo }
 
 // It's frozen, since the state is copied at each key.

@@ -208,34 +208,6 @@ pub fn Sheet.with_rows_of(self, other: Sheet) -> Sheet {
   Sheet { departments: other.departments, times_freed }
 }
 
-// One thing that a table says.
-type Fact =
-  | row(name: Text, Kind)
-  | below(name: Text, above: Text)
-  | cost(name: Text, cents: Int)
-  | used(user: Text, service: Text, hundredths: Int)
-
-fn Sheet.facts(self) -> Set<Fact> {
-  var facts = Set<Fact>()
-  for at, row in @departments {
-    _ = facts.add(:row(row.name, row.kind))
-    _ = facts.add(:cost(row.name, row.cost.units))
-    if at > 0 { _ = facts.add(:below(row.name, @departments[at - 1].name)) }
-    for service in @departments {
-      if service.is_workshop() { continue }
-      _ = facts.add(:used(row.name, service.name, row.use_of(service).units))
-    }
-  }
-
-  facts
-}
-
-// Whether all that changed from `before` to `after` is so in this sheet, whatever else has changed.
-pub fn Sheet.has_change(self, before: Sheet, after: Sheet) -> Bool {
-  (earlier, later, now) = (before.facts(), after.facts(), @facts())
-  now.has_all(later.difference(earlier)) and not now.has_any(earlier.difference(later))
-}
-
 pub fn Sheet.changed(self, change: Change) -> Sheet {
   // A figure that's accepted is in the new sheet.
   claim if succeeds and change is :set_cost(name, cost) {

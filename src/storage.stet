@@ -3,6 +3,7 @@ import io
 import json { Json }
 import ./outcome { Outcome, Refusal, cant_save }
 import ./preview { Preview }
+import ./revision { Revision }
 import ./sheet { Change, Department, Sheet }
 
 // The screen is frozen while a save waits for another one.
@@ -21,9 +22,6 @@ pub data Update {
   // The change that the file got, or may have. It's none if the save was refused.
   revision: Revision? = none,
 }
-
-// The table as the file held it just before a save, and as that save had it.
-pub data Revision { before: Sheet, after: Sheet }
 
 // Until it has been read or saved, a missing file is an empty table. From then on it's refused,
 // since the table may live on elsewhere with figures that aren't on screen.
@@ -99,7 +97,7 @@ fn SheetFile.look_back(
   found: [u8]?,
   take attempt: Revision?,
 ) -> Update {
-  // Its folder has gone too.
+  // The file's folder has gone too.
   if error.reason is :missing and @has_existed { return failed(@missing()) }
   made = attempt else return failed(cant_save(error))
   file_name = "{@path.display()}"
@@ -111,7 +109,7 @@ fn SheetFile.look_back(
     return Update { outcome: :in_doubt(file_name), revision: made }
   }
 
-  is_written = latest.has_change(made.before, made.after)
+  is_written = made.is_in(latest)
   outcome: Outcome = if is_written { :saved_despite_error(file_name) } else { :in_doubt(file_name) }
   Update { outcome, latest, revision: made }
 }
