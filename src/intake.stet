@@ -74,11 +74,8 @@ fn Intake.admit(edit self, row: Row, known: Size) {
 
   serves_in: Str = if @has_units() { row.cells.get(1) else "" } else { "" }
   if @positions.get(key) is some(at) and at < known {
-    in_table = @departments[at].serves_in()
-    is_same = serves_in == unicode.trim(in_table)
-      or (@departments[at].is_workshop() and is_workshop_mark(serves_in))
-    if not serves_in.is_empty() and not is_same {
-      @note(row, 1, :other_kind(@departments[at].name, in_table, serves_in))
+    if not serves_in.is_empty() and not is_kind(serves_in, @departments[at].kind) {
+      @note(row, 1, :other_kind(@departments[at].name, @departments[at].serves_in(), serves_in))
     }
   } else if serves_in.is_empty() {
     if is_first { @note(row, 0, :unknown_row(name)) }
@@ -89,6 +86,15 @@ fn Intake.admit(edit self, row: Row, known: Size) {
       @positions[key] = @departments.size
       @departments.push(Department { name, kind })
     }
+  }
+}
+
+// Whether a known row's `Serves in` agrees with the table. It's read by the row's own kind, so that
+// a table reads back unchanged even if it's an older one, with the workshop's mark as a unit.
+fn is_kind(serves_in: Str, kind: Kind) -> Bool {
+  match kind {
+    :workshop => is_workshop_mark(serves_in)
+    :service(unit) => serves_in == unicode.trim(unit)
   }
 }
 

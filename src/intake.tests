@@ -140,7 +140,7 @@ test "no unit that can be entered reads as a workshop, and an empty table takes 
   mark = capitalized_mark(capitals)
   unit = copy unicode.trim(each(mark, other, "{mark}{other}", "{other}{mark}"))
   change: Change = each(Change.add("Nurse", :service(unit)), :set_unit("Canteen", unit))
-  figures = cooperative().changed(change) catch _ {
+  figures = cooperative().with_typed(change) catch _ {
     expect unit.lower_ascii() == "(workshop)" or not is_label(unit)
     return
   }

@@ -208,23 +208,38 @@ pub fn Sheet.with_rows_of(self, other: Sheet) -> Sheet {
   Sheet { departments: other.departments, times_freed }
 }
 
-pub fn Sheet.changed(self, change: Change) -> Sheet {
-  // A figure that's accepted is in the new sheet.
-  claim if succeeds and change is :set_cost(name, cost) {
-    any department in result.departments { department.name == name and department.cost == cost }
-  }
-
-  claim if succeeds and change is :set_use(user, service, quantity) {
-    any giver in result.departments { giver.name == service and not giver.is_workshop() }
-      and any taker in result.departments {
+// If the change enters a cost or a quantity, the table has it.
+spec fn has_figure(departments: [Department], change: Change) -> Bool {
+  match change {
+    :set_cost(name, cost) => any department in departments {
+      department.name == name and department.cost == cost
+    }
+    :set_use(user, service, quantity) => any giver in departments {
+      giver.name == service and not giver.is_workshop()
+    }
+      and any taker in departments {
         taker.name == user and (taker.usage.get(service) else 0) == quantity
       }
+    else => true
   }
+}
 
-  // This isn't left to `Sheet.of`, since an older file may have that unit.
+// Makes a change that the user has typed. The workshop's mark can't be typed as a unit, since its
+// row would read as a workshop. That's a rule of typing, and not of the table: an older file may
+// have that unit, and it still opens, can be changed, and gets the unit back from `u`.
+pub fn Sheet.with_typed(self, change: Change) -> Sheet {
+  // A figure that's accepted is in the new sheet.
+  claim if succeeds { has_figure(result.departments, change) }
+
   if change is :add(_, :service(unit)) | :set_unit(_, unit) and is_workshop_mark(unit) {
     fail Problem.mark_as_unit
   }
+
+  @changed(change)
+}
+
+pub fn Sheet.changed(self, change: Change) -> Sheet {
+  claim if succeeds { has_figure(result.departments, change) }
 
   var departments = @departments, times_freed = @times_freed
   match change {

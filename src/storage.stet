@@ -38,9 +38,9 @@ pub fn SheetFile.apply(edit self, shown: Sheet, change: Change) -> Update {
       fail Refusal.out_of_date(problem.message())
     }
 
-    current.changed(change) catch problem {
+    current.with_typed(change) catch problem {
       // If it would have done for the table on screen, a colleague's change is in its way.
-      _ = shown.changed(change) catch _ { fail Refusal.badly_written(problem.message()) }
+      _ = shown.with_typed(change) catch _ { fail Refusal.badly_written(problem.message()) }
       fail Refusal.out_of_date(problem.message())
     }
   })

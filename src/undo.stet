@@ -271,10 +271,7 @@ fn Undo.with_old_unit(self, current: Sheet, name: Str) -> Sheet {
     }
   }
 
-  // In an older file, the unit may be one that `changed` would refuse.
-  var rows = current.departments
-  rows[current.position_of(name)].kind = service.kind
-  Sheet.of(rows)
+  current.changed(:set_unit(name, service.serves_in()))
 }
 
 // What the change was, in words.
