@@ -38,12 +38,19 @@ spec fn Difference.is_true(self, before: [Department], after: [Department]) -> B
   }
 }
 
-spec fn has_cost(before: [Department], after: [Department], found: [Difference], row: Int) -> Bool {
+// If the row's cost differs, that's among those that were found. The next two say so of its use of
+// one service, and of all its figures.
+spec fn lists_cost(
+  before: [Department],
+  after: [Department],
+  found: [Difference],
+  row: Int,
+) -> Bool {
   cost_of(before, row) == cost_of(after, row)
     or any each in found { each.row == row and each.service is none }
 }
 
-spec fn has_use(
+spec fn lists_use(
   before: [Department],
   after: [Department],
   found: [Difference],
@@ -56,9 +63,14 @@ spec fn has_use(
   }
 }
 
-spec fn has_row(before: [Department], after: [Department], found: [Difference], row: Int) -> Bool {
-  has_cost(before, after, found, row)
-    and every at in 0..after.size { has_use(before, after, found, row, at) }
+spec fn lists_row(
+  before: [Department],
+  after: [Department],
+  found: [Difference],
+  row: Int,
+) -> Bool {
+  lists_cost(before, after, found, row)
+    and every at in 0..after.size { lists_use(before, after, found, row, at) }
 }
 
 // Each one that was found is true, and no figure differs that wasn't found.
@@ -68,7 +80,7 @@ spec fn are_the_differences(
   found: [Difference],
 ) -> Bool {
   every each in found { each.is_true(before, after) }
-    and every row in 0..after.size { has_row(before, after, found, row) }
+    and every row in 0..after.size { lists_row(before, after, found, row) }
 }
 
 // Returns none if nothing would change.
@@ -95,7 +107,7 @@ fn compare(before: [Department], after: [Department]) -> List<Difference> {
 
   var differences = List<Difference>()
   for row, department in after {
-    invariant every done in 0..row { has_row(before, after, differences, done) }
+    invariant every done in 0..row { lists_row(before, after, differences, done) }
 
     earlier = before.get(row)
     cost = earlier?.cost else 0
@@ -105,7 +117,7 @@ fn compare(before: [Department], after: [Department]) -> List<Difference> {
 
     for at, service in after {
       invariant every each in differences { each.is_true(before, after) }
-      invariant every done in 0..at { has_use(before, after, differences, row, done) }
+      invariant every done in 0..at { lists_use(before, after, differences, row, done) }
 
       (was, used) = (earlier?.use_of(service) else 0, department.use_of(service))
       if was != used {

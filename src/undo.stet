@@ -31,12 +31,12 @@ pub fn Obstacle.message(self) -> Text {
 }
 
 // The row has the same cost as one of its name in `rows`. A row that isn't there has none.
-spec fn has_cost(rows: [Department], row: Department) -> Bool {
+spec fn has_same_cost(rows: [Department], row: Department) -> Bool {
   any each in rows { each.name == row.name and each.cost == row.cost }
     or (row.cost == 0 and every each in rows { each.name != row.name })
 }
 
-spec fn has_use(rows: [Department], row: Department, service: Text) -> Bool {
+spec fn has_same_use(rows: [Department], row: Department, service: Text) -> Bool {
   any each in rows {
     each.name == row.name and used(each, service) == used(row, service)
   } or (used(row, service) == 0 and every each in rows { each.name != row.name })
@@ -51,8 +51,8 @@ spec fn keeps_later_figures(
   restored: [Department],
 ) -> Bool {
   every row in current {
-    (has_cost(saved, row) or has_cost(restored, row)) and every service: Text {
-      has_use(saved, row, service) or has_use(restored, row, service)
+    (has_same_cost(saved, row) or has_same_cost(restored, row)) and every service: Text {
+      has_same_use(saved, row, service) or has_same_use(restored, row, service)
     }
   }
 }
@@ -115,10 +115,10 @@ fn Undo.merge(self, current: Sheet) -> Sheet {
 spec fn are_restored(saved: [Department], current: [Department], rows: [Department]) -> Bool {
   rows.size == current.size and every at in 0..rows.size {
     rows[at].name == current[at].name
-      and (rows[at].cost == current[at].cost or has_cost(saved, current[at]))
+      and (rows[at].cost == current[at].cost or has_same_cost(saved, current[at]))
       and every service: Text {
         used(rows[at], service) == used(current[at], service)
-          or has_use(saved, current[at], service)
+          or has_same_use(saved, current[at], service)
       }
   }
 }
@@ -182,7 +182,7 @@ fn Undo.new_rows(self) -> [Department] { @after.departments[@before.departments.
 fn Undo.without_new_rows(self, rows: [Department]) -> List<Department> {
   claim if succeeds {
     every row in rows {
-      has_cost(result, row) and every service: Text { has_use(result, row, service) }
+      has_same_cost(result, row) and every service: Text { has_same_use(result, row, service) }
     }
   }
 
