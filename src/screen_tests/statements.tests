@@ -5,9 +5,24 @@ import ../amounts
 import ../samples { NameLength, cooperative, long_name, service, workshop }
 import ../sheet { Sheet }
 import ./desk { Desk, breaks_a_figure, saved_sheet }
-import ./keys { down, escape, up }
+import ./keys { down, escape, right, up }
 
 with Fs, Disk, FileInfo, FileControl = FakeDisk.new(), Log = FakeLog.new()
+
+test "the example in README.md leads from a figure to the statements" {
+  var desk = Desk.with_example()
+  expect desk.press("{right}{right}50000\r").contains("Canteen meals 50 000.00 · · 60 180")
+  shares = desk.press("s")
+  expect shares.contains("Foundry 212 000.00 113 596.67 325 596.67")
+  expect shares.contains("Total 468 200.25 242 750.50 710 950.75")
+
+  headline = "Foundry bears 325 596.67 € of the 710 950.75 € that was spent."
+  screen = desk.press("{down}\r")
+  expect screen.contains(headline) and screen.contains("Canteen: 3 300 meals at 7.7097 25 441.99")
+  expect screen.contains("Repairs → Computers → Canteen → Repairs → … → Foundry 34.92")
+  _ = desk.press("py")
+  expect io.read_text("out.txt").contains(headline)
+}
 
 test "a statement is opened, one of its routes is followed, and Escape leads back" {
   var desk = Desk(cooperative())
